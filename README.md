@@ -1,0 +1,3 @@
+# Marks on the Doorframe
+
+A number card game, served over TCP to any line-by-line client.

@@ -1,0 +1,34 @@
+// What a client has yet to be sent. Only the client's own task writes to its socket, so a slow
+// reader delays nobody else.
+
+const max_size = 64 << 10
+
+// Once `is_last` is set, nothing more is added, and the connection ends after `text`.
+pub type Outbox { pub readonly text: Text = "", pub readonly is_last: Bool = false }
+
+pub fn Outbox.new() -> Outbox { Outbox {} }
+
+// Adds a message of one or more lines, and ends its last line.
+pub fn Outbox.add(edit self, message: Str) {
+  if @is_last { return }
+  if @text.size + message.size >= max_size { return @close("You fell too far behind. Goodbye.") }
+  @text.add("{message}\n")
+}
+
+pub fn Outbox.close(edit self, goodbye: Str) {
+  if @is_last { return }
+  @text.add("{goodbye}\n")
+  @is_last = true
+}
+
+test "a client that falls too far behind is told so, and gets nothing more" {
+  var outbox = Outbox()
+  filler = "x".repeat(max_size - 1)
+  outbox.add(filler)
+  expect not outbox.is_last
+
+  outbox.add("one too many")
+  outbox.add("and another")
+  expect outbox.is_last
+  expect outbox.text == "{filler}\nYou fell too far behind. Goodbye.\n"
+}

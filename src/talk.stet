@@ -1,0 +1,75 @@
+// Handles one connection: it sends what's in the client's outbox, and runs each line as a command.
+import net
+import shared_state
+import tasks
+import server/listener
+import ./command
+import ./lobby { ClientId, Shared }
+
+const max_line_size = 256
+
+// People make typos, but this many in a row means that the client speaks some other protocol.
+const max_unknown_lines = 10
+
+pub const options: listener.Options = listener.Options {
+  idle_timeout: 30m,
+  shutdown_timeout: 4s,
+  files_per_connection: 0,
+  memory_per_connection: 160 << 10,  // One full outbox being sent, and another waiting.
+  limits: tasks.Limits { cpu: :per_slice(10s), memory: 4 << 20 },
+}
+
+// However a connection ends, even in a panic, its Session is dropped and the cleanup runs.
+unique type Session { id: ClientId } cleanup disconnect(id)
+
+fn disconnect(id: ClientId) {
+  shared_state.change(Shared, (state, _) => state.disconnect(id))
+}
+
+pub fn handle_connection(edit connection: listener.Connection) {
+  session = Session { id: shared_state.change(Shared, (state, tx) => state.connect(edit tx)) }
+  var unknown_lines = 0
+  while next_line(edit connection, session.id) is some(line) {
+    if line.trim().is_empty() { continue }
+    if command.parse(line) is some(request) {
+      unknown_lines = 0
+      shared_state.change(Shared, (state, tx) => state.run(edit tx, session.id, request))
+    } else {
+      unknown_lines += 1
+      if unknown_lines == max_unknown_lines {
+        return connection.send("That's too many lines that aren't commands. Goodbye.\n")
+      }
+
+      connection.send("Sorry, that isn't a command. Type help for the list.\n")
+    }
+  }
+}
+
+// Sends the client its output until it sends a line. Returns none after its last output.
+fn next_line(edit connection: listener.Connection, id: ClientId) -> List<u8>? {
+  loop {
+    outbox = shared_state.change(Shared, (state, _) => state.take_outbox(id))
+    connection.send(outbox.text)
+    if outbox.is_last { return none }
+
+    connection.mark_idle()
+    return connection.read_line_or(
+      max_line_size,
+      lobby.output_added.derive(id),
+      () => shared_state.read(Shared, state => state.has_output(id)),
+    ) else continue
+  }
+}
+
+// The listener calls this whenever a connection ends, unless handle_connection returned normally.
+pub fn send_goodbye(socket: net.Conn, reason: listener.EndReason) {
+  why = match reason {
+    :full => "The server is full."
+    :draining => "The server is shutting down."
+    :idle => "You've been silent for too long."
+    :too_long => "That line is too long."
+    :stopped(_) | :closed | :aborted => return
+  }
+
+  _ = Net.write(socket, "{why} Goodbye.\n")
+}
