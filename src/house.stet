@@ -43,6 +43,50 @@ pub fn House.play(edit self, mark: Mark) -> Chain {
   chain
 }
 
+// An eraser can only start on a frame that has more marks than the next.
+pub fn House.can_erase(self, at: Size) -> Bool {
+  at < @frames.size and (at + 1 == @frames.size or @frames[at + 1].size < @frames[at].size)
+}
+
+// Returns the chain that would have left the top mark on frame `end`.
+fn House.chain_to(self, end: Size) -> Chain {
+  require @can_erase(end)
+
+  var chain = List.filled(end + 1, top(@frames[end]))
+  for at in reverse 0..end {
+    chain[at] = @frames[at][last_shorter(@frames[at], chain[at + 1])]
+  }
+
+  chain
+}
+
+// Runs a chain backward from the top mark of frame `end`, and returns that chain. Its first mark is
+// the one that came off the first frame.
+pub fn House.erase(edit self, end: Size) -> Chain {
+  require @can_erase(end)
+
+  chain = @chain_to(end)
+  for at in 0..end {
+    place = last_shorter(@frames[at], chain[at + 1])
+    @frames[at][place] = chain[at + 1]
+  }
+
+  _ = @frames[end].pop()
+  if @frames[end].is_empty() { _ = @frames.pop() }
+  chain
+}
+
+pub fn top(frame: [Mark]) -> Mark {
+  require not frame.is_empty()
+
+  frame[frame.size - 1]
+}
+
 fn first_taller(frame: [Mark], mark: Mark) -> Size? {
   frame.find_where(other => other.height > mark.height)
+}
+
+fn last_shorter(frame: [Mark], mark: Mark) -> Size {
+  frame.find_last_where(other => other.height < mark.height)
+    else panic("a mark is taller than its neighbor on the frame before")
 }

@@ -57,3 +57,41 @@ test "a house agrees with a plain model" (plays: List<Play>) {
     expect house.frames.map(frame => -frame.size).is_sorted()
   }
 }
+
+test "an eraser can start on any frame that's fuller than the next" {
+  var house = house_after([30, 50, 70, 40, 60, 35, 55])
+  expect house.sketch() == "30 35 55 / 40 60 / 50 70"
+  expect [0, 1, 2, 3].filter(at => house.can_erase(at)) == [0, 2]
+  expect heights(house.erase(0)) == "55"
+  expect house.sketch() == "30 35 / 40 60 / 50 70"
+  expect heights(house.erase(2)) == "35 60 70"
+  expect house.sketch() == "30 60 / 40 70 / 50"
+}
+
+expect not House().can_erase(0)
+
+test "erasing where each chain ended undoes the plays one by one" (plays: List<Play>) {
+  var house = House(), past = List<(House, Chain)>()
+  for play in plays {
+    before = house
+    past.push((before, house.play(play.mark())))
+  }
+
+  for (before, chain) in reverse past {
+    expect house.erase(chain.size - 1) == chain
+    expect house == before
+  }
+}
+
+test "playing an erased mark again undoes the eraser" (plays: List<Play>) {
+  var house = House()
+  for play in plays { _ = house.play(play.mark()) }
+
+  before = house
+  for end in 0..before.frames.size {
+    if not house.can_erase(end) { continue }
+    chain = house.erase(end)
+    expect house.play(chain[0]) == chain
+    expect house == before
+  }
+}
