@@ -22,6 +22,13 @@ pub type House { pub readonly frames: List<List<Mark>> = [] }
 
 pub fn House.new() -> House { House {} }
 
+// How many frames have one of this player's marks as their tallest.
+pub fn House.top_marks(self, owner: Seat) -> Size {
+  claim result == @frames.count(frame => frame.last()?.owner == owner)
+
+  @frames.count(frame => top(frame).owner == owner)
+}
+
 // ## Playing
 
 // Returns the chain that playing `mark` would set off.

@@ -1,0 +1,58 @@
+// The deck, and the hands that are drawn from it.
+import random
+import ./house { Height }
+
+// From a newborn to a very tall uncle.
+pub const shortest: Height = 21
+pub const tallest: Height = 80
+pub const eraser_count = 3
+
+pub type Card = number(Height) | eraser
+
+// Cards are drawn from the end.
+pub type Deck = List<Card>
+
+pub data Hand { numbers: List<Height> = [], erasers: Size = 0 }
+
+pub fn shuffled_deck(seed: Int) -> Deck {
+  var deck: Deck = List.filled(eraser_count, Card.eraser), rng = random.new(seed)
+  for height in shortest..=tallest { deck.push(:number(height)) }
+
+  rng.shuffle(edit deck)
+  deck
+}
+
+pub fn numbers_in(deck: [Card]) -> Size { deck.count(card => card is :number(_)) }
+
+// Draws one numbered card, and keeps any erasers that come before it.
+pub fn Hand.draw(edit self, edit deck: Deck) {
+  proved require numbers_in(deck) > 0
+
+  claim @numbers.size == old @numbers.size + 1
+  claim numbers_in(deck) == numbers_in(old deck) - 1
+
+  loop {
+    invariant @numbers == old @numbers and numbers_in(deck) == numbers_in(old deck)
+
+    card = deck.pop() else panic("the deck has a numbered card")
+    match card {
+      :number(height) => return @numbers.push(height)
+      :eraser => @erasers += 1
+    }
+  }
+}
+
+test "a deck has each height once, and three erasers" (seed: Int) {
+  deck = shuffled_deck(seed)
+  expect deck.size == 63 and numbers_in(deck) == 60
+  for height in 21..=80 { expect deck.has(:number(height)) }
+}
+
+expect shuffled_deck(1) != shuffled_deck(2)
+
+test "erasers come free with a draw" {
+  var hand = Hand {}, deck: Deck = [:eraser, :number(40), :eraser, :eraser]
+  hand.draw(edit deck)
+  expect hand == Hand { numbers: [40], erasers: 2 }
+  expect deck == [:eraser]
+}

@@ -1,0 +1,21 @@
+// Shared by the tests of several modules.
+import ./cards { Card, Deck }
+
+// Stands for an eraser in `stacked_deck`.
+pub const eraser = 0
+
+// Returns a deck that deals `first` in order, and then the other numbers from the tallest down.
+pub fn stacked_deck(first: [Int]) -> Deck {
+  var deck: Deck = []
+  for height in cards.shortest..=cards.tallest {
+    if not first.has(height) { deck.push(:number(height)) }
+  }
+
+  deck + first.reversed()
+    .map(height => if height == eraser { Card.eraser } else { Card.number(height) })
+}
+
+// The first seat gets 30, 40, 50, 60 and 70. The second gets 25, 35, 45, 55, 65 and two erasers.
+pub fn sample_deck() -> Deck {
+  stacked_deck([30, 40, 50, 60, 70, eraser, eraser, 25, 35, 45, 55, 65])
+}
