@@ -9,13 +9,20 @@ pub const hand_size = 5
 
 pub type PlayerCount = Int where min_players <= it <= max_players
 
-pub type Refusal = game_over | not_your_turn | card_not_held
+pub type Refusal =
+  | game_over
+  | not_your_turn
+  | card_not_held
+  | no_eraser
+  | no_last_chain
+  | frame_not_erasable
 
 pub type Game {
   pub readonly players: PlayerCount,
   pub readonly house: House = House(),
   pub readonly scores: List<Int>,
   pub readonly turns_taken: Size = 0,
+  last_chain_end: Size? = none,  // This is none unless the last card played was a number.
   hands: List<Hand>,
   deck: Deck,
 }
@@ -101,6 +108,7 @@ pub fn Game.play(edit self, seat: Seat, height: Height) -> Chain {
     result[0] == Mark { height, owner: seat }
       and house.is_play(old @house.frames, result, @house.frames)
       and @turns_taken == old @turns_taken + 1
+      and @last_chain_end == result.size - 1
   }
 
   claim if succeeds {
@@ -115,10 +123,43 @@ pub fn Game.play(edit self, seat: Seat, height: Height) -> Chain {
   held = @hands[seat].numbers.find(height) else fail Refusal.card_not_held
   _ = @hands[seat].numbers.remove(held)
   chain = @house.play(Mark { height, owner: seat })
+  @last_chain_end = chain.size - 1
   @hands[seat].draw(edit @deck)
   @scores[seat] += chain.size
   @turns_taken += 1
   if @turns_taken % @players == 0 { score_top_marks(edit @scores, @house) }
+  chain
+}
+
+// Plays an eraser on a frame, or else where the last chain ended. The mark that comes off goes back
+// to its owner's hand. The turn goes on.
+pub fn Game.erase(edit self, seat: Seat, frame: Size?) -> Chain {
+  spec chosen = frame else old @last_chain_end
+
+  claim succeeds
+    == ((old self).turn() == seat
+      and (old @hands)[seat].erasers > 0
+      and chosen is some(at)
+      and (old @house).can_erase(at))
+  claim if fails { self == old self }
+  claim @scores == old @scores and @turns_taken == old @turns_taken
+  claim if succeeds {
+    owner = result[0].owner
+    chosen == result.size - 1
+      and house.is_play(@house.frames, result, old @house.frames)
+      and @hands[owner].numbers == (old @hands)[owner].numbers + [result[0].height]
+      and @hands[seat].erasers == (old @hands)[seat].erasers - 1
+  }
+
+  @check_turn(seat)
+  if @hands[seat].erasers == 0 { fail Refusal.no_eraser }
+  end = frame else @last_chain_end else fail Refusal.no_last_chain
+  if not @house.can_erase(end) { fail Refusal.frame_not_erasable }
+
+  @hands[seat].erasers -= 1
+  chain = @house.erase(end)
+  @last_chain_end = none
+  @hands[chain[0].owner].numbers.push(chain[0].height)
   chain
 }
 

@@ -45,3 +45,40 @@ test "everyone plays once in each round, and last equally often" {
 
   expect times_last == List.filled(players, rounds / players)
 }
+
+test "an eraser undoes the last chain, and returns the card to its owner" {
+  var game = Game(2, sample_deck())
+  _ = game.play(0, 50)
+  expect game.erase(1, none) == [Mark { height: 50, owner: 0 }]
+  expect game.house == House()
+  expect game.hand(0).numbers == [30, 40, 60, 70, 80, 50]
+  expect game.hand(1) == Hand { numbers: [25, 35, 45, 55, 65], erasers: 1 }
+
+  // The point that it scored stays, and the turn goes on.
+  expect game.scores == [1, 0]
+  expect game.turn() == 1
+}
+
+test "an eraser can reach an older chain" {
+  var game = Game(2, sample_deck())
+  for (seat, height) in [(0, 50), (1, 45), (1, 55), (0, 60), (0, 70)] {
+    _ = game.play(seat, height)
+  }
+
+  expect game.erase(1, 1).map(mark => mark.height) == [45, 50]
+  expect game.house.frames[0].map(mark => mark.height) == [50, 55, 60, 70]
+  expect game.hand(1).numbers.has(45)
+  expect game.erase(1, none) fails :no_last_chain
+}
+
+test "an eraser is refused unless it's held, in turn and has somewhere to start" {
+  var game = Game(2, sample_deck())
+  expect game.erase(0, none) fails :no_eraser
+  expect game.erase(1, none) fails :not_your_turn
+  _ = game.play(0, 50)
+  _ = game.play(1, 45)
+
+  before = game
+  expect game.erase(1, each(0, 2, 99)) fails :frame_not_erasable
+  expect game == before
+}
