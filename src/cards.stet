@@ -24,15 +24,26 @@ pub fn shuffled_deck(seed: Int) -> Deck {
 
 pub fn numbers_in(deck: [Card]) -> Size { deck.count(card => card is :number(_)) }
 
+// How many cards of this height a deck has.
+pub spec fn copies(deck: [Card], height: Height) -> Int {
+  deck.count(card => card == :number(height))
+}
+
+pub spec fn Hand.copies(self, height: Height) -> Int { @numbers.count(number => number == height) }
+
 // Draws one numbered card, and keeps any erasers that come before it.
 pub fn Hand.draw(edit self, edit deck: Deck) {
   proved require numbers_in(deck) > 0
 
   claim @numbers.size == old @numbers.size + 1
   claim numbers_in(deck) == numbers_in(old deck) - 1
+  claim every height: Height {
+    @copies(height) + copies(deck, height) == (old self).copies(height) + copies(old deck, height)
+  }
 
   loop {
     invariant @numbers == old @numbers and numbers_in(deck) == numbers_in(old deck)
+    invariant every height: Height { copies(deck, height) == copies(old deck, height) }
 
     card = deck.pop() else panic("the deck has a numbered card")
     match card {

@@ -31,6 +31,13 @@ pub type Game {
   claim every hand in @hands { hand.numbers.size >= hand_size }
   claim 0 <= rounds_for(@players) * @players - @turns_taken <= cards.numbers_in(@deck)
 
+// How many cards of this height there are, in the deck, in hands and on the doorframes.
+spec fn Game.copies(self, height: Height) -> Int {
+  cards.copies(@deck, height)
+    + @hands.sum(hand => hand.copies(height))
+    + house.copies(@house.frames, height)
+}
+
 // Each is a multiple of the number of players, so that everyone leads equally often.
 table rounds_for(players: PlayerCount) -> Int {
   2    => 12
@@ -43,11 +50,16 @@ pub fn Game.new(players: PlayerCount, take deck: Deck) -> Game {
 
   claim result.players == players and result.turns_taken == 0 and result.house.frames.is_empty()
   claim every score in result.scores { score == 0 }
+  claim every card: Height { result.copies(card) == cards.copies(old deck, card) }
 
   var hands = List<Hand>()
   for seat in 0..players {
     invariant hands.size == seat and every hand in hands { hand.numbers.size == hand_size }
     invariant cards.numbers_in(deck) == cards.numbers_in(old deck) - seat * hand_size
+    invariant every card: Height {
+      hands.sum(hand => hand.copies(card)) + cards.copies(deck, card)
+        == cards.copies(old deck, card)
+    }
 
     hands.push(deal_hand(edit deck))
   }
@@ -60,11 +72,17 @@ fn deal_hand(edit deck: Deck) -> Hand {
 
   claim result.numbers.size == hand_size
   claim cards.numbers_in(deck) == cards.numbers_in(old deck) - hand_size
+  claim every card: Height {
+    result.copies(card) + cards.copies(deck, card) == cards.copies(old deck, card)
+  }
 
   var hand = Hand {}
   for drawn in 0..hand_size {
     invariant hand.numbers.size == drawn
     invariant cards.numbers_in(deck) == cards.numbers_in(old deck) - drawn
+    invariant every card: Height {
+      hand.copies(card) + cards.copies(deck, card) == cards.copies(old deck, card)
+    }
 
     hand.draw(edit deck)
   }
@@ -104,6 +122,7 @@ fn Game.check_turn(self, seat: Seat) {
 pub fn Game.play(edit self, seat: Seat, height: Height) -> Chain {
   claim succeeds == ((old self).turn() == seat and (old @hands)[seat].numbers.has(height))
   claim if fails { self == old self }
+  claim every card: Height { @copies(card) == (old self).copies(card) }
   claim if succeeds {
     result[0] == Mark { height, owner: seat }
       and house.is_play(old @house.frames, result, @house.frames)
@@ -142,6 +161,7 @@ pub fn Game.erase(edit self, seat: Seat, frame: Size?) -> Chain {
       and chosen is some(at)
       and (old @house).can_erase(at))
   claim if fails { self == old self }
+  claim every card: Height { @copies(card) == (old self).copies(card) }
   claim @scores == old @scores and @turns_taken == old @turns_taken
   claim if succeeds {
     owner = result[0].owner

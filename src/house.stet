@@ -52,6 +52,9 @@ pub fn House.chain_from(self, mark: Mark) -> Chain {
 // Puts a mark on the first frame, and returns the chain that it set off.
 pub fn House.play(edit self, mark: Mark) -> Chain {
   claim result[0] == mark and is_play(old @frames, result, @frames)
+  claim every height: Height {
+    copies(@frames, height) == copies(old @frames, height) + Int(height == mark.height)
+  }
 
   spec before = @frames
   chain = @chain_from(mark)
@@ -71,6 +74,7 @@ pub fn House.play(edit self, mark: Mark) -> Chain {
   @frames[end].push(chain[end])
   prove is_play(before, chain, @frames)
   proof play_keeps_tableau(before, chain, @frames)
+  proof play_adds_one_mark(before, chain, @frames)
   chain
 }
 
@@ -112,6 +116,9 @@ pub fn House.erase(edit self, end: Size) -> Chain {
 
   // An eraser always undoes a play that could have been made.
   claim result.size == end + 1 and is_play(@frames, result, old @frames)
+  claim every height: Height {
+    copies(@frames, height) == copies(old @frames, height) - Int(height == result[0].height)
+  }
 
   spec before = @frames
   chain = @chain_to(end)
@@ -129,6 +136,7 @@ pub fn House.erase(edit self, end: Size) -> Chain {
   if @frames[end].is_empty() { _ = @frames.pop() }
   prove is_erase(before, chain, @frames)
   proof erase_reverses_a_play(before, chain, @frames)
+  proof play_adds_one_mark(@frames, chain, before)
   chain
 }
 
@@ -214,6 +222,15 @@ spec fn place_for(frame: [Mark], mark: Mark) -> Int {
 
 spec fn marks_on(frames: [List<Mark>], at: Int) -> [Mark] {
   if 0 <= at < frames.size { frames[at] } else { [] }
+}
+
+// How many marks there are at this height.
+pub spec fn copies(frames: [List<Mark>], height: Height) -> Int {
+  frames.sum(frame => copies_on(frame, height))
+}
+
+spec fn copies_on(frame: [Mark], height: Height) -> Int {
+  frame.count(mark => mark.height == height)
 }
 
 // The order that keeps a frame from outgrowing the one before it.

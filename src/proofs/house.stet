@@ -201,3 +201,47 @@ proof fn ways_back_agree(frames: [List<Mark>], a: [Mark], b: [Mark], at: Int) {
     prove would_push_back(frames[at], b[at + 1], b[at])
   }
 }
+
+// ## Counting
+
+proof fn play_adds_one_mark(before: [List<Mark>], chain: [Mark], after: [List<Mark>]) {
+  require is_play(before, chain, after)
+  claim every height: Height {
+    copies(after, height) == copies(before, height) + Int(height == chain[0].height)
+  } by {
+    copies_up_to(before, chain, after, height, after.size)
+    prove after[..after.size] == after and before[..before.size] == before
+  }
+}
+
+// The first `count` frames gain the mark that was played, and lose any that was bumped past them.
+proof fn copies_up_to(
+  before: [List<Mark>],
+  chain: [Mark],
+  after: [List<Mark>],
+  height: Height,
+  count: Int,
+) {
+  require is_play(before, chain, after), 0 <= count <= after.size
+  decreases count
+  claim copies(after[..count], height)
+    == copies(before[..min(count, before.size)], height)
+      + Int(height == chain[0].height)
+      - Int(count < chain.size and height == chain[count].height)
+
+  if count > 0 {
+    at = count - 1
+    copies_up_to(before, chain, after, height, at)
+    one_more_frame(after, height, at)
+    if at < before.size { one_more_frame(before, height, at) }
+    if count < chain.size {
+      prove is_bump(before[at], chain[at], chain[at + 1], after[at])
+    }
+  }
+}
+
+proof fn one_more_frame(frames: [List<Mark>], height: Height, at: Int) {
+  require 0 <= at < frames.size
+  claim copies(frames[..at + 1], height)
+    == copies(frames[..at], height) + copies_on(frames[at], height)
+}
