@@ -9,6 +9,9 @@ pub const hand_size = 5
 
 pub type PlayerCount = Int where min_players <= it <= max_players
 
+// An eraser with no frame starts where the last chain ended.
+pub type Move = play(Height) | erase(frame: Size?)
+
 pub type Refusal =
   | game_over
   | not_your_turn
@@ -118,8 +121,15 @@ fn Game.check_turn(self, seat: Seat) {
 
 // ## Moves
 
+pub fn Game.make_move(edit self, seat: Seat, move: Move) -> Chain {
+  match move {
+    :play(height) => @play(seat, height)
+    :erase(frame) => @erase(seat, frame)
+  }
+}
+
 // Plays a numbered card and draws another, which ends the turn.
-pub fn Game.play(edit self, seat: Seat, height: Height) -> Chain {
+fn Game.play(edit self, seat: Seat, height: Height) -> Chain {
   claim succeeds == ((old self).turn() == seat and (old @hands)[seat].numbers.has(height))
   claim if fails { self == old self }
   claim every card: Height { @copies(card) == (old self).copies(card) }
@@ -152,7 +162,7 @@ pub fn Game.play(edit self, seat: Seat, height: Height) -> Chain {
 
 // Plays an eraser on a frame, or else where the last chain ended. The mark that comes off goes back
 // to its owner's hand. The turn goes on.
-pub fn Game.erase(edit self, seat: Seat, frame: Size?) -> Chain {
+fn Game.erase(edit self, seat: Seat, frame: Size?) -> Chain {
   spec chosen = frame else old @last_chain_end
 
   claim succeeds
