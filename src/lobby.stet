@@ -2,23 +2,37 @@
 // so one that's refused or panics leaves the state as it was.
 import shared_state { SharedState, Table, Tx, Visitor }
 import tasks
-import ./command { Command }
+import ./command { Command, Name }
 import ./outbox { Outbox }
+import ./room { ClientId, Event, Member, Room }
+import ./view
 
-const welcome = "Marks on the Doorframe. Type help for the commands."
+const welcome = "Marks on the Doorframe. Type join ROOM NAME to play, or help for the commands."
+const max_rooms_listed = 20
 
 // Derive a client's own Notify from this one, by its id.
 pub const output_added: tasks.Notify = tasks.Notify.new()
 
 pub shared port Shared = SharedState<Lobby>
 
-pub type ClientId = Int
+type Refusal = not_in_room | already_in_room
 
-data Client { outbox: Outbox = Outbox() }
+pub data Refused { reason: Text }
 
-pub type Lobby { clients: Table<ClientId, Client> = Table(), last_id: ClientId = 0 }
+data Client { outbox: Outbox = Outbox(), room: Name? = none }
 
-fn Lobby.visit_tables(edit self, edit visitor: Visitor) { @clients.visit(edit visitor) }
+// A room lasts only while it has members, so the listener's limit on connections bounds both
+// tables.
+pub type Lobby {
+  clients: Table<ClientId, Client> = Table(),
+  rooms: Table<Name, Room> = Table(),
+  last_id: ClientId = 0,
+}
+
+fn Lobby.visit_tables(edit self, edit visitor: Visitor) {
+  @clients.visit(edit visitor)
+  @rooms.visit(edit visitor)
+}
 
 pub fn new() -> SharedState<Lobby> { shared_state.new(Lobby {}, Lobby.visit_tables) }
 
@@ -31,7 +45,10 @@ pub fn Lobby.connect(edit self, edit tx: Tx) -> ClientId {
   @last_id
 }
 
-pub fn Lobby.disconnect(edit self, id: ClientId) { @clients.remove(id) }
+pub fn Lobby.disconnect(edit self, edit tx: Tx, id: ClientId) {
+  if @clients.at(id).room is some(room_name) { @leave(edit tx, id, room_name) }
+  @clients.remove(id)
+}
 
 pub fn Lobby.has_output(self, id: ClientId) -> Bool { not @clients.at(id).outbox.text.is_empty() }
 
@@ -46,9 +63,64 @@ fn Lobby.tell(edit self, edit tx: Tx, id: ClientId, message: Str) {
 
 // ## Commands
 
-pub fn Lobby.run(edit self, edit tx: Tx, id: ClientId, request: Command) {
+// Fails with the reason to give the client, if the command is refused.
+pub fn Lobby.run(edit self, edit tx: Tx, id: ClientId, request: Command) fails Refused {
+  @carry_out(edit tx, id, request) catch refusal {
+    reason = match refusal {
+      Refusal(:not_in_room) => "you aren't in a room. Type join ROOM NAME"
+      Refusal(:already_in_room) => "you're already in a room. Type leave first"
+      room.Refusal(why) => view.room_refusal(why)
+    }
+
+    fail Refused { reason }
+  }
+}
+
+fn Lobby.carry_out(edit self, edit tx: Tx, id: ClientId, request: Command) {
   match request {
+    :rooms => @tell(edit tx, id, @list_rooms())
+    :join(room_name, name) => @join(edit tx, Member { client: id, name }, room_name)
+    :leave => {
+      @leave(edit tx, id, @room_of(id))
+      @tell(edit tx, id, "You leave the room.")
+    }
     :help => @tell(edit tx, id, command.help)
     :quit => @clients.at_to_edit(id).outbox.close("Goodbye.")
+  }
+}
+
+// ## Rooms
+
+fn Lobby.room_of(self, id: ClientId) -> Name { @clients.at(id).room else fail Refusal.not_in_room }
+
+fn Lobby.list_rooms(self) -> Text {
+  names = @rooms.keys_where((_, listed) => listed.has_space()).sorted()
+  if names.is_empty() { return "No room has space. Type join ROOM NAME to make one." }
+
+  var lines = names.first_items(max_rooms_listed).map(name => view.summary(name, @rooms.at(name)))
+  if names.size > lines.size { lines.push("And {names.size - lines.size} more.") }
+  lines.join("\n")
+}
+
+fn Lobby.join(edit self, edit tx: Tx, member: Member, room_name: Name) {
+  if @clients.at(member.client).room is not none { fail Refusal.already_in_room }
+  events = @rooms.get_or_insert(room_name, Room()).join(member)
+  @clients.at_to_edit(member.client).room = room_name
+  @announce(edit tx, room_name, events)
+  @tell(edit tx, member.client, view.summary(room_name, @rooms.at(room_name)))
+}
+
+fn Lobby.leave(edit self, edit tx: Tx, id: ClientId, room_name: Name) {
+  events = @rooms.at_to_edit(room_name).leave(id)
+  @clients.at_to_edit(id).room = none
+  @announce(edit tx, room_name, events)
+  if @rooms.at(room_name).members.is_empty() { @rooms.remove(room_name) }
+}
+
+// Tells everyone in a room what has just happened there.
+fn Lobby.announce(edit self, edit tx: Tx, room_name: Name, events: [Event]) {
+  here = copy @rooms.at(room_name)
+  for member in here.members {
+    for event in events { @tell(edit tx, member.client, view.narrate(event)) }
   }
 }

@@ -1,5 +1,6 @@
 // These tests run the real main on a simulated network and clock.
-import server/scenarios { checkpoint, send_sigterm, wait, write_bytes }
+import tasks
+import server/scenarios { checkpoint, close, send_sigterm, wait, write_bytes }
 
 fn with_server(scenario: fn()) {
   scenarios.run(main, settings: ["--listen", "127.0.0.1:8090"], scenario)
@@ -63,5 +64,46 @@ test "a shutdown says goodbye, and doesn't wait for an idle client" with scenari
     expect since.exit_codes() == [0]
     expect checkpoint().at - since.at < 1000
     expect receive("ann") == "The server is shutting down. Goodbye.\n"
+  })
+}
+
+// ## Rooms
+
+// Each client is named after its connection. What they've been told so far is dropped.
+fn gather(room: Str, names: [Str]) {
+  for name in names { _ = send(name, "join {room} {name}\n") }
+  for name in names { _ = receive(name) }
+}
+
+test "a room hears who comes and goes, and ends with its last member" with scenarios {
+  with_server(() => {
+    gather("den", ["ann"])
+    gather("attic", ["cy"])
+    expect send("bob", "join den bob\n").contains("\nbob joins the room.\nIn den: ann, bob.\n")
+    expect receive("ann") == "bob joins the room.\n"
+    expect send("cy", "rooms\n") == "In attic: cy.\nIn den: ann, bob.\n"
+
+    close("bob")
+    expect receive("ann") == "bob leaves the room.\n"
+    expect send("ann", "leave\nrooms\n") == "You leave the room.\nIn attic: cy.\n"
+  })
+}
+
+test "a client is in one room at most" with scenarios {
+  with_server(() => {
+    _ = receive("ann")
+    expect send("ann", "leave\n") == "Sorry, you aren't in a room. Type join ROOM NAME.\n"
+    gather("den", ["ann"])
+    expect send("ann", "join attic ann\nrooms\n")
+      == "Sorry, you're already in a room. Type leave first.\nIn den: ann.\n"
+  })
+}
+
+test "of six who join at once, four get in" with scenarios {
+  with_server(() => {
+    replies = simulate(only: [], () => tasks.map_index(6, i => send("kid{i}", "join den kid{i}\n")))
+    expect replies.count(reply => reply.contains("In den: ")) == 4
+    expect replies.count(reply => reply.contains("Sorry, that room already has 4 players.")) == 2
+    expect send("ann", "rooms\n").ends_with("No room has space. Type join ROOM NAME to make one.\n")
   })
 }

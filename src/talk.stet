@@ -4,7 +4,9 @@ import shared_state
 import tasks
 import server/listener
 import ./command
-import ./lobby { ClientId, Shared }
+import ./lobby { Shared }
+import ./room { ClientId }
+import ./view
 
 const max_line_size = 256
 
@@ -23,7 +25,7 @@ pub const options: listener.Options = listener.Options {
 unique type Session { id: ClientId } cleanup disconnect(id)
 
 fn disconnect(id: ClientId) {
-  shared_state.change(Shared, (state, _) => state.disconnect(id))
+  shared_state.change(Shared, (state, tx) => state.disconnect(edit tx, id))
 }
 
 pub fn handle_connection(edit connection: listener.Connection) {
@@ -31,16 +33,22 @@ pub fn handle_connection(edit connection: listener.Connection) {
   var unknown_lines = 0
   while next_line(edit connection, session.id) is some(line) {
     if line.trim().is_empty() { continue }
-    if command.parse(line) is some(request) {
-      unknown_lines = 0
-      shared_state.change(Shared, (state, tx) => state.run(edit tx, session.id, request))
-    } else {
+    request = command.parse(line) catch mistake {
       unknown_lines += 1
       if unknown_lines == max_unknown_lines {
         return connection.send("That's too many lines that aren't commands. Goodbye.\n")
       }
 
-      connection.send("Sorry, that isn't a command. Type help for the list.\n")
+      connection.send("{view.sorry(view.mistake(mistake))}\n")
+      continue
+    }
+
+    unknown_lines = 0
+    shared_state.change(
+      Shared,
+      (state, tx) => state.run(edit tx, session.id, request),
+    ) catch refused {
+      connection.send("{view.sorry(refused.reason)}\n")
     }
   }
 }
