@@ -1,5 +1,6 @@
 // Shared by the tests of several modules.
 import ./cards { Card, Deck }
+import ./sitting { Player, Sitting }
 
 // Stands for an eraser in `stacked_deck`.
 pub const eraser = 0
@@ -18,4 +19,16 @@ pub fn stacked_deck(first: [Int]) -> Deck {
 // The first seat gets 30, 40, 50, 60 and 70. The second gets 25, 35, 45, 55, 65 and two erasers.
 pub fn sample_deck() -> Deck {
   stacked_deck([30, 40, 50, 60, 70, eraser, eraser, 25, 35, 45, 55, 65])
+}
+
+// Ann and Bob are dealt the sample deck, and play these cards in turn.
+pub fn sitting_after(played: [Int]) -> Sitting {
+  players = ["ann", "bob"].map(name => Player { name, is_bot: false })
+  var sample = sitting.deal(players, sample_deck()).0
+  for height in played {
+    seat = sample.game.turn() else panic("the game is over")
+    _ = sample.make_move(seat, :play(height)) catch _ { panic("that card isn't held") }
+  }
+
+  sample
 }

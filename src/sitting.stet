@@ -1,0 +1,65 @@
+// One game together with the people and bots who sit at it.
+import ./bot
+import ./cards { Deck }
+import ./game { Game, Move }
+import ./house { Chain, Seat }
+
+pub data Player { name: Text, is_bot: Bool }
+
+// Everyone in the room is told of these, so none of them holds a card that's still secret.
+pub type Event =
+  | dealt
+  | handed_over(Seat)
+  | played(Chain)
+  | erased(seat: Seat, chain: Chain)
+  | round_ended(round: Int, top_marks: List<Size>)
+
+// Bots move as soon as they can, so between calls it's a person's turn, or the game is over.
+pub type Sitting { pub readonly players: List<Player>, pub readonly game: Game }
+  claim @players.size == @game.players
+
+pub fn deal(take players: List<Player>, take deck: Deck) -> (Sitting, List<Event>) {
+  require game.min_players <= players.size <= game.max_players
+
+  var sitting = Sitting { game: Game(players.size, deck), players }
+  events = [Event.dealt] + sitting.move_bots()
+  (sitting, events)
+}
+
+// The seat of the person who has this name.
+pub fn Sitting.seat_of(self, name: Str) -> Seat? {
+  @players.find_where(player => player.name == name and not player.is_bot)
+}
+
+pub fn Sitting.make_move(edit self, seat: Seat, move: Move) -> List<Event> {
+  events = @apply(seat, move)
+  events + @move_bots()
+}
+
+// Gives a seat to a bot for the rest of the game.
+pub fn Sitting.hand_over(edit self, seat: Seat) -> List<Event> {
+  @players[seat].is_bot = true
+  if @game.is_over() { return [] }
+  [Event.handed_over(seat)] + @move_bots()
+}
+
+fn Sitting.move_bots(edit self) -> List<Event> {
+  claim if @game.turn() is some(seat) { not @players[seat].is_bot }
+
+  var events = List<Event>()
+  while @game.turn() is some(seat) and @players[seat].is_bot {
+    move = bot.choose(@game.house, seat, @game.hand(seat))
+    events.append(@apply(seat, move) catch _ { panic("a bot only chooses moves that are allowed") })
+  }
+
+  events
+}
+
+fn Sitting.apply(edit self, seat: Seat, move: Move) -> List<Event> {
+  chain = @game.make_move(seat, move)
+  if move is :erase(_) { return [:erased(seat, chain)] }
+  if not @game.is_between_rounds() { return [:played(chain)] }
+
+  top_marks = @game.seats().map(owner => @game.house.top_marks(owner))
+  [:played(chain), :round_ended(@game.rounds_played(), top_marks)]
+}

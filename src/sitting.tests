@@ -1,0 +1,25 @@
+import ./helpers { sample_deck, sitting_after }
+
+test "the end of a round is an event" {
+  var sitting = sitting_after([50])
+  events = sitting.make_move(1, :play(55))
+  expect events is [:played(_), _]
+  expect events[1] == :round_ended(1, [0, 1])
+}
+
+test "bots move until it's a person's turn" {
+  players = [Player { name: "bot", is_bot: true }, Player { name: "ann", is_bot: false }]
+  (sitting, events) = deal(players, sample_deck())
+  expect events is [:dealt, :played(_)]
+  expect sitting.game.turn() == 1
+}
+
+test "a bot takes over a seat, and moves at once if it's that seat's turn" {
+  var sitting = sitting_after([])
+  expect sitting.hand_over(0) is [:handed_over(0), :played(_)]
+  expect sitting.seat_of("ann") is none
+  expect sitting.game.turn() == sitting.seat_of("bob")
+
+  _ = sitting.hand_over(1)
+  expect sitting.game.is_over()
+}
