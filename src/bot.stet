@@ -14,8 +14,7 @@ pub fn choose(doorframes: House, seat: Seat, hand: Hand) -> Move {
   var best = Move.play(height), best_worth = worth
   if hand.erasers == 0 { return best }
 
-  for end in 0..doorframes.frames.size {
-    if not doorframes.can_erase(end) { continue }
+  for end in doorframes.erasable_frames() {
     new_worth = worth_after_erasing(doorframes, end, seat, hand.numbers)
     if new_worth > best_worth {
       best = :erase(end)

@@ -85,6 +85,10 @@ pub fn House.can_erase(self, at: Size) -> Bool {
   at < @frames.size and (at + 1 == @frames.size or @frames[at + 1].size < @frames[at].size)
 }
 
+pub fn House.erasable_frames(self) -> List<Size> {
+  List.filled_by(@frames.size, at => Size(at)).filter(at => @can_erase(at))
+}
+
 // Returns the chain that would have left the top mark on frame `end`.
 fn House.chain_to(self, end: Size) -> Chain {
   require @can_erase(end)

@@ -61,7 +61,7 @@ test "a house agrees with a plain model" (plays: List<Play>) {
 test "an eraser can start on any frame that's fuller than the next" {
   var house = house_after([30, 50, 70, 40, 60, 35, 55])
   expect house.sketch() == "30 35 55 / 40 60 / 50 70"
-  expect [0, 1, 2, 3].filter(at => house.can_erase(at)) == [0, 2]
+  expect house.erasable_frames() == [0, 2]
   expect heights(house.erase(0)) == "55"
   expect house.sketch() == "30 35 / 40 60 / 50 70"
   expect heights(house.erase(2)) == "35 60 70"

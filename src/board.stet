@@ -1,0 +1,79 @@
+// Draws a game, and tells what happens in it. A mark is written as its height and the first letter
+// of its owner's color, as in 42r.
+import ./cards { Hand }
+import ./game
+import ./house { Chain, House, Mark, Seat }
+import ./sitting { Event, Sitting }
+
+// In the order of the seats.
+table Color | letter: Str {
+  red       | "r"
+  blue      | "b"
+  green     | "g"
+  yellow    | "y"
+}
+
+fn label(mark: Mark) -> Text { "{mark.height}{Color.all[mark.owner].letter}" }
+
+fn name_of(shown: Sitting, seat: Seat) -> Text { shown.players[seat].name }
+
+fn name_and_color(shown: Sitting, seat: Seat) -> Text {
+  "{name_of(shown, seat)} ({Color.all[seat].name})"
+}
+
+// ## The state of the game
+
+// Draws the game for the player in one seat, or with none for someone who's only watching.
+pub fn draw(shown: Sitting, viewer: Seat?) -> Text {
+  claim before game.Game.hand(_, seat) { viewer == seat }
+
+  scores = shown.game.seats().map(seat => "{name_and_color(shown, seat)} {shown.game.scores[seat]}")
+  var lines: List<Text> = ["", draw_frames(shown.game.house), "", "Scores: {scores.join(", ")}."]
+  turn = shown.game.turn() else return (lines + [outcome(shown)]).join("\n")
+
+  if viewer is some(seat) { lines.push(describe_hand(shown.game.hand(seat))) }
+  round = "Round {shown.game.rounds_played() + 1} of {shown.game.rounds()}"
+  if viewer == turn {
+    lines.push("{round}. Your turn: {choices(shown.game.house, shown.game.hand(turn))}.")
+  } else {
+    lines.push("{round}. Waiting for {name_of(shown, turn)}.")
+  }
+
+  lines.join("\n")
+}
+
+// Each frame is an upright with its marks beside it. One bare frame shows where the house goes on.
+fn draw_frames(doorframes: House) -> Text {
+  var frames = doorframes.frames, lines = List<Text>()
+  frames.push([])
+  for place in reverse 0..frames[0].size + 1 {
+    cells = frames.map(frame => if frame.get(place) is some(mark) {
+      "|-{label(mark)} "
+    } else {
+      "|     "
+    })
+
+    lines.push(cells.join(""))
+  }
+
+  lines.push("+=====".repeat(frames.size))
+  lines.push(List.filled_by(frames.size, at => "{at + 1}".pad_end(6)).join(""))
+  lines.map(line => "  {line.trim_end()}").join("\n")
+}
+
+fn describe_hand(hand: Hand) -> Text {
+  numbers = hand.numbers.sorted().map(height => "{height}").join(" ")
+  "Your hand: {numbers}{" eraser".repeat(hand.erasers)}"
+}
+
+fn choices(doorframes: House, hand: Hand) -> Text {
+  frames = doorframes.erasable_frames().map(at => "{at + 1}")
+  if hand.erasers == 0 or frames.is_empty() { return "play CARD" }
+  "play CARD, or first erase FRAME ({frames.join(", ")})"
+}
+
+fn outcome(shown: Sitting) -> Text {
+  winners = shown.game.leaders().map(seat => name_of(shown, seat))
+  verb = if winners.size == 1 { "wins" } else { "share the win" }
+  "Game over: {winners.join(" and ")} {verb}! Type start to play again."
+}
