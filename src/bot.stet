@@ -15,7 +15,7 @@ pub fn choose(doorframes: House, seat: Seat, hand: Hand) -> Move {
   if hand.erasers == 0 { return best }
 
   for end in doorframes.erasable_frames() {
-    new_worth = worth_after_erasing(doorframes, end, seat, hand.numbers)
+    new_worth = worth_after_erasing(copy doorframes, end, seat, copy hand.numbers)
     if new_worth > best_worth {
       best = :erase(end)
       best_worth = new_worth
@@ -38,7 +38,7 @@ fn worth_after_erasing(
 
 // Returns the card and what it's worth.
 fn best_card(doorframes: House, seat: Seat, numbers: [Height]) -> (Height, Int) {
-  choices = numbers.map(height => (height, worth_of(doorframes, Mark { height, owner: seat })))
+  choices = numbers.map(height => (height, worth_of(copy doorframes, Mark { height, owner: seat })))
   choices.max_by(((_, worth)) => worth) else panic("a hand always has a number")
 }
 
