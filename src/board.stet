@@ -77,3 +77,53 @@ fn outcome(shown: Sitting) -> Text {
   verb = if winners.size == 1 { "wins" } else { "share the win" }
   "Game over: {winners.join(" and ")} {verb}! Type start to play again."
 }
+
+// ## What happens
+
+pub fn narrate(shown: Sitting, event: Event) -> Text {
+  claim game.Game.hand never called
+
+  match event {
+    :dealt => {
+      players = shown.game.seats().map(seat => name_and_color(shown, seat))
+      "A new game begins: {players.join(", ")}."
+    }
+    :handed_over(seat) => "A bot will finish the game for {name_of(shown, seat)}."
+    :played(chain) => trace_play(shown, chain)
+    :erased(seat, chain) => trace_erase(shown, seat, chain)
+    :round_ended(round, top_marks) => {
+      points = shown.game.seats().map(seat => "{name_of(shown, seat)} +{top_marks[seat]}")
+      "Round {round} ends. Top marks: {points.join(", ")}."
+    }
+  }
+}
+
+fn trace_play(shown: Sitting, chain: Chain) -> Text {
+  name = name_of(shown, chain[0].owner)
+  var text = "{name} plays {chain[0].height} and scores {chain.size}."
+  for at, mark in chain {
+    action = if chain.get(at + 1) is some(bumped) {
+      "bumps {label(bumped)}"
+    } else {
+      "lands on top"
+    }
+
+    text.add("\n  frame {at + 1}: {label(mark)} {action}")
+  }
+
+  text
+}
+
+fn trace_erase(shown: Sitting, seat: Seat, chain: Chain) -> Text {
+  var text = "{name_of(shown, seat)} plays an eraser."
+  for at, mark in reverse chain {
+    action = match chain.get(at + 1) {
+      some(returning) => "{label(returning)} comes back and bumps {label(mark)}"
+      none => "{label(mark)} comes off the top"
+    }
+
+    text.add("\n  frame {at + 1}: {action}")
+  }
+
+  "{text}\n  {chain[0].height} returns to {name_of(shown, chain[0].owner)}'s hand"
+}

@@ -26,3 +26,32 @@ test "the others see whose turn it is, but not that hand" {
 expect draw(sitting_after([]), 0).ends_with("Round 1 of 12. Your turn: play CARD.")
 expect outcome(sitting_after([50])).starts_with("Game over: ann wins!")
 expect outcome(sitting_after([])).starts_with("Game over: ann and bob share the win!")
+
+fn narrate_move(edit shown: Sitting, seat: Seat, move: game.Move) -> Text {
+  events = shown.make_move(seat, move)
+  events.map(event => narrate(shown, event)).join("\n")
+}
+
+test "every bump is traced, forward and backward" {
+  var shown = sitting_after([50, 45, 55])
+  expect narrate_move(edit shown, 0, :play(30)) == """
+    ann plays 30 and scores 3.
+      frame 1: 30r bumps 45b
+      frame 2: 45b bumps 50r
+      frame 3: 50r lands on top
+    Round 2 ends. Top marks: ann +1, bob +2.
+    """
+
+  expect narrate_move(edit shown, 0, :play(70)) == """
+    ann plays 70 and scores 1.
+      frame 1: 70r lands on top
+    """
+
+  expect narrate_move(edit shown, 1, :erase(2)) == """
+    bob plays an eraser.
+      frame 3: 50r comes off the top
+      frame 2: 50r comes back and bumps 45b
+      frame 1: 45b comes back and bumps 30r
+      30 returns to ann's hand
+    """
+}
