@@ -1,4 +1,5 @@
 // What a client can type.
+import ./game { Move }
 
 pub const max_name_size = 16
 
@@ -6,15 +7,27 @@ pub const max_name_size = 16
 pub type Name = Text
   where 1 <= it.size <= max_name_size and it.bytes.all(byte => byte is 'a'..='z' | '0'..='9')
 
-pub type Command = rooms | join(room: Name, name: Name) | leave | help | quit
+pub type Command =
+  | rooms
+  | join(room: Name, name: Name)
+  | leave
+  | start(bots: Size?)
+  | move(Move)
+  | look
+  | help
+  | quit
 
-pub type Mistake = unknown_command | bad_name
+pub type Mistake = unknown_command | bad_name | bad_number
 
 pub const help = """
   Commands:
     rooms           list the rooms that have space
     join ROOM NAME  enter a room, which is made if it's new
     leave           leave the room
+    start [BOTS]    deal a game to everyone in the room, and that many bots
+    play CARD       play a numbered card (the number alone will do)
+    erase [FRAME]   play an eraser on that frame, or where the last chain ended
+    look            show the game again
     help            show this list
     quit            hang up
   """
@@ -26,6 +39,13 @@ pub fn parse(line: [u8]) -> Command fails Mistake {
     ["rooms"] => :rooms
     ["join", room, name] => :join(parse_name(room), parse_name(name))
     ["leave"] => :leave
+    ["start"] => :start(none)
+    ["start", bots] => :start(parse_number(bots))
+    ["play", card] => :move(:play(parse_number(card)))
+    [card] if card[0].is_digit() => :move(:play(parse_number(card)))
+    ["erase"] => :move(:erase(none))
+    ["erase", frame] => :move(:erase(parse_frame(frame)))
+    ["look"] => :look
     ["help"] => :help
     ["quit"] => :quit
     else => fail Mistake.unknown_command
@@ -33,3 +53,11 @@ pub fn parse(line: [u8]) -> Command fails Mistake {
 }
 
 fn parse_name(word: Str) -> Name { Name.of(word) else fail Mistake.bad_name }
+
+fn parse_number(word: Str) -> Size {
+  number = word.parse_digits(10) else fail Mistake.bad_number
+  Size.of(number) else fail Mistake.bad_number
+}
+
+// Players count frames from 1.
+fn parse_frame(word: Str) -> Size { Size.of(parse_number(word) - 1) else fail Mistake.bad_number }

@@ -10,3 +10,18 @@ test "a name is short, and only letters and digits" {
 test "a command has to have just its own arguments" {
   expect parse(each("", "join den", "join den ann bob", "quit now")) fails :unknown_command
 }
+
+expect parse("play 42") == :move(:play(42))
+expect parse("42") == :move(:play(42))
+expect parse("erase 1") == :move(:erase(0))
+expect parse("erase 0") fails :bad_number
+expect parse("start 0") == :start(0)
+
+test "a number is plain digits, and not huge" {
+  number = each("-1", "+1", "1.5", "ten", "9223372036854775807", "9".repeat(30))
+  expect parse("{each("play", "erase", "start")} {number}") fails :bad_number
+}
+
+test "no line makes the parser panic" (line: List<u8>) {
+  _ = parse(line) catch _ {}
+}

@@ -2,7 +2,9 @@
 // so one that's refused or panics leaves the state as it was.
 import shared_state { SharedState, Table, Tx, Visitor }
 import tasks
+import ./cards
 import ./command { Command, Name }
+import ./game
 import ./outbox { Outbox }
 import ./room { ClientId, Event, Member, Room }
 import ./view
@@ -70,6 +72,7 @@ pub fn Lobby.run(edit self, edit tx: Tx, id: ClientId, request: Command) fails R
       Refusal(:not_in_room) => "you aren't in a room. Type join ROOM NAME"
       Refusal(:already_in_room) => "you're already in a room. Type leave first"
       room.Refusal(why) => view.room_refusal(why)
+      game.Refusal(why) => view.game_refusal(why)
     }
 
     fail Refused { reason }
@@ -84,6 +87,18 @@ fn Lobby.carry_out(edit self, edit tx: Tx, id: ClientId, request: Command) {
       @leave(edit tx, id, @room_of(id))
       @tell(edit tx, id, "You leave the room.")
     }
+    :start(bots) => {
+      room_name = @room_of(id)
+      deck = cards.shuffled_deck(Random.below(Int.max_value()))
+      events = @rooms.at_to_edit(room_name).start(bots, deck)
+      @announce(edit tx, room_name, events)
+    }
+    :move(move) => {
+      room_name = @room_of(id)
+      events = @rooms.at_to_edit(room_name).make_move(id, move)
+      @announce(edit tx, room_name, events)
+    }
+    :look => @show_room(edit tx, id, @room_of(id))
     :help => @tell(edit tx, id, command.help)
     :quit => @clients.at_to_edit(id).outbox.close("Goodbye.")
   }
@@ -107,7 +122,7 @@ fn Lobby.join(edit self, edit tx: Tx, member: Member, room_name: Name) {
   events = @rooms.get_or_insert(room_name, Room()).join(member)
   @clients.at_to_edit(member.client).room = room_name
   @announce(edit tx, room_name, events)
-  @tell(edit tx, member.client, view.summary(room_name, @rooms.at(room_name)))
+  @show_room(edit tx, member.client, room_name)
 }
 
 fn Lobby.leave(edit self, edit tx: Tx, id: ClientId, room_name: Name) {
@@ -117,10 +132,15 @@ fn Lobby.leave(edit self, edit tx: Tx, id: ClientId, room_name: Name) {
   if @rooms.at(room_name).members.is_empty() { @rooms.remove(room_name) }
 }
 
+fn Lobby.show_room(edit self, edit tx: Tx, id: ClientId, room_name: Name) {
+  here = @rooms.at(room_name)
+  @tell(edit tx, id, "{view.summary(room_name, here)}\n{view.scene(here, here.name_of(id))}")
+}
+
 // Tells everyone in a room what has just happened there.
 fn Lobby.announce(edit self, edit tx: Tx, room_name: Name, events: [Event]) {
   here = copy @rooms.at(room_name)
   for member in here.members {
-    for event in events { @tell(edit tx, member.client, view.narrate(event)) }
+    @tell(edit tx, member.client, view.news(here, member.name, events))
   }
 }

@@ -107,3 +107,71 @@ test "of six who join at once, four get in" with scenarios {
     expect send("ann", "rooms\n").ends_with("No room has space. Type join ROOM NAME to make one.\n")
   })
 }
+
+// ## Games
+
+// The numbers in the last hand that some output shows.
+fn hand_in(output: Str) -> List<Int> {
+  line = output.lines().last_where(line => line.starts_with("Your hand:")) else return []
+  line.words().filter_map(word => word.to_int())
+}
+
+// Starts a game in which it's ann's turn, and then bob's. Returns their hands.
+fn start_game() -> (List<Int>, List<Int>) {
+  gather("den", ["ann", "bob"])
+  (hand_in(send("ann", "start\n")), hand_in(receive("bob")))
+}
+
+test "a play is traced for the whole room, and for nobody else" with scenarios {
+  with_server(() => {
+    (anns, bobs) = start_game()
+    gather("den", ["cy"])
+    gather("attic", ["di"])
+    expect anns.size == 5 and bobs.size == 5 and not anns.any(card => bobs.has(card))
+    expect send("bob", "play {bobs[0]}\n").ends_with("Sorry, it isn't your turn.\n")
+    expect send("ann", "play {bobs[0]}\n").ends_with("Sorry, you don't hold that card.\n")
+
+    traced = "ann plays {anns[0]} and scores 1.\n  frame 1: {anns[0]}r lands on top\n"
+    expect send("ann", "play {anns[0]}\n").starts_with(traced)
+    (for_bob, for_cy) = (receive("bob"), receive("cy"))
+    expect for_bob.starts_with(traced) and hand_in(for_bob) == bobs
+    expect for_cy.starts_with(traced) and hand_in(for_cy).is_empty()
+    expect receive("di") == ""
+  })
+}
+
+test "one player finishes a game against bots, and starts another" with scenarios {
+  with_server(() => {
+    var output = send("ann", "join den ann\nstart 3\n")
+    for round in 1..=8 {
+      expect output.contains("Round {round} of 8. Your turn")
+      output = send("ann", "{hand_in(output)[0]}\n")
+    }
+
+    expect output.contains("Game over: ")
+    expect send("ann", "look\n").contains("Game over: ")
+    expect send("ann", "start\n").starts_with("A new game begins: ann (red), gran-bot (blue).\n")
+  })
+}
+
+test "when everyone types start at once, one game is dealt" with scenarios {
+  with_server(() => {
+    names = ["ann", "bob", "cy"]
+    gather("den", names)
+    replies = simulate(only: [], () => tasks.map(names, name => send(name, "start\n")))
+    expect replies.all(reply => reply.count("A new game begins") == 1)
+    expect replies.count(reply => reply.contains("Sorry, a game is already on.")) == 2
+  })
+}
+
+test "a game goes on when the player to move hangs up" with scenarios {
+  with_server(() => {
+    _ = start_game()
+    close("ann")
+    output = receive("bob")
+    expect output.starts_with(
+      "ann leaves the room.\nA bot will finish the game for ann.\nann plays "
+    )
+    expect output.contains("Your turn")
+  })
+}

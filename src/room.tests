@@ -1,3 +1,5 @@
+import ./helpers { sample_deck }
+
 // The members' client ids count up from 0.
 fn room_of(names: [Name]) -> Room {
   var room = Room()
@@ -12,4 +14,24 @@ test "a room takes four players, with different names" {
   expect room.leave(1) == [:left("bob")]
   expect room.join(Member { client: 4, name: "ann" }) fails :name_taken
   expect room.join(Member { client: 4, name: "bob" }) == [:joined("bob")]
+}
+
+test "a game needs two to four players, and someone who's alone gets a bot" {
+  var room = room_of(["ann"])
+  expect room.start(each(0, 4, 1 << 56), sample_deck()) fails :wrong_player_count
+  _ = room.start(none, sample_deck())
+  expect room.latest?.players.size == 2
+  expect room.start(none, sample_deck()) fails :game_in_progress
+}
+
+test "a latecomer can't move, or take the name of a player who left" {
+  var room = room_of(["ann", "bob"])
+  expect room.make_move(0, :play(30)) fails :not_playing
+  _ = room.start(none, sample_deck())
+  expect room.leave(1) == [:left("bob"), :in_game(:handed_over(1))]
+  expect room.join(Member { client: 2, name: "bob" }) fails :name_taken
+
+  _ = room.join(Member { client: 2, name: "cy" })
+  expect room.make_move(2, :play(30)) fails :not_playing
+  expect room.leave(2) == [:left("cy")]
 }
