@@ -88,6 +88,7 @@ pub fn narrate(shown: Sitting, event: Event) -> Text {
       players = shown.game.seats().map(seat => name_and_color(shown, seat))
       "A new game begins: {players.join(", ")}."
     }
+    :out_of_time(seat) => "{name_of(shown, seat)} is out of time, so a bot takes the turn."
     :handed_over(seat) => "A bot will finish the game for {name_of(shown, seat)}."
     :played(chain) => trace_play(shown, chain)
     :erased(seat, chain) => trace_erase(shown, seat, chain)

@@ -137,10 +137,37 @@ fn Lobby.show_room(edit self, edit tx: Tx, id: ClientId, room_name: Name) {
   @tell(edit tx, id, "{view.summary(room_name, here)}\n{view.scene(here, here.name_of(id))}")
 }
 
-// Tells everyone in a room what has just happened there.
+// Tells everyone in a room what has just happened there. A new turn's time starts now.
 fn Lobby.announce(edit self, edit tx: Tx, room_name: Name, events: [Event]) {
+  @rooms.at_to_edit(room_name).keep_time(events, Clock.monotonic())
   here = copy @rooms.at(room_name)
   for member in here.members {
     @tell(edit tx, member.client, view.news(here, member.name, events))
   }
+}
+
+// ## Slow players
+
+// Runs until it's canceled.
+pub fn hurry_slow_players() {
+  while tasks.sleep(1s) is :woke {
+    now = Clock.monotonic()
+    overdue =
+      shared_state.read(Shared, state => state.rooms.keys_where((_, each) => each.is_overdue(now)))
+    for room_name in overdue {
+      // Isolated, so that a bug in one game can't end the server.
+      tasks.isolated(
+        () => shared_state.change(Shared, (state, tx) => state.hurry(edit tx, room_name, now))
+      ) catch why {
+        Log.line("couldn't play an overdue turn: {why}")
+      }
+    }
+  }
+}
+
+fn Lobby.hurry(edit self, edit tx: Tx, room_name: Name, now: MonotonicTime) {
+  // The player may have moved or left since the room was found to be overdue.
+  edit slow = @rooms.get_to_edit(room_name) else return
+  events = slow.hurry(now)
+  if not events.is_empty() { @announce(edit tx, room_name, events) }
 }

@@ -175,3 +175,30 @@ test "a game goes on when the player to move hangs up" with scenarios {
     expect output.contains("Your turn")
   })
 }
+
+// ## The clock
+
+test "a bot plays a turn after 90 seconds, whatever else is typed meanwhile" with scenarios {
+  with_server(() => {
+    (anns, _) = start_game()
+    wait(60s)
+    _ = send("ann", "{anns[0]}\n")
+    wait(85s)
+    _ = send("bob", "look\nplay 1\n")
+    _ = send("cy", "join den cy\n")
+    expect receive("ann") == "cy joins the room.\n"
+
+    wait(6s)
+    output = receive("ann")
+    expect output.starts_with("bob is out of time, so a bot takes the turn.\nbob plays ")
+    expect output.ends_with("Round 2 of 12. Waiting for bob.\n")
+  })
+}
+
+test "a game ends even if everyone goes silent" with scenarios {
+  with_server(() => {
+    _ = start_game()
+    wait(7m)
+    expect receive("ann").contains("Game over: ")
+  })
+}

@@ -5,6 +5,8 @@ import ./command { Name }
 import ./game { Move }
 import ./sitting { Player, Sitting }
 
+pub const turn_time: Duration = 90s
+
 // A person's name can't have a hyphen, so these are never taken.
 const bot_names: List<Text> = ["gran-bot", "uncle-bot", "baby-bot"]
 
@@ -19,6 +21,7 @@ pub type Refusal = room_full | name_taken | game_in_progress | wrong_player_coun
 pub type Room {
   pub readonly members: List<Member> = [],
   pub readonly latest: Sitting? = none,  // A game that's over stays here until the next is dealt.
+  turn_began: MonotonicTime? = none,
 }
   claim @members.size <= game.max_players
 
@@ -89,3 +92,20 @@ pub fn Room.make_move(edit self, client: ClientId, move: Move) -> List<Event> {
 }
 
 fn in_game(events: [sitting.Event]) -> List<Event> { events.map(event => Event.in_game(event)) }
+
+// ## The clock
+
+// Call this with the events of each change. Only a new turn restarts the clock, so nobody can gain
+// time by erasing, or by having others come and go.
+pub fn Room.keep_time(edit self, events: [Event], now: MonotonicTime) {
+  if events.any(event => event is :in_game(:dealt | :played(_))) { @turn_began = now }
+}
+
+pub fn Room.is_overdue(self, now: MonotonicTime) -> Bool {
+  @is_playing() and @turn_began is some(began) and now - began >= turn_time
+}
+
+// Returns no events unless the turn is overdue.
+pub fn Room.hurry(edit self, now: MonotonicTime) -> List<Event> {
+  if @is_overdue(now) and edit @latest is some(current) { in_game(current.time_out()) } else { [] }
+}

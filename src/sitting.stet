@@ -4,11 +4,12 @@ import ./cards { Deck }
 import ./game { Game, Move }
 import ./house { Chain, Seat }
 
-pub data Player { name: Text, is_bot: Bool }
+pub data Player { name: Text, is_bot: Bool, missed_last_turn: Bool = false }
 
 // Everyone in the room is told of these, so none of them holds a card that's still secret.
 pub type Event =
   | dealt
+  | out_of_time(Seat)
   | handed_over(Seat)
   | played(Chain)
   | erased(seat: Seat, chain: Chain)
@@ -33,6 +34,19 @@ pub fn Sitting.seat_of(self, name: Str) -> Seat? {
 
 pub fn Sitting.make_move(edit self, seat: Seat, move: Move) -> List<Event> {
   events = @apply(seat, move)
+  @players[seat].missed_last_turn = false
+  events + @move_bots()
+}
+
+// A bot plays the turn for someone who has run out of time. If they missed their last turn too, it
+// keeps the seat.
+pub fn Sitting.time_out(edit self) -> List<Event> {
+  seat = @game.turn() else panic("a game that's over has no clock")
+  var events: List<Event> = [:out_of_time(seat)]
+  if @players[seat].missed_last_turn { return events + @hand_over(seat) }
+
+  @players[seat].missed_last_turn = true
+  events.append(@take_turn_by_bot(seat))
   events + @move_bots()
 }
 
@@ -48,11 +62,19 @@ fn Sitting.move_bots(edit self) -> List<Event> {
 
   var events = List<Event>()
   while @game.turn() is some(seat) and @players[seat].is_bot {
-    move = bot.choose(@game.house, seat, @game.hand(seat))
-    events.append(@apply(seat, move) catch _ { panic("a bot only chooses moves that are allowed") })
+    events.append(@take_turn_by_bot(seat))
   }
 
   events
+}
+
+fn Sitting.take_turn_by_bot(edit self, seat: Seat) -> List<Event> {
+  var events = List<Event>()
+  loop {
+    move = bot.choose(@game.house, seat, @game.hand(seat))
+    events.append(@apply(seat, move) catch _ { panic("a bot only chooses moves that are allowed") })
+    if move is :play(_) { return events }
+  }
 }
 
 fn Sitting.apply(edit self, seat: Seat, move: Move) -> List<Event> {

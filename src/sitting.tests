@@ -23,3 +23,18 @@ test "a bot takes over a seat, and moves at once if it's that seat's turn" {
   _ = sitting.hand_over(1)
   expect sitting.game.is_over()
 }
+
+test "a seat is lost only by missing two turns in a row" {
+  var sitting = sitting_after([50])
+  expect sitting.time_out()[0] == :out_of_time(1)
+
+  // Bob leads the second round, and the bot has played only the turn that he missed.
+  expect sitting.game.turns_taken == 2
+  for seat in [1, 0, 0] {
+    _ = sitting.make_move(seat, :play(sitting.game.hand(seat).numbers[0]))
+  }
+
+  expect not sitting.time_out().has(:handed_over(1))
+  expect sitting.time_out().has(:handed_over(1))
+  expect sitting.game.turn() == 0
+}
