@@ -6,14 +6,24 @@ import ./house { Chain, House, Mark, Seat }
 import ./sitting { Event, Sitting }
 
 // In the order of the seats.
-table Color | letter: Str {
-  red       | "r"
-  blue      | "b"
-  green     | "g"
-  yellow    | "y"
+table Color | letter: Str | ansi_code: Int {
+  red       | "r"         | 91
+  blue      | "b"         | 94
+  green     | "g"         | 32
+  yellow    | "y"         | 33
 }
 
-fn label(mark: Mark) -> Text { "{mark.height}{Color.all[mark.owner].letter}" }
+// Whether a client has asked for its marks in a terminal's colors.
+pub type Ink = plain | colored
+
+fn Ink.label(self, mark: Mark) -> Text {
+  color = Color.all[mark.owner]
+  text = "{mark.height}{color.letter}"
+  match self {
+    :plain => text
+    :colored => "\u{1b}[{color.ansi_code}m{text}\u{1b}[0m"
+  }
+}
 
 fn name_of(shown: Sitting, seat: Seat) -> Text { shown.players[seat].name }
 
@@ -24,11 +34,16 @@ fn name_and_color(shown: Sitting, seat: Seat) -> Text {
 // ## The state of the game
 
 // Draws the game for the player in one seat, or with none for someone who's only watching.
-pub fn draw(shown: Sitting, viewer: Seat?) -> Text {
+pub fn draw(shown: Sitting, viewer: Seat?, ink: Ink) -> Text {
   claim before game.Game.hand(_, seat) { viewer == seat }
 
   scores = shown.game.seats().map(seat => "{name_and_color(shown, seat)} {shown.game.scores[seat]}")
-  var lines: List<Text> = ["", draw_frames(shown.game.house), "", "Scores: {scores.join(", ")}."]
+  var lines: List<Text> = [
+    "",
+    draw_frames(shown.game.house, ink),
+    "",
+    "Scores: {scores.join(", ")}.",
+  ]
   turn = shown.game.turn() else return (lines + [outcome(shown)]).join("\n")
 
   if viewer is some(seat) { lines.push(describe_hand(shown.game.hand(seat))) }
@@ -43,12 +58,12 @@ pub fn draw(shown: Sitting, viewer: Seat?) -> Text {
 }
 
 // Each frame is an upright with its marks beside it. One bare frame shows where the house goes on.
-fn draw_frames(doorframes: House) -> Text {
+fn draw_frames(doorframes: House, ink: Ink) -> Text {
   var frames = doorframes.frames, lines = List<Text>()
   frames.push([])
   for place in reverse 0..frames[0].size + 1 {
     cells = frames.map(frame => if frame.get(place) is some(mark) {
-      "|-{label(mark)} "
+      "|-{ink.label(mark)} "
     } else {
       "|     "
     })
@@ -80,7 +95,7 @@ fn outcome(shown: Sitting) -> Text {
 
 // ## What happens
 
-pub fn narrate(shown: Sitting, event: Event) -> Text {
+pub fn narrate(shown: Sitting, event: Event, ink: Ink) -> Text {
   claim game.Game.hand never called
 
   match event {
@@ -90,8 +105,8 @@ pub fn narrate(shown: Sitting, event: Event) -> Text {
     }
     :out_of_time(seat) => "{name_of(shown, seat)} is out of time, so a bot takes the turn."
     :handed_over(seat) => "A bot will finish the game for {name_of(shown, seat)}."
-    :played(chain) => trace_play(shown, chain)
-    :erased(seat, chain) => trace_erase(shown, seat, chain)
+    :played(chain) => trace_play(shown, chain, ink)
+    :erased(seat, chain) => trace_erase(shown, seat, chain, ink)
     :round_ended(round, top_marks) => {
       points = shown.game.seats().map(seat => "{name_of(shown, seat)} +{top_marks[seat]}")
       "Round {round} ends. Top marks: {points.join(", ")}."
@@ -99,28 +114,28 @@ pub fn narrate(shown: Sitting, event: Event) -> Text {
   }
 }
 
-fn trace_play(shown: Sitting, chain: Chain) -> Text {
+fn trace_play(shown: Sitting, chain: Chain, ink: Ink) -> Text {
   name = name_of(shown, chain[0].owner)
   var text = "{name} plays {chain[0].height} and scores {chain.size}."
   for at, mark in chain {
     action = if chain.get(at + 1) is some(bumped) {
-      "bumps {label(bumped)}"
+      "bumps {ink.label(bumped)}"
     } else {
       "lands on top"
     }
 
-    text.add("\n  frame {at + 1}: {label(mark)} {action}")
+    text.add("\n  frame {at + 1}: {ink.label(mark)} {action}")
   }
 
   text
 }
 
-fn trace_erase(shown: Sitting, seat: Seat, chain: Chain) -> Text {
+fn trace_erase(shown: Sitting, seat: Seat, chain: Chain, ink: Ink) -> Text {
   var text = "{name_of(shown, seat)} plays an eraser."
   for at, mark in reverse chain {
     action = match chain.get(at + 1) {
-      some(returning) => "{label(returning)} comes back and bumps {label(mark)}"
-      none => "{label(mark)} comes off the top"
+      some(returning) => "{ink.label(returning)} comes back and bumps {ink.label(mark)}"
+      none => "{ink.label(mark)} comes off the top"
     }
 
     text.add("\n  frame {at + 1}: {action}")

@@ -1,7 +1,7 @@
 import ./helpers { sitting_after }
 
 test "a player sees the doorframes, the scores and their own hand" {
-  expect draw(sitting_after([50, 45, 55, 30, 70]), 1) == """
+  expect draw(sitting_after([50, 45, 55, 30, 70]), 1, :plain) == """
 
       |     |     |     |
       |-70r |     |     |
@@ -19,17 +19,17 @@ test "a player sees the doorframes, the scores and their own hand" {
 test "the others see whose turn it is, but not that hand" {
   shown = sitting_after([50])
   waiting = "Round 1 of 12. Waiting for bob."
-  expect draw(shown, 0).ends_with("bob (blue) 0.\nYour hand: 30 40 60 70 80\n{waiting}")
-  expect draw(shown, none).ends_with("bob (blue) 0.\n{waiting}")
+  expect draw(shown, 0, :plain).ends_with("bob (blue) 0.\nYour hand: 30 40 60 70 80\n{waiting}")
+  expect draw(shown, none, :plain).ends_with("bob (blue) 0.\n{waiting}")
 }
 
-expect draw(sitting_after([]), 0).ends_with("Round 1 of 12. Your turn: play CARD.")
+expect draw(sitting_after([]), 0, :plain).ends_with("Round 1 of 12. Your turn: play CARD.")
 expect outcome(sitting_after([50])).starts_with("Game over: ann wins!")
 expect outcome(sitting_after([])).starts_with("Game over: ann and bob share the win!")
 
 fn narrate_move(edit shown: Sitting, seat: Seat, move: game.Move) -> Text {
   events = shown.make_move(seat, move)
-  events.map(event => narrate(shown, event)).join("\n")
+  events.map(event => narrate(shown, event, :plain)).join("\n")
 }
 
 test "every bump is traced, forward and backward" {

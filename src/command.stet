@@ -1,4 +1,5 @@
 // What a client can type.
+import ./board { Ink }
 import ./game { Move }
 
 pub const max_name_size = 16
@@ -14,6 +15,8 @@ pub type Command =
   | start(bots: Size?)
   | move(Move)
   | look
+  | color(Ink)
+  | rules
   | help
   | quit
 
@@ -28,6 +31,8 @@ pub const help = """
     play CARD       play a numbered card (the number alone will do)
     erase [FRAME]   play an eraser on that frame, or where the last chain ended
     look            show the game again
+    color on|off    show marks in color, if your terminal can
+    rules           explain the game
     help            show this list
     quit            hang up
   """
@@ -46,6 +51,9 @@ pub fn parse(line: [u8]) -> Command fails Mistake {
     ["erase"] => :move(:erase(none))
     ["erase", frame] => :move(:erase(parse_frame(frame)))
     ["look"] => :look
+    ["color", "on"] => :color(:colored)
+    ["color", "off"] => :color(:plain)
+    ["rules"] => :rules
     ["help"] => :help
     ["quit"] => :quit
     else => fail Mistake.unknown_command

@@ -2,6 +2,7 @@
 // so one that's refused or panics leaves the state as it was.
 import shared_state { SharedState, Table, Tx, Visitor }
 import tasks
+import ./board { Ink }
 import ./cards
 import ./command { Command, Name }
 import ./game
@@ -9,7 +10,10 @@ import ./outbox { Outbox }
 import ./room { ClientId, Event, Member, Room }
 import ./view
 
-const welcome = "Marks on the Doorframe. Type join ROOM NAME to play, or help for the commands."
+const welcome = """
+  Marks on the Doorframe
+  Type join ROOM NAME to play, rules to learn how, or help for the commands.
+  """
 const max_rooms_listed = 20
 
 // Derive a client's own Notify from this one, by its id.
@@ -21,7 +25,7 @@ type Refusal = not_in_room | already_in_room
 
 pub data Refused { reason: Text }
 
-data Client { outbox: Outbox = Outbox(), room: Name? = none }
+data Client { outbox: Outbox = Outbox(), room: Name? = none, ink: Ink = :plain }
 
 // A room lasts only while it has members, so the listener's limit on connections bounds both
 // tables.
@@ -99,6 +103,11 @@ fn Lobby.carry_out(edit self, edit tx: Tx, id: ClientId, request: Command) {
       @announce(edit tx, room_name, events)
     }
     :look => @show_room(edit tx, id, @room_of(id))
+    :color(ink) => {
+      @clients.at_to_edit(id).ink = ink
+      @tell(edit tx, id, "Marks are now {ink.name}.")
+    }
+    :rules => @tell(edit tx, id, view.rules)
     :help => @tell(edit tx, id, command.help)
     :quit => @clients.at_to_edit(id).outbox.close("Goodbye.")
   }
@@ -134,7 +143,8 @@ fn Lobby.leave(edit self, edit tx: Tx, id: ClientId, room_name: Name) {
 
 fn Lobby.show_room(edit self, edit tx: Tx, id: ClientId, room_name: Name) {
   here = @rooms.at(room_name)
-  @tell(edit tx, id, "{view.summary(room_name, here)}\n{view.scene(here, here.name_of(id))}")
+  scene = view.scene(here, here.name_of(id), @clients.at(id).ink)
+  @tell(edit tx, id, "{view.summary(room_name, here)}\n{scene}")
 }
 
 // Tells everyone in a room what has just happened there. A new turn's time starts now.
@@ -142,7 +152,8 @@ fn Lobby.announce(edit self, edit tx: Tx, room_name: Name, events: [Event]) {
   @rooms.at_to_edit(room_name).keep_time(events, Clock.monotonic())
   here = copy @rooms.at(room_name)
   for member in here.members {
-    @tell(edit tx, member.client, view.news(here, member.name, events))
+    ink = @clients.at(member.client).ink
+    @tell(edit tx, member.client, view.news(here, member.name, events, ink))
   }
 }
 

@@ -19,6 +19,7 @@ test "a client is welcomed, gets help and hangs up" with scenarios {
   with_server(() => {
     expect receive("ann").starts_with("Marks on the Doorframe")
     expect send("ann", "\n  HELP \r\n").starts_with("Commands:\n")
+    expect send("ann", "rules\n").contains("from 21 to 80 inches")
 
     reply = write_bytes("ann", "quit\nhelp\n", 1s)
     expect reply.bytes() == "Goodbye.\n"
@@ -173,6 +174,16 @@ test "a game goes on when the player to move hangs up" with scenarios {
       "ann leaves the room.\nA bot will finish the game for ann.\nann plays "
     )
     expect output.contains("Your turn")
+  })
+}
+
+test "marks are in their owner's color, for those who ask" with scenarios {
+  with_server(() => {
+    (anns, _) = start_game()
+    output = send("ann", "color on\n{anns[0]}\n")
+    expect output.count("\u{1b}[91m{anns[0]}r\u{1b}[0m") == 2  // In the trace, and on the frame.
+    expect not receive("bob").contains("\u{1b}")
+    expect not send("ann", "color off\nlook\n").contains("\u{1b}")
   })
 }
 

@@ -1,8 +1,28 @@
 // Puts rooms, events and refusals into the words that players read.
-import ./board
+import ./board { Ink }
+import ./cards
 import ./command { Name }
 import ./game
 import ./room { Event, Room }
+
+pub const rules: Text = """
+  How to play:
+    Cards are heights, from {cards.shortest} to {cards.tallest} inches. You're dealt {game.hand_size}, and draw one a turn.
+    Play a card to put your mark on frame 1. It bumps the shortest mark taller
+    than itself to frame 2, where the same thing happens, and so on, until a
+    mark finds nothing taller and lands on top. 42r is red's mark at 42 inches.
+  Scoring:
+    A chain that ends on frame 3 scores 3, and so on. After each round, the top
+    mark of every frame scores 1 for its owner. Short cards make long chains, and
+    tall ones stay on top. The highest score after the last round wins.
+  Erasers:
+    The deck has {cards.eraser_count}. Before you play your card, you may erase from any frame that
+    has more marks than the next. Its top mark goes back a frame and bumps the
+    tallest mark shorter than itself, and so on, until a mark comes off frame 1
+    and returns to its owner's hand. Points that were scored stay scored.
+  Turns:
+    The lead moves on by one seat each round. You have {room.turn_time.seconds()} seconds for a turn.
+  """
 
 pub fn summary(name: Name, shown: Room) -> Text {
   names = shown.members.map(member => member.name).join(", ")
@@ -10,25 +30,26 @@ pub fn summary(name: Name, shown: Room) -> Text {
 }
 
 // Shows a member the room's game.
-pub fn scene(shown: Room, viewer: Name) -> Text {
+pub fn scene(shown: Room, viewer: Name, ink: Ink) -> Text {
   current = shown.latest else return "Type start when everyone is here."
-  board.draw(current, current.seat_of(viewer))
+  board.draw(current, current.seat_of(viewer), ink)
 }
 
 // ## Events
 
 // Tells a member what has happened. If that changed the game, it shows the game too.
-pub fn news(shown: Room, viewer: Name, events: [Event]) -> Text {
-  var parts = events.map(event => narrate(shown, event))
-  if events.any(event => event is :in_game(_)) { parts.push(scene(shown, viewer)) }
+pub fn news(shown: Room, viewer: Name, events: [Event], ink: Ink) -> Text {
+  var parts = events.map(event => narrate(shown, event, ink))
+  if events.any(event => event is :in_game(_)) { parts.push(scene(shown, viewer, ink)) }
   parts.join("\n")
 }
 
-fn narrate(shown: Room, event: Event) -> Text {
+fn narrate(shown: Room, event: Event, ink: Ink) -> Text {
   match event {
     :joined(name) => "{name} joins the room."
     :left(name) => "{name} leaves the room."
-    :in_game(happened) => board.narrate(shown.latest else panic("the room has a game"), happened)
+    :in_game(happened) =>
+      board.narrate(shown.latest else panic("the room has a game"), happened, ink)
   }
 }
 
