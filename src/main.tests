@@ -109,6 +109,24 @@ test "of six who join at once, four get in" with scenarios {
   })
 }
 
+test "a client that floods a room is slowed, and loses no lines" with scenarios {
+  with_server(() => {
+    gather("den", ["ann"])
+    began = checkpoint().at
+    pestering = "join den pest\nleave\n".repeat(75)
+    expected = "pest joins the room.\npest leaves the room.\n".repeat(75)
+    _ = send("pest", pestering)
+    var heard = ""
+    while heard.size < expected.size and checkpoint().at - began < 12_000 {
+      heard += receive("ann")
+    }
+
+    // The first 50 lines run at once, and the other 100 at ten a second.
+    expect heard == expected
+    expect checkpoint().at - began >= 10_000
+  })
+}
+
 // ## Games
 
 // The numbers in the last hand that some output shows.

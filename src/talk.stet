@@ -1,5 +1,6 @@
 // Handles one connection: it sends what's in the client's outbox, and runs each line as a command.
 import net
+import rate_limit { Bucket, BucketLimit }
 import shared_state
 import tasks
 import server/listener
@@ -12,6 +13,10 @@ const max_line_size = 256
 
 // People make typos, but this many in a row means that the client speaks some other protocol.
 const max_unknown_lines = 10
+
+// Far faster than anyone types. Without it, joining and leaving over and over could overflow the
+// outboxes of the others in a room, and so disconnect them.
+const line_rate = BucketLimit { n: 10, per: 1s, burst: 50 }
 
 pub const options: listener.Options = listener.Options {
   idle_timeout: 30m,
@@ -30,8 +35,9 @@ fn disconnect(id: ClientId) {
 
 pub fn handle_connection(edit connection: listener.Connection) {
   session = Session { id: shared_state.change(Shared, (state, tx) => state.connect(edit tx)) }
-  var unknown_lines = 0
+  var unknown_lines = 0, allowance = Bucket.full(line_rate, Clock.monotonic())
   while next_line(edit connection, session.id) is some(line) {
+    slow_down(edit connection, edit allowance)
     if line.trim().is_empty() { continue }
     request = command.parse(line) catch mistake {
       unknown_lines += 1
@@ -50,6 +56,14 @@ pub fn handle_connection(edit connection: listener.Connection) {
     ) catch refused {
       connection.send("{view.sorry(refused.reason)}\n")
     }
+  }
+}
+
+// Waits until the client may have another line run.
+fn slow_down(edit connection: listener.Connection, edit allowance: Bucket) {
+  while allowance.try_take(line_rate, Clock.monotonic()) is :wait(delay) {
+    connection.flush()
+    if tasks.sleep(delay) is not :woke { fail listener.EndReason.draining }
   }
 }
 
