@@ -1,0 +1,73 @@
+// Plays many full games at once against the built server, over real sockets. The server's path is
+// in PROGRAM, and a free port is in PORT.
+import exec
+import net
+import settings
+
+const room_count = 50
+const players = 4
+const rounds = 8
+
+// Reads up to the end of the first line that has `wanted` in it, or a little further.
+fn read_through(client: net.Conn, wanted: Str) -> Text {
+  var text = ""
+  while not (text.contains(wanted) and text.ends_with("\n")) {
+    text.add((client.next() else panic("the server stopped answering")).utf8_lossy())
+  }
+
+  text
+}
+
+fn first_card(output: Str) -> Int {
+  hand = output.cut_text("Your hand: ").1 else panic("no hand was shown")
+  hand.cut(' ').0.to_int() else panic("the hand has no number")
+}
+
+// A room's connections, and what each was last shown, by seat.
+type Party { clients: List<net.Conn>, screens: List<Text> }
+
+fn start_game(port: net.Port, room: Int) -> Party {
+  var clients = List<net.Conn>()
+  for seat in 0..players {
+    client = net.connect("127.0.0.1", port)
+
+    // These are the longest names and the longest line that are allowed.
+    line = "join {room.zero_pad(16)} {seat.zero_pad(16)}".pad_end(256)
+    client.add("color on\n{line}\n".bytes)
+    _ = read_through(client, "Type start")
+    clients.push(client)
+  }
+
+  clients[0].add("start\n".bytes)
+  screens = clients.map(client => read_through(client, " of {rounds}. "))
+  Party { clients, screens }
+}
+
+fn Party.take_turn(edit self, turn: Int) {
+  seat = (turn + turn / players) % players
+  card = first_card(@screens[seat])
+  @clients[seat].add("play {card}\n".bytes)
+
+  last_line = if turn + 1 == rounds * players { "Game over: " } else { " of {rounds}. " }
+  @screens = @clients.map(client => read_through(client, last_line))
+  if not @screens.all(screen => screen.starts_with("{seat.zero_pad(16)} plays {card} ")) {
+    panic("someone wasn't told of a play")
+  }
+}
+
+fn main() {
+  program = Env.get("PROGRAM") else panic("PROGRAM isn't set")
+  port = settings.port("PORT") else panic("PORT isn't set")
+  command = exec.any_program(program, ["--listen", "127.0.0.1:{port}"])
+  :started(server) = exec.start(command, exec.Start { output: :pipe, error: :inherit })
+    else panic("the server didn't start")
+  if Exec.stream(server, :output)?.next() is none { panic("the server didn't start") }
+
+  var parties = List<Party>()
+  for room in 0..room_count { parties.push(start_game(port, room)) }
+  for turn in 0..rounds * players {
+    for edit party in parties { party.take_turn(turn) }
+  }
+
+  if exec.stop(server, :term, 10s) is not :exited(0) { panic("the server didn't stop cleanly") }
+}
