@@ -15,3 +15,19 @@ SPEC.md is a short brief. These are the answers chosen where it's silent.
 5. No numbered card is ever lost or duplicated.
 6. Nobody moves out of turn or plays a card that they don't hold, and everyone scores just what they earned.
 7. Nobody else sees my hand, and nobody can hold up my game by leaving or going silent.
+
+## Other rules that a player would notice
+- The deck has each height from 21 to 80 once, and three erasers.
+- Everyone is dealt five numbers, and draws one after each play. Erasers that turn up on the way come free, and a card that an eraser returns makes the hand larger for the rest of the game.
+- A game has 12 rounds for two players, 9 for three and 8 for four. The lead moves on by one seat each round, so with two players each takes two turns in a row.
+- The highest score wins, and a tie is shared.
+- A player may use several erasers in one turn, but after the first has to name the frame.
+- Seats go in the order of joining, and then to bots. They're red, blue, green and yellow.
+- A room holds four people, is open to anyone, and ends when its last member leaves. `rooms` lists the first 20 that have space, by name.
+- Any member may start a game unless one is on. Someone who's alone gets one bot by default.
+- Someone who joins during a game watches it, and is dealt into the next.
+- A bot finishes the game for a player who leaves or is disconnected. They can't take the seat back, and their name stays taken in that room until the game ends.
+- After 90 seconds, a bot takes the turn. After two missed turns in a row, it keeps the seat.
+- Names of players and rooms are 1 to 16 letters (a to z) or digits. Case is ignored everywhere.
+- After a burst of 50 lines, a client is slowed to ten a second.
+- A connection ends after 30 minutes of silence, a line of over 256 bytes, ten lines in a row that can't be read as commands, or once 64 KB of output is waiting for it.
