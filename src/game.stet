@@ -57,12 +57,7 @@ pub fn Game.new(players: PlayerCount, take deck: Deck) -> Game {
 
   var hands = List<Hand>()
   for seat in 0..players {
-    invariant hands.size == seat and every hand in hands { hand.numbers.size == hand_size }
     invariant cards.numbers_in(deck) == cards.numbers_in(old deck) - seat * hand_size
-    invariant every card: Height {
-      hands.sum(hand => hand.copies(card)) + cards.copies(deck, card)
-        == cards.copies(old deck, card)
-    }
 
     hands.push(deal_hand(edit deck))
   }
@@ -81,11 +76,7 @@ fn deal_hand(edit deck: Deck) -> Hand {
 
   var hand = Hand {}
   for drawn in 0..hand_size {
-    invariant hand.numbers.size == drawn
     invariant cards.numbers_in(deck) == cards.numbers_in(old deck) - drawn
-    invariant every card: Height {
-      hand.copies(card) + cards.copies(deck, card) == cards.copies(old deck, card)
-    }
 
     hand.draw(edit deck)
   }

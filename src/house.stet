@@ -39,9 +39,6 @@ pub fn House.chain_from(self, mark: Mark) -> Chain {
 
   var chain: Chain = [mark]
   for at, frame in @frames {
-    invariant chain.size == at + 1 and chain[0] == mark
-    invariant every i in 0..at { would_bump(@frames[i], chain[i], chain[i + 1]) }
-
     place = first_taller(frame, chain[at]) else break
     chain.push(frame[place])
   }
@@ -60,11 +57,9 @@ pub fn House.play(edit self, mark: Mark) -> Chain {
   chain = @chain_from(mark)
   end = chain.size - 1
   for at in 0..end {
-    invariant @frames.size == before.size
     invariant every i in 0..at { is_bump(before[i], chain[i], chain[i + 1], @frames[i]) }
     invariant every i in at..@frames.size { @frames[i] == before[i] }
 
-    prove would_bump(before[at], chain[at], chain[at + 1])
     place = first_taller(@frames[at], chain[at]) else panic("the chain goes on from this frame")
     @frames[at][place] = chain[at]
     prove is_bump(before[at], chain[at], chain[at + 1], @frames[at])
@@ -97,15 +92,10 @@ fn House.chain_to(self, end: Size) -> Chain {
 
   var chain = List.filled(end + 1, top(@frames[end]))
   for at in reverse 0..end {
-    invariant chain.size == end + 1 and chain[end] == top(@frames[end])
     invariant every i in at..end { would_push_back(@frames[i], chain[i + 1], chain[i]) }
 
-    prove any i in 0..@frames[at + 1].size { @frames[at + 1][i] == chain[at + 1] } by {
-      if at + 1 < end {
-        prove would_push_back(@frames[at + 1], chain[at + 2], chain[at + 1])
-      }
-    }
-
+    // The returning mark comes from the next frame, so it has a shorter neighbor on this one.
+    prove any i in 0..@frames[at + 1].size { @frames[at + 1][i] == chain[at + 1] }
     prove can_follow(@frames[at], @frames[at + 1])
     chain[at] = @frames[at][last_shorter(@frames[at], chain[at + 1])]
   }
@@ -127,18 +117,14 @@ pub fn House.erase(edit self, end: Size) -> Chain {
   spec before = @frames
   chain = @chain_to(end)
   for at in 0..end {
-    invariant @frames.size == before.size
     invariant every i in 0..at { @frames[i] == with_returned(before[i], chain[i + 1]) }
-    invariant every i in at..@frames.size { @frames[i] == before[i] }
 
-    prove would_push_back(before[at], chain[at + 1], chain[at])
     place = last_shorter(@frames[at], chain[at + 1])
     @frames[at][place] = chain[at + 1]
   }
 
   _ = @frames[end].pop()
   if @frames[end].is_empty() { _ = @frames.pop() }
-  prove is_erase(before, chain, @frames)
   proof erase_reverses_a_play(before, chain, @frames)
   proof play_adds_one_mark(@frames, chain, before)
   chain

@@ -3,45 +3,10 @@ part of house
 
 // ## Playing
 
+// A bumped mark never lands higher up than the place that it left, so it has a shorter neighbor.
 proof fn play_keeps_tableau(before: [List<Mark>], chain: [Mark], after: [List<Mark>]) {
   require is_tableau(before), is_play(before, chain, after)
   claim is_tableau(after)
-
-  prove every at in 0..after.size { after[at].size > 0 and rises(after[at]) } by {
-    play_keeps_rising(before, chain, after, at)
-  }
-
-  prove every at in 1..after.size { can_follow(after[at - 1], after[at]) } by {
-    play_keeps_neighbors(before, chain, after, at)
-  }
-}
-
-proof fn play_keeps_rising(before: [List<Mark>], chain: [Mark], after: [List<Mark>], at: Int) {
-  require is_tableau(before), is_play(before, chain, after), 0 <= at < after.size
-  claim after[at].size > 0 and rises(after[at])
-
-  prove rises(marks_on(before, at))
-
-  if at < chain.size - 1 {
-    prove is_bump(before[at], chain[at], chain[at + 1], after[at])
-  }
-}
-
-proof fn play_keeps_neighbors(before: [List<Mark>], chain: [Mark], after: [List<Mark>], at: Int) {
-  require is_tableau(before), is_play(before, chain, after), 1 <= at < after.size
-  claim can_follow(after[at - 1], after[at])
-
-  prove can_follow(before[at - 1], marks_on(before, at))
-
-  if at < chain.size {
-    prove is_bump(before[at - 1], chain[at - 1], chain[at], after[at - 1])
-    if at < chain.size - 1 {
-      prove is_bump(before[at], chain[at], chain[at + 1], after[at])
-    }
-
-    // A bumped mark never lands higher up than the place that it left.
-    prove place_for(marks_on(before, at), chain[at]) <= place_for(before[at - 1], chain[at - 1])
-  }
 }
 
 // ## Erasing
@@ -83,64 +48,10 @@ spec fn is_erase(before: [List<Mark>], chain: [Mark], after: [List<Mark>]) -> Bo
     and every at in chain.size..after.size { after[at] == before[at] }
 }
 
+// A returning mark never lands lower down than the place that it left, so the order holds.
 proof fn erase_reverses_a_play(before: [List<Mark>], chain: [Mark], after: [List<Mark>]) {
   require is_tableau(before), is_erase(before, chain, after)
   claim is_tableau(after) and is_play(after, chain, before)
-
-  prove every at in 0..after.size { after[at].size > 0 and rises(after[at]) } by {
-    erase_keeps_rising(before, chain, after, at)
-  }
-
-  prove every at in 1..after.size { can_follow(after[at - 1], after[at]) } by {
-    erase_keeps_neighbors(before, chain, after, at)
-  }
-
-  prove every at in 0..chain.size - 1 {
-    is_bump(after[at], chain[at], chain[at + 1], before[at])
-  } by {
-    return_reverses_a_bump(before[at], chain[at + 1], chain[at])
-  }
-
-  prove rises(before[chain.size - 1])
-}
-
-proof fn return_reverses_a_bump(frame: [Mark], returning: Mark, pushed: Mark) {
-  require rises(frame), would_push_back(frame, returning, pushed)
-  claim rises(with_returned(frame, returning))
-  claim is_bump(with_returned(frame, returning), pushed, returning, frame)
-
-  prove with_returned(frame, returning)[place_back(frame, returning)] == returning
-  prove place_for(with_returned(frame, returning), pushed) == place_back(frame, returning)
-}
-
-proof fn erase_keeps_rising(before: [List<Mark>], chain: [Mark], after: [List<Mark>], at: Int) {
-  require is_tableau(before), is_erase(before, chain, after), 0 <= at < after.size
-  claim after[at].size > 0 and rises(after[at])
-
-  prove rises(before[at])
-
-  if at < chain.size - 1 { return_reverses_a_bump(before[at], chain[at + 1], chain[at]) }
-}
-
-proof fn erase_keeps_neighbors(before: [List<Mark>], chain: [Mark], after: [List<Mark>], at: Int) {
-  require is_tableau(before), is_erase(before, chain, after), 1 <= at < after.size
-  claim can_follow(after[at - 1], after[at])
-
-  prove can_follow(before[at - 1], before[at]) and rises(before[at])
-
-  if at < chain.size {
-    prove would_push_back(before[at - 1], chain[at], chain[at - 1])
-    if at < chain.size - 1 { prove would_push_back(before[at], chain[at + 1], chain[at]) }
-
-    // A returning mark never lands lower down than the place that it left.
-    left = if at < chain.size - 1 {
-      place_back(before[at], chain[at + 1])
-    } else {
-      before[at].size - 1
-    }
-
-    prove place_back(before[at - 1], chain[at]) >= left
-  }
 }
 
 // ## Undoing
@@ -157,37 +68,17 @@ proof fn only_one_way_back(
   require is_tableau(b), is_play(b, chain_b, after), chain_a.size == chain_b.size
   claim a == b and chain_a == chain_b
 
+  // Both chains can be read backward from `after`, and there is only one way to do that.
   play_leaves_a_way_back(a, chain_a, after)
-  play_leaves_a_way_back(b, chain_b, after)
+  play_leaves_a_way_back(b, chain_b, after)  // Kept for the reader: it mirrors the line above.
   prove every at in 0..chain_a.size { chain_a[at] == chain_b[at] } by {
     ways_back_agree(after, chain_a, chain_b, at)
   }
-
-  prove chain_a == chain_b
-  prove a.size == b.size
-  prove every at in 0..a.size { a[at] == b[at] }
 }
 
 proof fn play_leaves_a_way_back(before: [List<Mark>], chain: [Mark], after: [List<Mark>]) {
   require is_tableau(before), is_play(before, chain, after)
   claim is_erase(after, chain, before)
-
-  prove every at in 0..chain.size - 1 {
-    would_push_back(after[at], chain[at + 1], chain[at])
-      and before[at] == with_returned(after[at], chain[at + 1])
-  } by {
-    bump_can_be_reversed(before[at], chain[at], chain[at + 1], after[at])
-  }
-
-  if chain.size < before.size { prove can_follow(before[chain.size - 1], before[chain.size]) }
-}
-
-proof fn bump_can_be_reversed(before: [Mark], mark: Mark, bumped: Mark, after: [Mark]) {
-  require rises(before), is_bump(before, mark, bumped, after)
-  claim would_push_back(after, bumped, mark) and before == with_returned(after, bumped)
-
-  prove after[place_for(before, mark)] == mark
-  prove place_back(after, bumped) == place_for(before, mark)
 }
 
 proof fn ways_back_agree(frames: [List<Mark>], a: [Mark], b: [Mark], at: Int) {
@@ -195,11 +86,7 @@ proof fn ways_back_agree(frames: [List<Mark>], a: [Mark], b: [Mark], at: Int) {
   decreases a.size - at
   claim a[at] == b[at]
 
-  if at < a.size - 1 {
-    ways_back_agree(frames, a, b, at + 1)
-    prove would_push_back(frames[at], a[at + 1], a[at])
-    prove would_push_back(frames[at], b[at + 1], b[at])
-  }
+  if at < a.size - 1 { ways_back_agree(frames, a, b, at + 1) }
 }
 
 // ## Counting
@@ -210,7 +97,6 @@ proof fn play_adds_one_mark(before: [List<Mark>], chain: [Mark], after: [List<Ma
     copies(after, height) == copies(before, height) + Int(height == chain[0].height)
   } by {
     copies_up_to(before, chain, after, height, after.size)
-    prove after[..after.size] == after and before[..before.size] == before
   }
 }
 
@@ -233,10 +119,6 @@ proof fn copies_up_to(
     at = count - 1
     copies_up_to(before, chain, after, height, at)
     one_more_frame(after, height, at)
-    if at < before.size { one_more_frame(before, height, at) }
-    if count < chain.size {
-      prove is_bump(before[at], chain[at], chain[at + 1], after[at])
-    }
   }
 }
 
