@@ -15,6 +15,9 @@ pub type Deck = List<Card>
 pub data Hand { numbers: List<Height> = [], erasers: Size = 0 }
 
 pub fn shuffled_deck(seed: Int) -> Deck {
+  claim every height: Height { copies(result, height) == Int(21 <= height <= 80) }
+  claim numbers_in(result) == 60 and erasers_in(result) == 3
+
   var deck: Deck = List.filled(eraser_count, Card.eraser), rng = random.new(seed)
   for height in shortest..=tallest { deck.push(:number(height)) }
 
@@ -31,12 +34,27 @@ pub spec fn copies(deck: [Card], height: Height) -> Int {
 
 pub spec fn Hand.copies(self, height: Height) -> Int { @numbers.count(number => number == height) }
 
+pub spec fn erasers_in(deck: [Card]) -> Int { deck.count(card => card is :eraser) }
+
+// Says that this many erasers and then the number `height` came off the deck, and nothing else did.
+pub spec fn is_draw(before: [Card], erasers: Int, height: Height, after: [Card]) -> Bool {
+  erasers >= 0
+    and before.size == after.size + 1 + erasers
+    and after == before[..after.size]
+    and before[after.size] == :number(height)
+    and every at in after.size + 1..before.size { before[at] is :eraser }
+}
+
 // Draws one numbered card, and keeps any erasers that come before it.
 pub fn Hand.draw(edit self, edit deck: Deck) {
   proved require numbers_in(deck) > 0
 
   claim @numbers.size == old @numbers.size + 1
+  claim @numbers.last() is some(drawn)
+    and @numbers == old @numbers + [drawn]
+    and is_draw(old deck, @erasers - old @erasers, drawn, deck)
   claim numbers_in(deck) == numbers_in(old deck) - 1
+  claim @erasers + erasers_in(deck) == old @erasers + erasers_in(old deck)
   claim every height: Height {
     @copies(height) + copies(deck, height) == (old self).copies(height) + copies(old deck, height)
   }
@@ -44,6 +62,9 @@ pub fn Hand.draw(edit self, edit deck: Deck) {
   loop {
     invariant @numbers == old @numbers and numbers_in(deck) == numbers_in(old deck)
     invariant every height: Height { copies(deck, height) == copies(old deck, height) }
+    invariant @erasers + erasers_in(deck) == old @erasers + erasers_in(old deck)
+    invariant deck.is_prefix_of(old deck) and @erasers - old @erasers == (old deck).size - deck.size
+    invariant every at in deck.size..(old deck).size { (old deck)[at] is :eraser }
 
     card = deck.pop() else panic("the deck has a numbered card")
     match card {

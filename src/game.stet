@@ -41,6 +41,9 @@ spec fn Game.copies(self, height: Height) -> Int {
     + house.copies(@house.frames, height)
 }
 
+// How many erasers haven't been played yet.
+spec fn Game.erasers(self) -> Int { cards.erasers_in(@deck) + @hands.sum(hand => hand.erasers) }
+
 // Each is a multiple of the number of players, so that everyone leads equally often.
 table rounds_for(players: PlayerCount) -> Int {
   2    => 12
@@ -54,6 +57,8 @@ pub fn Game.new(players: PlayerCount, take deck: Deck) -> Game {
   claim result.players == players and result.turns_taken == 0 and result.house.frames.is_empty()
   claim every score in result.scores { score == 0 }
   claim every card: Height { result.copies(card) == cards.copies(old deck, card) }
+  claim result.erasers() == cards.erasers_in(old deck)
+  claim every hand in result.hands { hand.numbers.size == 5 }
 
   var hands = List<Hand>()
   for seat in 0..players {
@@ -70,6 +75,7 @@ fn deal_hand(edit deck: Deck) -> Hand {
 
   claim result.numbers.size == hand_size
   claim cards.numbers_in(deck) == cards.numbers_in(old deck) - hand_size
+  claim result.erasers + cards.erasers_in(deck) == cards.erasers_in(old deck)
   claim every card: Height {
     result.copies(card) + cards.copies(deck, card) == cards.copies(old deck, card)
   }
@@ -124,11 +130,23 @@ fn Game.play(edit self, seat: Seat, height: Height) -> Chain {
   claim succeeds == ((old self).turn() == seat and (old @hands)[seat].numbers.has(height))
   claim if fails { self == old self }
   claim every card: Height { @copies(card) == (old self).copies(card) }
+  claim @erasers() == (old self).erasers()
   claim if succeeds {
     result[0] == Mark { height, owner: seat }
       and house.is_play(old @house.frames, result, @house.frames)
       and @turns_taken == old @turns_taken + 1
       and @last_chain_end == result.size - 1
+  }
+
+  // The card leaves the player's own hand, what comes off the deck goes there, and no other
+  // changes.
+  claim if succeeds {
+    (was, hand) = ((old @hands)[seat], @hands[seat])
+    was.numbers.find(height) is some(place)
+      and hand.numbers.last() is some(drawn)
+      and hand.numbers == was.numbers.without(place) + [drawn]
+      and cards.is_draw(old @deck, hand.erasers - was.erasers, drawn, @deck)
+      and every other in 0..@players { other == seat or @hands[other] == (old @hands)[other] }
   }
 
   claim if succeeds {
@@ -163,13 +181,21 @@ fn Game.erase(edit self, seat: Seat, frame: Size?) -> Chain {
       and (old @house).can_erase(at))
   claim if fails { self == old self }
   claim every card: Height { @copies(card) == (old self).copies(card) }
-  claim @scores == old @scores and @turns_taken == old @turns_taken
+  claim @erasers() == (old self).erasers() - Int(succeeds)
+  claim @scores == old @scores and @turns_taken == old @turns_taken and @deck == old @deck
   claim if succeeds {
-    owner = result[0].owner
     chosen == result.size - 1
       and house.is_play(@house.frames, result, old @house.frames)
-      and @hands[owner].numbers == (old @hands)[owner].numbers + [result[0].height]
-      and @hands[seat].erasers == (old @hands)[seat].erasers - 1
+      and @last_chain_end is none
+  }
+
+  // The player gives up one eraser, the mark's owner gets its card, and no hand changes otherwise.
+  claim if succeeds {
+    result[0].owner < @players and every player in 0..@players {
+      (was, hand) = ((old @hands)[player], @hands[player])
+      returned = if player == result[0].owner { [result[0].height] } else { [] }
+      hand.numbers == was.numbers + returned and hand.erasers == was.erasers - Int(player == seat)
+    }
   }
 
   @check_turn(seat)

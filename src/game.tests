@@ -1,4 +1,4 @@
-import ./helpers { sample_deck }
+import ./helpers { eraser, sample_deck, stacked_deck }
 
 test "a play scores for its last frame, and a round for the top marks" {
   var game = Game(2, sample_deck())
@@ -15,6 +15,13 @@ test "a play scores for its last frame, and a round for the top marks" {
   _ = game.play(1, 25)
   _ = game.play(0, 30)
   expect game.scores == [2 + 1 + 2, 3 + 3 + 1]
+}
+
+test "a play changes only its player's hand, which gets the erasers that it turns up" {
+  var game = Game(2, stacked_deck([30, 40, 50, 60, 70, 25, 35, 45, 55, 65, eraser, 21, eraser]))
+  _ = game.play(0, 50)
+  expect game.hand(0) == Hand { numbers: [30, 40, 60, 70, 21], erasers: 1 }
+  expect game.hand(1) == Hand { numbers: [25, 35, 45, 55, 65] }
 }
 
 test "a play is refused out of turn, or without the card" {
