@@ -1,6 +1,6 @@
 // One game: whose turn it is, who holds what, and the scores. Players are known only by their
 // seats.
-import ./cards { Deck, Hand }
+import ./cards { Card, Deck, Hand }
 import ./house { Chain, Height, House, Mark, Seat }
 
 pub const min_players = 2
@@ -119,6 +119,13 @@ fn Game.check_turn(self, seat: Seat) {
 // ## Moves
 
 pub fn Game.make_move(edit self, seat: Seat, move: Move) -> Chain {
+  claim succeeds == (old self).allows(seat, move)
+  claim if fails { self == old self } else { is_move(old self, seat, move, result, self) }
+
+  // No numbered card is lost or duplicated, and an eraser goes only by being played.
+  claim every card: Height { @copies(card) == (old self).copies(card) }
+  claim @erasers() == (old self).erasers() - Int(succeeds and move is :erase(_))
+
   match move {
     :play(height) => @play(seat, height)
     :erase(frame) => @erase(seat, frame)
@@ -127,35 +134,10 @@ pub fn Game.make_move(edit self, seat: Seat, move: Move) -> Chain {
 
 // Plays a numbered card and draws another, which ends the turn.
 fn Game.play(edit self, seat: Seat, height: Height) -> Chain {
-  claim succeeds == ((old self).turn() == seat and (old @hands)[seat].numbers.has(height))
-  claim if fails { self == old self }
+  claim succeeds == (old self).allows(seat, :play(height))
+  claim if fails { self == old self } else { is_play(old self, seat, height, result, self) }
   claim every card: Height { @copies(card) == (old self).copies(card) }
   claim @erasers() == (old self).erasers()
-  claim if succeeds {
-    result[0] == Mark { height, owner: seat }
-      and house.is_play(old @house.frames, result, @house.frames)
-      and @turns_taken == old @turns_taken + 1
-      and @last_chain_end == result.size - 1
-  }
-
-  // The card leaves the player's own hand, what comes off the deck goes there, and no other
-  // changes.
-  claim if succeeds {
-    (was, hand) = ((old @hands)[seat], @hands[seat])
-    was.numbers.find(height) is some(place)
-      and hand.numbers.last() is some(drawn)
-      and hand.numbers == was.numbers.without(place) + [drawn]
-      and cards.is_draw(old @deck, hand.erasers - was.erasers, drawn, @deck)
-      and every other in 0..@players { other == seat or @hands[other] == (old @hands)[other] }
-  }
-
-  claim if succeeds {
-    every player in 0..@players {
-      for_chain = if player == seat { result.size } else { 0 }
-      for_tops = if @turns_taken % @players == 0 { @house.top_marks(player) } else { 0 }
-      @scores[player] == (old @scores)[player] + for_chain + for_tops
-    }
-  }
 
   @check_turn(seat)
   held = @hands[seat].numbers.find(height) else fail Refusal.card_not_held
@@ -172,31 +154,10 @@ fn Game.play(edit self, seat: Seat, height: Height) -> Chain {
 // Plays an eraser on a frame, or else where the last chain ended. The mark that comes off goes back
 // to its owner's hand. The turn goes on.
 fn Game.erase(edit self, seat: Seat, frame: Size?) -> Chain {
-  spec chosen = frame else old @last_chain_end
-
-  claim succeeds
-    == ((old self).turn() == seat
-      and (old @hands)[seat].erasers > 0
-      and chosen is some(at)
-      and (old @house).can_erase(at))
-  claim if fails { self == old self }
+  claim succeeds == (old self).allows(seat, :erase(frame))
+  claim if fails { self == old self } else { is_erase(old self, seat, frame, result, self) }
   claim every card: Height { @copies(card) == (old self).copies(card) }
   claim @erasers() == (old self).erasers() - Int(succeeds)
-  claim @scores == old @scores and @turns_taken == old @turns_taken and @deck == old @deck
-  claim if succeeds {
-    chosen == result.size - 1
-      and house.is_play(@house.frames, result, old @house.frames)
-      and @last_chain_end is none
-  }
-
-  // The player gives up one eraser, the mark's owner gets its card, and no hand changes otherwise.
-  claim if succeeds {
-    result[0].owner < @players and every player in 0..@players {
-      (was, hand) = ((old @hands)[player], @hands[player])
-      returned = if player == result[0].owner { [result[0].height] } else { [] }
-      hand.numbers == was.numbers + returned and hand.erasers == was.erasers - Int(player == seat)
-    }
-  }
 
   @check_turn(seat)
   if @hands[seat].erasers == 0 { fail Refusal.no_eraser }
@@ -226,3 +187,75 @@ pub fn Game.leaders(self) -> List<Seat> {
 }
 
 pub fn Game.seats(self) -> List<Seat> { List.filled_by(@players, seat => seat) }
+
+// ## The rules, as the claims state them
+
+pub spec fn Game.allows(self, seat: Seat, move: Move) -> Bool {
+  @turn() == seat and match move {
+    :play(height) => @hands[seat].numbers.has(height)
+    :erase(frame) =>
+      @hands[seat].erasers > 0 and (frame else @last_chain_end) is some(at) and @house.can_erase(at)
+  }
+}
+
+// Says all that a move changes, given the chain that it reported.
+pub spec fn is_move(before: Game, seat: Seat, move: Move, chain: [Mark], after: Game) -> Bool {
+  match move {
+    :play(height) => is_play(before, seat, height, chain, after)
+    :erase(frame) => is_erase(before, seat, frame, chain, after)
+  }
+}
+
+spec fn is_play(before: Game, seat: Seat, height: Height, chain: [Mark], after: Game) -> Bool {
+  after.players == before.players
+    and seat < before.players
+    and house.is_play(before.house.frames, chain, after.house.frames)
+    and chain[0] == Mark { height, owner: seat }
+    and after.turns_taken == before.turns_taken + 1
+    and after.last_chain_end == chain.size - 1
+    // The card leaves the player's own hand, and what comes off the deck goes there.
+    and is_swap(before.hands[seat], before.deck, height, after.hands[seat], after.deck)
+    and every other in 0..after.players {
+      other == seat or after.hands[other] == before.hands[other]
+    }
+    and every player in 0..after.players {
+      for_chain = if player == seat { chain.size } else { 0 }
+      for_tops = if after.turns_taken % after.players == 0 {
+        after.house.top_marks(player)
+      } else {
+        0
+      }
+
+      after.scores[player] == before.scores[player] + for_chain + for_tops
+    }
+}
+
+spec fn is_swap(
+  hand: Hand,
+  deck: [Card],
+  played: Height,
+  new_hand: Hand,
+  new_deck: [Card],
+) -> Bool {
+  hand.numbers.find(played) is some(place)
+    and new_hand.numbers.last() is some(drawn)
+    and new_hand.numbers == hand.numbers.without(place) + [drawn]
+    and cards.is_draw(deck, new_hand.erasers - hand.erasers, drawn, new_deck)
+}
+
+spec fn is_erase(before: Game, seat: Seat, frame: Size?, chain: [Mark], after: Game) -> Bool {
+  after.players == before.players
+    and house.is_play(after.house.frames, chain, before.house.frames)
+    and (frame else before.last_chain_end) == chain.size - 1
+    and after.last_chain_end is none
+    and after.turns_taken == before.turns_taken
+    and after.scores == before.scores
+    and after.deck == before.deck
+    // The player gives up one eraser, and the mark's owner gets its card.
+    and chain[0].owner < after.players
+    and every player in 0..after.players {
+      (was, hand) = (before.hands[player], after.hands[player])
+      returned = if player == chain[0].owner { [chain[0].height] } else { [] }
+      hand.numbers == was.numbers + returned and hand.erasers == was.erasers - Int(player == seat)
+    }
+}
