@@ -171,6 +171,37 @@ fn Game.erase(edit self, seat: Seat, frame: Size?) -> Chain {
   chain
 }
 
+// After any play, whoever is next may use an eraser that they hold, with no frame or with the one
+// where the chain ended. That restores the previous doorframes exactly, and returns the card just
+// played to its player, who keeps the one that they drew. Only the prover needs this function.
+pub fn erase_undoes_play(
+  before: Game,
+  seat: Seat,
+  height: Height,
+  names_frame: Bool,
+) -> ProofOnly<Bool> fails nothing {
+  claim result
+
+  var game = before
+  played = game.make_move(seat, :play(height)) catch _ { return proof_only(true) }
+  next = game.turn() else return proof_only(true)
+  if game.hands[next].erasers == 0 { return proof_only(true) }
+
+  spec between = game
+  spec drawn = between.hands[seat].numbers[between.hands[seat].numbers.size - 1]
+  frame: Size? = if names_frame { played.size - 1 } else { none }
+  erased = game.make_move(next, :erase(frame)) catch _ { return proof_only(false) }
+  proof house.one_play_leads_to(between.house, before.house, played, game.house, erased)
+  proof_only(
+    game.house == before.house
+      and erased == played
+      and is_permutation(game.hands[seat].numbers, before.hands[seat].numbers + [drawn])
+      and every other in 0..game.players {
+        other == seat or game.hands[other].numbers == before.hands[other].numbers
+      }
+  )
+}
+
 // ## Scores
 
 fn score_top_marks(edit scores: [Int], doorframes: House) {
@@ -213,6 +244,7 @@ spec fn is_play(before: Game, seat: Seat, height: Height, chain: [Mark], after: 
     and chain[0] == Mark { height, owner: seat }
     and after.turns_taken == before.turns_taken + 1
     and after.last_chain_end == chain.size - 1
+    and after.house.can_erase(chain.size - 1)
     // The card leaves the player's own hand, and what comes off the deck goes there.
     and is_swap(before.hands[seat], before.deck, height, after.hands[seat], after.deck)
     and every other in 0..after.players {

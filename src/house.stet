@@ -49,6 +49,7 @@ pub fn House.chain_from(self, mark: Mark) -> Chain {
 // Puts a mark on the first frame, and returns the chain that it set off.
 pub fn House.play(edit self, mark: Mark) -> Chain {
   claim result[0] == mark and is_play(old @frames, result, @frames)
+  claim @can_erase(result.size - 1)
   claim every height: Height {
     copies(@frames, height) == copies(old @frames, height) + Int(height == mark.height)
   }
@@ -77,6 +78,8 @@ pub fn House.play(edit self, mark: Mark) -> Chain {
 
 // An eraser can only start on a frame that has more marks than the next.
 pub fn House.can_erase(self, at: Size) -> Bool {
+  claim result == (marks_on(@frames, at).size > marks_on(@frames, at + 1).size)
+
   at < @frames.size and (at + 1 == @frames.size or @frames[at + 1].size < @frames[at].size)
 }
 
@@ -143,6 +146,15 @@ pub fn erase_undoes_play(before: House, mark: Mark) -> Bool {
   erased = house.erase(end)
   proof only_one_way_back(before.frames, played, house.frames, erased, between)
   house == before and erased[0] == mark
+}
+
+// Two plays that end on the same frame and leave the same doorframes are the same play.
+pub proof fn one_play_leads_to(after: House, a: House, chain_a: [Mark], b: House, chain_b: [Mark]) {
+  require is_play(a.frames, chain_a, after.frames), is_play(b.frames, chain_b, after.frames)
+  require chain_a.size == chain_b.size
+  claim a == b and chain_a == chain_b
+
+  only_one_way_back(a.frames, chain_a, b.frames, chain_b, after.frames)
 }
 
 // ## One frame
