@@ -98,15 +98,29 @@ pub fn Game.rounds_played(self) -> Size { @turns_taken / @players }
 
 pub fn Game.is_between_rounds(self) -> Bool { @turns_taken % @players == 0 }
 
-pub fn Game.is_over(self) -> Bool { @turns_taken == @rounds() * @players }
+pub fn Game.is_over(self) -> Bool {
+  claim result == ((@players, @turns_taken) is (2, 24) | (3, 27) | (4, 32))
+
+  @turns_taken == @rounds() * @players
+}
 
 // Whose turn it is, until the game is over. The last player of a round has the last word on its top
 // marks, so the lead moves on by one seat each round.
 pub fn Game.turn(self) -> Seat? {
   claim (result is none) == @is_over()
-  claim if result is some(seat) { seat < @players }
+  claim if result is some(seat) {
+    lead = (@turns_taken / @players) % @players
+    seat < @players and seat == (lead + @turns_taken % @players) % @players
+  }
 
   if @is_over() { none } else { (@turns_taken + @rounds_played()) % @players }
+}
+
+// Nobody gets two turns in one round. A round has as many turns as seats, so nobody is skipped.
+pub proof fn one_turn_a_round(earlier: Game, later: Game) {
+  require earlier.players == later.players, earlier.rounds_played() == later.rounds_played()
+  require earlier.turns_taken < later.turns_taken
+  claim earlier.turn() is some(first) and later.turn() is some(second) and first != second
 }
 
 pub fn Game.hand(self, seat: Seat) -> read Hand { @hands[seat] }
@@ -214,6 +228,14 @@ fn score_top_marks(edit scores: [Int], doorframes: House) {
 
 // The seats with the highest score. At the end of the game, they share the win.
 pub fn Game.leaders(self) -> List<Seat> {
+  claim every seat: Seat {
+    result.has(seat) == (seat < @players and every score in @scores { score <= @scores[seat] })
+  }
+
+  // Somebody always wins, and nobody is named twice.
+  claim not result.is_empty()
+  claim every at in 1..result.size { result[at - 1] < result[at] }
+
   @seats().filter(seat => @scores.all(score => score <= @scores[seat]))
 }
 

@@ -53,6 +53,14 @@ test "everyone plays once in each round, and last equally often" {
   expect times_last == List.filled(players, rounds / players)
 }
 
+test "turns go round the table, and the lead moves on by one seat each round" {
+  var game = Game(3, sample_deck())
+  for seat in [0, 1, 2, 1, 2, 0, 2, 0, 1, 0] {
+    expect game.turn() == seat
+    _ = game.play(seat, game.hand(seat).numbers[0])
+  }
+}
+
 test "an eraser undoes the last chain, and returns the card to its owner" {
   var game = Game(2, sample_deck())
   _ = game.play(0, 50)
