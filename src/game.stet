@@ -33,6 +33,12 @@ pub type Game {
   // Everyone always has a number to play, and the deck lasts to the end.
   claim every hand in @hands { hand.numbers.size >= hand_size }
   claim 0 <= rounds_for(@players) * @players - @turns_taken <= cards.numbers_in(@deck)
+  // So that an erased mark has a hand to return to.
+  claim house.has_owners_below(@house.frames, @players)
+  // So that no sum overflows. A turn adds at most one frame, and scores at most two for each.
+  claim @house.frames.size <= @turns_taken
+  claim every score in @scores { 0 <= score <= 64 * @turns_taken }
+  claim every hand in @hands { hand.erasers + @deck.size <= 1 << 48 }
 
 // How many cards of this height there are, in the deck, in hands and on the doorframes.
 spec fn Game.copies(self, height: Height) -> Int {
@@ -133,6 +139,7 @@ fn Game.check_turn(self, seat: Seat) {
 // ## Moves
 
 pub fn Game.make_move(edit self, seat: Seat, move: Move) -> Chain {
+  claim never panics
   claim succeeds == (old self).allows(seat, move)
   claim if fails { self == old self } else { is_move(old self, seat, move, result, self) }
 

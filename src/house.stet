@@ -226,6 +226,12 @@ spec fn marks_on(frames: [List<Mark>], at: Int) -> [Mark] {
   if 0 <= at < frames.size { frames[at] } else { [] }
 }
 
+pub spec fn has_owners_below(frames: [List<Mark>], seats: Int) -> Bool {
+  every frame in frames {
+    every mark in frame { mark.owner < seats }
+  }
+}
+
 // How many marks there are at this height.
 pub spec fn copies(frames: [List<Mark>], height: Height) -> Int {
   frames.sum(frame => copies_on(frame, height))
