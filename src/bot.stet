@@ -10,6 +10,13 @@ const top_mark_worth = 40
 
 // Plays the card that's worth the most now. It erases first if that makes a card worth more.
 pub fn choose(doorframes: House, seat: Seat, hand: Hand) -> Move {
+  proved require not hand.numbers.is_empty()
+
+  claim match result {
+    :play(height) => hand.numbers.has(height)
+    :erase(frame) => hand.erasers > 0 and frame is some(end) and doorframes.can_erase(end)
+  }
+
   (height, worth) = best_card(doorframes, seat, hand.numbers)
   var best = Move.play(height), best_worth = worth
   if hand.erasers == 0 { return best }

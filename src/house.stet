@@ -3,7 +3,7 @@
 part proofs/house
 
 // In inches.
-pub type Height = Int
+pub type Height = Size
 
 // A player's place at the game, which gives them their color.
 pub type Seat = Size

@@ -15,12 +15,13 @@ pub type Event =
   | erased(seat: Seat, chain: Chain)
   | round_ended(round: Int, top_marks: List<Size>)
 
-// Bots move as soon as they can, so between calls it's a person's turn, or the game is over.
 pub type Sitting { pub readonly players: List<Player>, pub readonly game: Game }
   claim @players.size == @game.players
 
 pub fn deal(take players: List<Player>, take deck: Deck) -> (Sitting, List<Event>) {
   require game.min_players <= players.size <= game.max_players
+
+  claim result.0.players == old players and result.0.waits_for_no_bot()
 
   var sitting = Sitting { game: Game(players.size, deck), players }
   events = [Event.dealt] + sitting.move_bots()
@@ -33,6 +34,10 @@ pub fn Sitting.seat_of(self, name: Str) -> Seat? {
 }
 
 pub fn Sitting.make_move(edit self, seat: Seat, move: Move) -> List<Event> {
+  claim never panics
+  claim succeeds == (old @game).allows(seat, move)
+  claim if fails { self == old self } else { @waits_for_no_bot() }
+
   events = @apply(seat, move)
   @players[seat].missed_last_turn = false
   events + @move_bots()
@@ -41,6 +46,11 @@ pub fn Sitting.make_move(edit self, seat: Seat, move: Move) -> List<Event> {
 // A bot plays the turn for someone who has run out of time. If they missed their last turn too, it
 // keeps the seat.
 pub fn Sitting.time_out(edit self) -> List<Event> {
+  proved require not @game.is_over()
+
+  claim never panics
+  claim @game.turns_taken > old @game.turns_taken and @waits_for_no_bot()
+
   seat = @game.turn() else panic("a game that's over has no clock")
   var events: List<Event> = [:out_of_time(seat)]
   if @players[seat].missed_last_turn { return events + @hand_over(seat) }
@@ -52,16 +62,25 @@ pub fn Sitting.time_out(edit self) -> List<Event> {
 
 // Gives a seat to a bot for the rest of the game.
 pub fn Sitting.hand_over(edit self, seat: Seat) -> List<Event> {
+  proved require seat < @players.size
+
+  claim never panics
+  claim @players[seat].is_bot and @waits_for_no_bot()
+
   @players[seat].is_bot = true
   if @game.is_over() { return [] }
   [Event.handed_over(seat)] + @move_bots()
 }
 
 fn Sitting.move_bots(edit self) -> List<Event> {
-  claim if @game.turn() is some(seat) { not @players[seat].is_bot }
+  claim terminates
+  claim @waits_for_no_bot() and @game.turns_taken >= old @game.turns_taken
 
   var events = List<Event>()
   while @game.turn() is some(seat) and @players[seat].is_bot {
+    invariant @game.turns_taken >= old @game.turns_taken
+    decreases @game.rounds() * @game.players - @game.turns_taken
+
     events.append(@take_turn_by_bot(seat))
   }
 
@@ -69,8 +88,19 @@ fn Sitting.move_bots(edit self) -> List<Event> {
 }
 
 fn Sitting.take_turn_by_bot(edit self, seat: Seat) -> List<Event> {
+  proved require @game.turn() == seat
+
+  // So every move that a bot chooses is allowed.
+  claim never panics
+  claim terminates
+  claim @game.turns_taken == old @game.turns_taken + 1 and @players == old @players
+
   var events = List<Event>()
   loop {
+    invariant @game.turns_taken == old @game.turns_taken and @players == old @players
+    invariant @game.turn() == seat
+    decreases @game.hand(seat).erasers
+
     move = bot.choose(@game.house, seat, @game.hand(seat))
     events.append(@apply(seat, move) catch _ { panic("a bot only chooses moves that are allowed") })
     if move is :play(_) { return events }
@@ -84,4 +114,11 @@ fn Sitting.apply(edit self, seat: Seat, move: Move) -> List<Event> {
 
   top_marks = @game.seats().map(owner => @game.house.top_marks(owner))
   [:played(chain), :round_ended(@game.rounds_played(), top_marks)]
+}
+
+// ## The rules, as the claims state them
+
+// Bots move as soon as they can, so between calls it's a person's turn, or the game is over.
+pub spec fn Sitting.waits_for_no_bot(self) -> Bool {
+  @game.turn() is not some(seat) or not @players[seat].is_bot
 }
