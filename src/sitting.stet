@@ -37,6 +37,8 @@ pub fn Sitting.make_move(edit self, seat: Seat, move: Move) -> List<Event> {
   claim never panics
   claim succeeds == (old @game).allows(seat, move)
   claim if fails { self == old self } else { @waits_for_no_bot() }
+  claim spares_others(old self, seat, self)
+  claim if succeeds { @players[seat].is_bot == (old @players)[seat].is_bot }
 
   events = @apply(seat, move)
   @players[seat].missed_last_turn = false
@@ -50,6 +52,10 @@ pub fn Sitting.time_out(edit self) -> List<Event> {
 
   claim never panics
   claim @game.turns_taken > old @game.turns_taken and @waits_for_no_bot()
+  claim (old @game).turn() is some(slow)
+    and spares_others(old self, slow, self)
+    and @players[slow].is_bot
+      == ((old @players)[slow].is_bot or (old @players)[slow].missed_last_turn)
 
   seat = @game.turn() else panic("a game that's over has no clock")
   var events: List<Event> = [:out_of_time(seat)]
@@ -65,7 +71,7 @@ pub fn Sitting.hand_over(edit self, seat: Seat) -> List<Event> {
   proved require seat < @players.size
 
   claim never panics
-  claim @players[seat].is_bot and @waits_for_no_bot()
+  claim spares_others(old self, seat, self) and @players[seat].is_bot and @waits_for_no_bot()
 
   @players[seat].is_bot = true
   if @game.is_over() { return [] }
@@ -75,10 +81,17 @@ pub fn Sitting.hand_over(edit self, seat: Seat) -> List<Event> {
 fn Sitting.move_bots(edit self) -> List<Event> {
   claim terminates
   claim @waits_for_no_bot() and @game.turns_taken >= old @game.turns_taken
+  claim @players == old @players
+  claim every seat, player in @players { player.is_bot or keeps_cards(old @game, seat, @game) }
 
   var events = List<Event>()
   while @game.turn() is some(seat) and @players[seat].is_bot {
     invariant @game.turns_taken >= old @game.turns_taken
+    invariant @players == old @players
+    invariant every other, player in @players {
+      player.is_bot or keeps_cards(old @game, other, @game)
+    }
+
     decreases @game.rounds() * @game.players - @game.turns_taken
 
     events.append(@take_turn_by_bot(seat))
@@ -94,11 +107,16 @@ fn Sitting.take_turn_by_bot(edit self, seat: Seat) -> List<Event> {
   claim never panics
   claim terminates
   claim @game.turns_taken == old @game.turns_taken + 1 and @players == old @players
+  claim every other in 0..@players.size { other == seat or keeps_cards(old @game, other, @game) }
 
   var events = List<Event>()
   loop {
     invariant @game.turns_taken == old @game.turns_taken and @players == old @players
     invariant @game.turn() == seat
+    invariant every other in 0..@players.size {
+      other == seat or keeps_cards(old @game, other, @game)
+    }
+
     decreases @game.hand(seat).erasers
 
     move = bot.choose(@game.house, seat, @game.hand(seat))
@@ -121,4 +139,21 @@ fn Sitting.apply(edit self, seat: Seat, move: Move) -> List<Event> {
 // Bots move as soon as they can, so between calls it's a person's turn, or the game is over.
 pub spec fn Sitting.waits_for_no_bot(self) -> Bool {
   @game.turn() is not some(seat) or not @players[seat].is_bot
+}
+
+// Everyone keeps their name, and apart from `seat`, nobody loses their seat or has a card played.
+pub spec fn spares_others(before: Sitting, seat: Seat, after: Sitting) -> Bool {
+  after.players.size == before.players.size and every other, player in before.players {
+    after.players[other].name == player.name
+      and (other == seat or after.players[other] == player)
+      and (other == seat or player.is_bot or keeps_cards(before.game, other, after.game))
+  }
+}
+
+// The hand may have grown, since anyone's eraser can return a card to it.
+spec fn keeps_cards(before: Game, seat: Seat, after: Game) -> Bool {
+  seat < before.players
+    and seat < after.players
+    and before.hand(seat).numbers.is_prefix_of(after.hand(seat).numbers)
+    and before.hand(seat).erasers == after.hand(seat).erasers
 }
