@@ -3,6 +3,7 @@
 import ./cards { Deck }
 import ./command { Name }
 import ./game { Move }
+import ./house { Seat }
 import ./sitting { Player, Sitting }
 
 pub const turn_time: Duration = 90s
@@ -22,14 +23,23 @@ pub type Room {
   pub readonly members: List<Member> = [],
   pub readonly latest: Sitting? = none,  // A game that's over stays here until the next is dealt.
   turn_began: MonotonicTime? = none,
+  dealt_to: ProofOnly<List<ClientId>> = proof_only([]),  // Who was dealt each seat of `latest`.
 }
   claim @members.size <= game.max_players
+  claim are_distinct(@members)
+  // Nobody is dealt two seats, and whoever still has one is in the room, under the same name.
+  claim every later in 0..@dealt_to.size {
+    every seat in 0..later { @dealt_to[seat] != @dealt_to[later] }
+  }
+  claim if @latest is some(current) { are_present(current.players, @dealt_to, @members) }
 
 pub fn Room.new() -> Room { Room {} }
 
 pub fn Room.is_playing(self) -> Bool { @latest is some(current) and not current.game.is_over() }
 
 pub fn Room.name_of(self, client: ClientId) -> Name {
+  claim any member in @members { member.client == client and member.name == result }
+
   @members.first_where(member => member.client == client)?.name else panic("the client is a member")
 }
 
@@ -45,6 +55,11 @@ fn Room.is_taken(self, name: Name) -> Bool {
 
 // Someone who joins during a game watches it.
 pub fn Room.join(edit self, member: Member) -> List<Event> {
+  require @members.all(other => other.client != member.client)
+
+  claim @members == if succeeds { old @members + [member] } else { old @members }
+  claim @latest == old @latest and @dealt_to == old @dealt_to
+
   if not @has_space() { fail Refusal.room_full }
   if @is_taken(member.name) { fail Refusal.name_taken }
   @members.push(member)
@@ -52,6 +67,14 @@ pub fn Room.join(edit self, member: Member) -> List<Event> {
 }
 
 pub fn Room.leave(edit self, client: ClientId) -> List<Event> {
+  claim @members == (old @members).filter(member => member.client != client)
+  claim @dealt_to == old @dealt_to
+  claim every other: ClientId {
+    every seat: Seat {
+      @has_seat(other, seat) == (other != client and (old self).has_seat(other, seat))
+    }
+  }
+
   name = @name_of(client)
   @members.retain(member => member.client != client)
   var events: List<Event> = [:left(name)]
@@ -71,6 +94,9 @@ pub fn Room.start(edit self, bots: Size?, take deck: Deck) -> List<Event> {
 
   // Nobody can wipe out a game by starting another.
   claim if (old self).is_playing() { fails and self == old self }
+  claim if succeeds {
+    every seat, member in @members { @has_seat(member.client, seat) }
+  }
 
   if @is_playing() { fail Refusal.game_in_progress }
   bot_count = bots else max(game.min_players - @members.size, 0)
@@ -81,10 +107,27 @@ pub fn Room.start(edit self, bots: Size?, take deck: Deck) -> List<Event> {
 
   (dealt, events) = sitting.deal(players, deck)
   @latest = dealt
+  @dealt_to = proof_only(@members.map(member => member.client))
   in_game(events)
 }
 
 pub fn Room.make_move(edit self, client: ClientId, move: Move) -> List<Event> {
+  // A client can make just the moves that its own seat may, and they use no other person's cards.
+  claim succeeds == any seat: Seat {
+    (old self).has_seat(client, seat)
+      and old @latest is some(before)
+      and before.game.allows(seat, move)
+  }
+
+  claim if fails { self == old self }
+  claim every seat: Seat {
+    if (old self).has_seat(client, seat) {
+      old @latest is some(before)
+        and @latest is some(after)
+        and sitting.spares_others(before, seat, after)
+    }
+  }
+
   name = @name_of(client)
   edit current = @latest else fail Refusal.not_playing
   seat = current.seat_of(name) else fail Refusal.not_playing
@@ -108,4 +151,39 @@ pub fn Room.is_overdue(self, now: MonotonicTime) -> Bool {
 // Returns no events unless the turn is overdue.
 pub fn Room.hurry(edit self, now: MonotonicTime) -> List<Event> {
   if @is_overdue(now) and edit @latest is some(current) { in_game(current.time_out()) } else { [] }
+}
+
+// ## The rules, as the claims state them
+
+// Says that the seat was dealt to this client, and hasn't gone to a bot. It doesn't go by names, as
+// the code does.
+pub spec fn Room.has_seat(self, client: ClientId, seat: Int) -> Bool {
+  @latest is some(current)
+    and current.players.get(seat) is some(player)
+    and not player.is_bot
+    and @dealt_to.get(seat) == client
+}
+
+spec fn are_distinct(members: [Member]) -> Bool {
+  every later in 0..members.size {
+    every at in 0..later {
+      members[at].client != members[later].client and members[at].name != members[later].name
+    }
+  }
+}
+
+spec fn are_present(players: [Player], dealt_to: [ClientId], members: [Member]) -> Bool {
+  every seat, player in players {
+    player.is_bot or any member in members {
+      dealt_to.get(seat) == member.client and member.name == player.name
+    }
+  }
+}
+
+// Looking a member up by name, as view.stet does, finds their own seat and nobody else's.
+pub proof fn name_finds_own_seat(room: Room, member: Member, seat: Seat) {
+  require room.members.has(member)
+  claim if room.latest is some(current) {
+    (current.seat_of(member.name) == seat) == room.has_seat(member.client, seat)
+  }
 }

@@ -35,3 +35,17 @@ test "a latecomer can't move, or take the name of a player who left" {
   expect room.make_move(2, :play(30)) fails :not_playing
   expect room.leave(2) == [:left("cy")]
 }
+
+test "seats go by who is in the room at each deal, whoever had a name before" {
+  var room = room_of(["ann", "bob"])
+  _ = room.start(none, sample_deck())
+  _ = room.join(Member { client: 2, name: "cy" })
+  _ = room.leave(0)
+  _ = room.leave(1)
+  _ = room.join(Member { client: 3, name: "ann" })
+  expect room.make_move(3, :play(30)) fails :not_playing
+
+  _ = room.start(none, sample_deck())
+  expect room.make_move(3, :play(30)) fails :not_your_turn
+  expect room.make_move(2, :play(30)) succeeds
+}
