@@ -32,6 +32,7 @@ pub type Room {
     every seat in 0..later { @dealt_to[seat] != @dealt_to[later] }
   }
   claim if @latest is some(current) { are_present(current.players, @dealt_to, @members) }
+  claim if @latest is some(current) { current.waits_for_no_bot() }
 
 pub fn Room.new() -> Room { Room {} }
 
@@ -67,6 +68,7 @@ pub fn Room.join(edit self, member: Member) -> List<Event> {
 }
 
 pub fn Room.leave(edit self, client: ClientId) -> List<Event> {
+  claim never panics except [Room.name_of]
   claim @members == (old @members).filter(member => member.client != client)
   claim @dealt_to == old @dealt_to
   claim every other: ClientId {
@@ -91,6 +93,9 @@ pub fn Room.leave(edit self, client: ClientId) -> List<Event> {
 // bot without asking.
 pub fn Room.start(edit self, bots: Size?, take deck: Deck) -> List<Event> {
   require not @members.is_empty()
+  proved require cards.numbers_in(deck) == 60
+
+  claim never panics
 
   // Nobody can wipe out a game by starting another.
   claim if (old self).is_playing() { fails and self == old self }
@@ -112,6 +117,8 @@ pub fn Room.start(edit self, bots: Size?, take deck: Deck) -> List<Event> {
 }
 
 pub fn Room.make_move(edit self, client: ClientId, move: Move) -> List<Event> {
+  claim never panics except [Room.name_of]
+
   // A client can make just the moves that its own seat may, and they use no other person's cards.
   claim succeeds == any seat: Seat {
     (old self).has_seat(client, seat)
@@ -150,6 +157,18 @@ pub fn Room.is_overdue(self, now: MonotonicTime) -> Bool {
 
 // Returns no events unless the turn is overdue.
 pub fn Room.hurry(edit self, now: MonotonicTime) -> List<Event> {
+  claim never panics
+  claim if (old self).is_overdue(now) {
+    old @latest is some(before)
+      and @latest is some(after)
+      and before.game.turn() is some(slow)
+      and after.game.turns_taken > before.game.turns_taken
+      and sitting.spares_others(before, slow, after)
+      and not result.is_empty()
+  } else {
+    self == old self and result.is_empty()
+  }
+
   if @is_overdue(now) and edit @latest is some(current) { in_game(current.time_out()) } else { [] }
 }
 
@@ -185,5 +204,12 @@ pub proof fn name_finds_own_seat(room: Room, member: Member, seat: Seat) {
   require room.members.has(member)
   claim if room.latest is some(current) {
     (current.seat_of(member.name) == seat) == room.has_seat(member.client, seat)
+  }
+}
+
+// A game never waits for a bot, or for someone who has left.
+pub proof fn waits_only_for_members(room: Room) {
+  claim if room.latest is some(current) and current.game.turn() is some(seat) {
+    any member in room.members { room.has_seat(member.client, seat) }
   }
 }
