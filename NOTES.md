@@ -30,4 +30,4 @@ SPEC.md is a short brief. These are the answers chosen where it's silent.
 - After 90 seconds, a bot takes the turn. After two missed turns in a row, it keeps the seat.
 - Names of players and rooms are 1 to 16 letters (a to z) or digits. Case is ignored everywhere.
 - After a burst of 50 lines, a client is slowed to ten a second.
-- A connection ends after 30 minutes of silence, a line of over 256 bytes, ten lines in a row that can't be read as commands, or once 64 KB of output is waiting for it.
+- A connection ends after 30 minutes of silence, a line of over 256 bytes, ten lines in a row that can't be read as commands, a minute in which it takes none of the output that's being sent, or once 64 KB of output is waiting for it.

@@ -109,6 +109,20 @@ test "of six who join at once, four get in" with scenarios {
   })
 }
 
+test "a silent client is dropped after half an hour, however much it's sent" with scenarios {
+  with_server(() => {
+    gather("den", ["ann"])
+    for _ in 0..2 {
+      wait(14m)
+      _ = send("bob", "join den bob\nleave\n")
+      expect receive("ann") == "bob joins the room.\nbob leaves the room.\n"
+    }
+
+    wait(3m)
+    expect receive("ann") == "You've been silent for too long. Goodbye.\n"
+  })
+}
+
 test "a client that floods a room is slowed, and loses no lines" with scenarios {
   with_server(() => {
     gather("den", ["ann"])
@@ -195,6 +209,16 @@ test "a game goes on when the player to move hangs up" with scenarios {
   })
 }
 
+test "a half-typed line survives what the others do meanwhile" with scenarios {
+  with_server(() => {
+    (anns, bobs) = start_game()
+    expect send("bob", "pla") == ""
+    _ = send("ann", "{anns[0]}\n")
+    expect receive("bob").contains("Your turn")
+    expect send("bob", "y {bobs[0]}\n").starts_with("bob plays {bobs[0]} ")
+  })
+}
+
 test "marks are in their owner's color, for those who ask" with scenarios {
   with_server(() => {
     (anns, _) = start_game()
@@ -202,6 +226,75 @@ test "marks are in their owner's color, for those who ask" with scenarios {
     expect output.count("\u{1b}[91m{anns[0]}r\u{1b}[0m") == 2  // In the trace, and on the frame.
     expect not receive("bob").contains("\u{1b}")
     expect not send("ann", "color off\nlook\n").contains("\u{1b}")
+  })
+}
+
+// ## Clients that stop reading
+
+// Asks for more than the network will hold, and reads none of it, so the server's sends have to
+// wait.
+fn stop_reading(name: Str) {
+  _ = write_bytes(name, "rules\n".repeat(100), 0s)
+  wait(10s)
+}
+
+test "a player who stops reading holds nobody up, and loses the seat after a minute"
+    with scenarios {
+  with_server(() => {
+    gather("den", ["ann", "bob", "cy"])
+    anns = hand_in(send("ann", "start\n"))
+    bobs = hand_in(receive("bob"))
+    stop_reading("cy")
+
+    expect send("ann", "{anns[0]}\n").ends_with("Waiting for bob.\n")
+    expect send("bob", "{bobs[0]}\n").ends_with("Waiting for cy.\n")
+    expect receive("ann").starts_with("bob plays {bobs[0]} ")
+    wait(45s)
+    expect receive("bob") == ""
+
+    wait(10s)
+    output = receive("bob")
+    expect output.starts_with("cy leaves the room.\nA bot will finish the game for cy.\ncy plays ")
+    expect output.contains("Round 2 of 9. Your turn")
+  })
+}
+
+test "a player who reads again in time has missed nothing, and keeps the seat" with scenarios {
+  with_server(() => {
+    (anns, bobs) = start_game()
+    stop_reading("bob")
+    expect send("ann", "{anns[0]}\n").ends_with("Waiting for bob.\n")
+    wait(30s)
+
+    // The rest of his lines still run at ten a second.
+    var output = ""
+    for _ in 0..50 { output.add(receive("bob")) }
+
+    expect output.count("How to play:") == 100
+    expect output.count("ann plays {anns[0]} ") == 1
+    expect send("bob", "{bobs[0]}\n").starts_with("bob plays {bobs[0]} ")
+  })
+}
+
+test "a client that falls too far behind is cut off, with no gap before that" with scenarios {
+  with_server(() => {
+    gather("den", ["ann", "bob"])
+
+    // Bob reads none of this. It's more than the network's 64 KB and his outbox's together.
+    var heard = ""
+    for visitor in 0..100 {
+      name = visitor.zero_pad(16)
+      _ = send(name, "join den {name}\nleave\n".repeat(25))
+      news = receive("ann")
+      expect news == "{name} joins the room.\n{name} leaves the room.\n".repeat(25)
+      heard.add(news)
+    }
+
+    reply = write_bytes("bob", "", 1s)
+    (before, after) = reply.bytes().utf8_lossy().cut_text("You fell too far behind. Goodbye.\n")
+    expect after == "" and reply.is_closed()
+    expect heard.starts_with(before) and before.size >= 64 << 10
+    expect receive("ann") == "bob leaves the room.\n"
   })
 }
 
