@@ -320,3 +320,14 @@ spec fn is_erase(before: Game, seat: Seat, frame: Size?, chain: [Mark], after: G
       hand.numbers == was.numbers + returned and hand.erasers == was.erasers - Int(player == seat)
     }
 }
+
+// Says that two games differ at most in the deck, and in hands other than the viewer's. With no
+// viewer, every hand may differ.
+pub spec fn look_alike(a: Game, b: Game, viewer: Seat?) -> Bool {
+  a.players == b.players
+    and a.house == b.house
+    and a.scores == b.scores
+    and a.turns_taken == b.turns_taken
+    and a.last_chain_end == b.last_chain_end
+    and every seat in 0..a.players { viewer != seat or a.hands[seat] == b.hands[seat] }
+}

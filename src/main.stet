@@ -6,8 +6,15 @@ import cli
 import net
 import tasks
 import server/listener
+import ./board
+import ./game
 import ./lobby { Shared }
+import ./secrecy
+import ./sitting
 import ./talk
+
+// A hand is read only to draw it, which secrecy.stet covers, or for a bot to play it.
+claim never uses game.Game.hand except [board.draw, sitting.Sitting.take_turn_by_bot]
 
 data Options is cli.Cli {
   listen: net.Address,  // where players connect

@@ -1,0 +1,63 @@
+// Proves that what a member is told doesn't depend on another's hand, or on the deck. Each rule
+// here compares two rooms that differ only in those. Nothing calls this code.
+import ./board { Ink }
+import ./command { Name }
+import ./game { Move }
+import ./house { Seat }
+import ./room { ClientId, Event, Member, Room }
+import ./view
+
+// Says that two rooms differ at most in cards that this client may not see.
+spec fn look_alike(a: Room, b: Room, client: ClientId) -> Bool {
+  a.members == b.members
+    and a.latest is some(first)
+    and b.latest is some(second)
+    and first.players == second.players
+    and game.look_alike(first.game, second.game, none)
+    and every seat: Seat {
+      a.has_seat(client, seat) == b.has_seat(client, seat)
+        and (not a.has_seat(client, seat) or game.look_alike(first.game, second.game, seat))
+    }
+}
+
+// What `rooms` and `look` show.
+pub proof fn scene_keeps_secrets(a: Room, b: Room, viewer: Member, room_name: Name, ink: Ink) {
+  require a.members.has(viewer), look_alike(a, b, viewer.client)
+  claim view.summary(room_name, a) == view.summary(room_name, b)
+  claim view.scene(a, viewer.name, ink) == view.scene(b, viewer.name, ink)
+}
+
+// What's sent after each change, including the prompt.
+pub proof fn news_keeps_secrets(a: Room, b: Room, viewer: Member, events: [Event], ink: Ink) {
+  require a.members.has(viewer), look_alike(a, b, viewer.client)
+  claim if view.news(a, viewer.name, events, ink) returns first
+      and view.news(b, viewer.name, events, ink) returns second {
+    first == second
+  }
+}
+
+type Outcome = told(List<Event>) | refused_by_room(room.Refusal) | refused_by_game(game.Refusal)
+
+fn try_move(edit here: Room, client: ClientId, move: Move) -> Outcome {
+  :told(here.make_move(client, move) catch refusal {
+    return match refusal {
+      room.Refusal(why) => :refused_by_room(why)
+      game.Refusal(why) => :refused_by_game(why)
+    }
+  })
+}
+
+// Trying a move tells a client nothing: it's refused in both rooms for the same reason, or in
+// neither.
+pub fn refusal_keeps_secrets(
+  take a: Room,
+  take b: Room,
+  client: ClientId,
+  move: Move,
+) -> ProofOnly<Bool> fails nothing {
+  proved require look_alike(a, b, client)
+  claim result
+
+  (first, second) = (try_move(edit a, client, move), try_move(edit b, client, move))
+  proof_only(first == second or (first is :told(_) and second is :told(_)))
+}
