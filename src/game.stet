@@ -331,3 +331,27 @@ pub spec fn look_alike(a: Game, b: Game, viewer: Seat?) -> Bool {
     and a.last_chain_end == b.last_chain_end
     and every seat in 0..a.players { viewer != seat or a.hands[seat] == b.hands[seat] }
 }
+
+// A move sets off the same chain whatever else its player holds, and shows the others nothing of
+// what was drawn.
+pub proof fn move_hides_the_draw(
+  seat: Seat,
+  move: Move,
+  viewer: Seat?,
+  a: Game,
+  chain_a: [Mark],
+  after_a: Game,
+  b: Game,
+  chain_b: [Mark],
+  after_b: Game,
+) {
+  require look_alike(a, b, viewer), viewer != seat
+  require is_move(a, seat, move, chain_a, after_a), is_move(b, seat, move, chain_b, after_b)
+  claim chain_a == chain_b and look_alike(after_a, after_b, viewer)
+
+  if move is :play(_) {
+    house.one_play_follows(a.house, after_a.house, chain_a, after_b.house, chain_b)
+  } else {
+    house.one_play_leads_to(a.house, after_a.house, chain_a, after_b.house, chain_b)
+  }
+}

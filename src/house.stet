@@ -157,6 +157,15 @@ pub proof fn one_play_leads_to(after: House, a: House, chain_a: [Mark], b: House
   only_one_way_back(a.frames, chain_a, b.frames, chain_b, after.frames)
 }
 
+// Playing a mark on some doorframes has only one outcome.
+pub proof fn one_play_follows(before: House, a: House, chain_a: [Mark], b: House, chain_b: [Mark]) {
+  require is_play(before.frames, chain_a, a.frames), is_play(before.frames, chain_b, b.frames)
+  require chain_a[0] == chain_b[0]
+  claim a == b and chain_a == chain_b
+
+  prove every at in 0..min(chain_a.size, chain_b.size) { chain_a[at] == chain_b[at] }
+}
+
 // ## One frame
 
 pub fn top(frame: [Mark]) -> Mark {

@@ -3,8 +3,9 @@
 import ./board { Ink }
 import ./command { Name }
 import ./game { Move }
-import ./house { Seat }
+import ./house { Mark, Seat }
 import ./room { ClientId, Event, Member, Room }
+import ./sitting { Sitting }
 import ./view
 
 // Says that two rooms differ at most in cards that this client may not see.
@@ -60,4 +61,40 @@ pub fn refusal_keeps_secrets(
 
   (first, second) = (try_move(edit a, client, move), try_move(edit b, client, move))
   proof_only(first == second or (first is :told(_) and second is :told(_)))
+}
+
+// A move that's allowed in both games makes the same events, and leaves them looking alike to
+// everyone else. Bots are left out, since the card that one chooses depends on its hand.
+pub fn move_keeps_secrets(
+  take a: Sitting,
+  take b: Sitting,
+  seat: Seat,
+  move: Move,
+  viewer: Seat?,
+) -> ProofOnly<Bool> fails nothing {
+  proved require a.players == b.players and a.has_no_bots()
+  proved require game.look_alike(a.game, b.game, viewer) and viewer != seat
+  claim result
+
+  first = a.make_move(seat, move) catch _ { return proof_only(true) }
+  second = b.make_move(seat, move) catch _ { return proof_only(true) }
+  proof game.move_hides_the_draw(
+    seat,
+    move,
+    viewer,
+    (old a).game,
+    chain_in(first[0]),
+    a.game,
+    (old b).game,
+    chain_in(second[0]),
+    b.game,
+  )
+  proof_only(first == second and a.players == b.players and game.look_alike(a.game, b.game, viewer))
+}
+
+spec fn chain_in(event: sitting.Event) -> [Mark] {
+  match event {
+    :played(chain) | :erased(_, chain) => chain
+    else => []
+  }
 }

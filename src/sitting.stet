@@ -39,6 +39,7 @@ pub fn Sitting.make_move(edit self, seat: Seat, move: Move) -> List<Event> {
   claim if fails { self == old self } else { @waits_for_no_bot() }
   claim spares_others(old self, seat, self)
   claim if succeeds { @players[seat].is_bot == (old @players)[seat].is_bot }
+  claim if succeeds and @has_no_bots() { tells_move(old @game, seat, move, result, @game) }
 
   events = @apply(seat, move)
   @players[seat].missed_last_turn = false
@@ -82,12 +83,14 @@ fn Sitting.move_bots(edit self) -> List<Event> {
   claim terminates
   claim @waits_for_no_bot() and @game.turns_taken >= old @game.turns_taken
   claim @players == old @players
+  claim if (old self).waits_for_no_bot() { self == old self and result.is_empty() }
   claim every seat, player in @players { player.is_bot or keeps_cards(old @game, seat, @game) }
 
   var events = List<Event>()
   while @game.turn() is some(seat) and @players[seat].is_bot {
     invariant @game.turns_taken >= old @game.turns_taken
     invariant @players == old @players
+    invariant if (old self).waits_for_no_bot() { self == old self and events.is_empty() }
     invariant every other, player in @players {
       player.is_bot or keeps_cards(old @game, other, @game)
     }
@@ -126,6 +129,8 @@ fn Sitting.take_turn_by_bot(edit self, seat: Seat) -> List<Event> {
 }
 
 fn Sitting.apply(edit self, seat: Seat, move: Move) -> List<Event> {
+  claim if succeeds { tells_move(old @game, seat, move, result, @game) }
+
   chain = @game.make_move(seat, move)
   if move is :erase(_) { return [:erased(seat, chain)] }
   if not @game.is_between_rounds() { return [:played(chain)] }
@@ -139,6 +144,30 @@ fn Sitting.apply(edit self, seat: Seat, move: Move) -> List<Event> {
 // Bots move as soon as they can, so between calls it's a person's turn, or the game is over.
 pub spec fn Sitting.waits_for_no_bot(self) -> Bool {
   @game.turn() is not some(seat) or not @players[seat].is_bot
+}
+
+pub spec fn Sitting.has_no_bots(self) -> Bool {
+  every player in @players { not player.is_bot }
+}
+
+// Says that the events give this move's whole chain, and the top marks if it ended a round.
+pub spec fn tells_move(before: Game, seat: Seat, move: Move, events: [Event], after: Game) -> Bool {
+  ends_round = move is :play(_) and after.turns_taken % after.players == 0
+  events.size == 1 + Int(ends_round)
+    and match (move, events[0]) {
+      (:play(_), :played(chain)) => game.is_move(before, seat, move, chain, after)
+      (:erase(_), :erased(by, chain)) =>
+        by == seat and game.is_move(before, seat, move, chain, after)
+      else => false
+    }
+    and (not ends_round or tells_round(events[1], after))
+}
+
+spec fn tells_round(event: Event, after: Game) -> Bool {
+  event is :round_ended(round, top_marks)
+    and round * after.players == after.turns_taken
+    and top_marks.size == after.players
+    and every owner, count in top_marks { count == after.house.top_marks(owner) }
 }
 
 // Everyone keeps their name, and apart from `seat`, nobody loses their seat or has a card played.
