@@ -27,7 +27,7 @@ SPEC.md is a short brief. These are the answers chosen where it's silent.
 - Any member may start a game unless one is on. Someone who's alone gets one bot by default.
 - Someone who joins during a game watches it, and is dealt into the next.
 - A bot finishes the game for a player who leaves or is disconnected. They can't take the seat back, and their name stays taken in that room until the game ends.
-- After 90 seconds, a bot takes the turn. After two missed turns in a row, it keeps the seat.
+- After 90 seconds, a bot takes the turn. After two missed turns in a row, it keeps the seat. Playing any card in between, even an eraser, starts that count again.
 - Names of players and rooms are 1 to 16 letters (a to z) or digits. Case is ignored everywhere.
 - After a burst of 50 lines, a client is slowed to ten a second.
 - A connection ends after 30 minutes of silence, a line of over 256 bytes, ten lines in a row that can't be read as commands, a minute in which it takes none of the output that's being sent, or once 64 KB of output is waiting for it.

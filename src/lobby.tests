@@ -55,6 +55,12 @@ test "whatever a crowd types, nothing panics and nobody is shown another's hand"
       else => state.run(edit tx, ids[at], command.parse(random_line(edit rng))) catch Refused(_) {}
     }
 
+    // Each client is a member of just the room that it's said to be in.
+    members = state.rooms.keys()
+      .flat_map(name => state.rooms.at(name).members.map(member => (member.client, name)))
+    expect members.sorted()
+      == ids.filter_map(id => state.clients.at(id).room.map(name => (id, name))).sorted()
+
     for id in ids {
       output = state.take_outbox(id).text
       endings_seen += output.count("Game over")

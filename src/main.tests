@@ -149,6 +149,14 @@ fn hand_in(output: Str) -> List<Int> {
   line.words().filter_map(word => word.to_int())
 }
 
+// The start of each play's trace, as in "ann plays 30".
+fn plays_in(output: Str) -> List<Text> {
+  output.lines().filter_map(line => match line.cut_text(" and scores ") {
+    (play, some(_)) => some("{play}")
+    else => none
+  })
+}
+
 // Starts a game in which it's ann's turn, and then bob's. Returns their hands.
 fn start_game() -> (List<Int>, List<Int>) {
   gather("den", ["ann", "bob"])
@@ -194,6 +202,25 @@ test "when everyone types start at once, one game is dealt" with scenarios {
     replies = simulate(only: [], () => tasks.map(names, name => send(name, "start\n")))
     expect replies.all(reply => reply.count("A new game begins") == 1)
     expect replies.count(reply => reply.contains("Sorry, a game is already on.")) == 2
+  })
+}
+
+test "when everyone plays at once, turns are kept, and all hear the same moves" with scenarios {
+  with_server(() => {
+    names = ["ann", "bob", "cy"]
+    gather("den", names)
+    hands = [hand_in(send("ann", "start\n")), hand_in(receive("bob")), hand_in(receive("cy"))]
+    replies =
+      simulate(only: [], () => tasks.map_index(3, seat => send(names[seat], "{hands[seat][0]}\n")))
+
+    // Whoever came too early is refused, and so is everyone who follows them.
+    played = replies.find_where(reply => reply.contains("Sorry, it isn't your turn.")) else 3
+    expect played >= 1
+    expected = List.filled_by(played, seat => "{names[seat]} plays {hands[seat][0]}")
+    for seat, reply in replies {
+      expect plays_in(reply) == expected
+      expect reply.count("Sorry, it isn't your turn.") == Int(seat >= played)
+    }
   })
 }
 
@@ -314,6 +341,21 @@ test "a bot plays a turn after 90 seconds, whatever else is typed meanwhile" wit
     output = receive("ann")
     expect output.starts_with("bob is out of time, so a bot takes the turn.\nbob plays ")
     expect output.ends_with("Round 2 of 12. Waiting for bob.\n")
+  })
+}
+
+test "a play that races the clock takes the turn once, or is refused" with scenarios {
+  with_server(() => {
+    (anns, _) = start_game()
+    wait(89s + Duration.from_ms(each(0..20) * 100))
+    reply = simulate(only: [], () => send("ann", "{anns[0]}\n"))
+    wait(5s)
+
+    heard = receive("bob")
+    was_late = reply.contains("Sorry, it isn't your turn.")
+    expect plays_in(heard).size == 1 and heard.count("Round 1 of 12. Your turn: play CARD") == 1
+    expect heard.count("is out of time") == Int(was_late)
+    expect was_late or plays_in(heard) == ["ann plays {anns[0]}"]
   })
 }
 

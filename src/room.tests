@@ -49,3 +49,16 @@ test "seats go by who is in the room at each deal, whoever had a name before" {
   expect room.make_move(3, :play(30)) fails :not_your_turn
   expect room.make_move(2, :play(30)) succeeds
 }
+
+test "only a new turn restarts the clock" {
+  var room = room_of(["ann", "bob", "cy"])
+  began = Clock.monotonic()
+  room.keep_time(room.start(none, sample_deck()), began)
+  room.keep_time(room.make_move(0, :play(50)), began + 10s)
+
+  room.keep_time(room.make_move(1, :erase(none)), began + 20s)
+  room.keep_time(room.leave(2), began + 30s)
+  room.keep_time(room.join(Member { client: 3, name: "di" }), began + 40s)
+  expect room.hurry(began + 100s - 1ms).is_empty()
+  expect room.hurry(began + 100s).has(:in_game(:out_of_time(1)))
+}

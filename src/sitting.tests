@@ -38,3 +38,10 @@ test "a seat is lost only by missing two turns in a row" {
   expect sitting.time_out().has(:handed_over(1))
   expect sitting.game.turn() == 0
 }
+
+test "an eraser shows that its player is back, even if they miss the rest of that turn" {
+  var sitting = sitting_after([50])
+  _ = sitting.time_out()
+  _ = sitting.make_move(1, :erase(none))
+  expect not sitting.time_out().has(:handed_over(1))
+}
