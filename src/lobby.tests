@@ -141,6 +141,14 @@ fn random_game(take state: Lobby, edit rng: random.Rng) -> (List<Record>, List<S
     step = state.random_step(edit rng)
   }
 
+  // Then everyone tries every card that they don't hold, to see if a refusal says where it is.
+  for id in 1..=client_count {
+    hand = state.own_hand(id) else []
+    for height in cards.shortest..=cards.tallest {
+      if not hand.has(height) { records.push(state.take_step(:typed(id, "play {height}"))) }
+    }
+  }
+
   (records, held)
 }
 
