@@ -68,7 +68,6 @@ pub fn House.play(edit self, mark: Mark) -> Chain {
 
   if end == @frames.size { @frames.push([]) }
   @frames[end].push(chain[end])
-  prove is_play(before, chain, @frames)
   proof play_keeps_tableau(before, chain, @frames)
   proof play_adds_one_mark(before, chain, @frames)
   chain

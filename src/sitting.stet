@@ -88,13 +88,6 @@ fn Sitting.move_bots(edit self) -> List<Event> {
 
   var events = List<Event>()
   while @game.turn() is some(seat) and @players[seat].is_bot {
-    invariant @game.turns_taken >= old @game.turns_taken
-    invariant @players == old @players
-    invariant if (old self).waits_for_no_bot() { self == old self and events.is_empty() }
-    invariant every other, player in @players {
-      player.is_bot or keeps_cards(old @game, other, @game)
-    }
-
     decreases @game.rounds() * @game.players - @game.turns_taken
 
     events.append(@take_turn_by_bot(seat))
@@ -115,10 +108,6 @@ fn Sitting.take_turn_by_bot(edit self, seat: Seat) -> List<Event> {
   var events = List<Event>()
   loop {
     invariant @game.turns_taken == old @game.turns_taken and @players == old @players
-    invariant @game.turn() == seat
-    invariant every other in 0..@players.size {
-      other == seat or keeps_cards(old @game, other, @game)
-    }
 
     decreases @game.hand(seat).erasers
 

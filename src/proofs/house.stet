@@ -72,7 +72,7 @@ proof fn only_one_way_back(
   play_leaves_a_way_back(a, chain_a, after)
   play_leaves_a_way_back(b, chain_b, after)  // Kept for the reader: it mirrors the line above.
   prove every at in 0..chain_a.size { chain_a[at] == chain_b[at] } by {
-    ways_back_agree(after, chain_a, chain_b, at)
+    ways_back_agree(after, chain_a, chain_b, at)  // Kept for the reader: it's the induction.
   }
 }
 
