@@ -1,5 +1,5 @@
-import ./cards
 import ./game { Game, PlayerCount }
+import ./helpers { seeded_deck }
 
 fn rivals_house(played: [Height]) -> House {
   var doorframes = House()
@@ -18,7 +18,7 @@ test "a bot erases a long chain to play it again" {
 }
 
 test "bots finish any game without a move being refused" (players: PlayerCount, seed: Int) {
-  var played = Game(players, cards.shuffled_deck(seed))
+  var played = Game(players, seeded_deck(seed))
   while played.turn() is some(seat) {
     _ = played.make_move(seat, choose(played.house, seat, played.hand(seat)))
   }
@@ -29,7 +29,7 @@ test "bots finish any game without a move being refused" (players: PlayerCount, 
 test "a bot usually beats someone who always plays their tallest card" {
   var wins = 0
   for seed in 0..100 {
-    var played = Game(2, cards.shuffled_deck(seed))
+    var played = Game(2, seeded_deck(seed))
     while played.turn() is some(seat) {
       hand = played.hand(seat)
       tallest = Move.play(hand.numbers.max() else panic("a hand always has a number"))

@@ -1,5 +1,4 @@
 // The deck, and the hands that are drawn from it.
-import random
 import ./house { Height }
 
 // From a newborn to a very tall uncle.
@@ -14,14 +13,23 @@ pub type Deck = List<Card>
 
 pub data Hand { numbers: List<Height> = [], erasers: Size = 0 }
 
-pub fn shuffled_deck(seed: Int) -> Deck {
+// The order is a secret, so this doesn't use a seeded generator, whose first cards give away the
+// rest.
+pub fn shuffled_deck() -> Deck {
   claim every height: Height { copies(result, height) == Int(21 <= height <= 80) }
   claim numbers_in(result) == 60 and erasers_in(result) == 3
 
-  var deck: Deck = List.filled(eraser_count, Card.eraser), rng = random.new(seed)
+  var deck: Deck = List.filled(eraser_count, Card.eraser)
   for height in shortest..=tallest { deck.push(:number(height)) }
 
-  rng.shuffle(edit deck)
+  spec in_order = deck
+  prove every height: Height { copies(in_order, height) == Int(21 <= height <= 80) }
+  for at in 1..deck.size {
+    invariant is_permutation(deck, in_order)
+
+    deck.swap(at, Random.below(at + 1))
+  }
+
   deck
 }
 
@@ -74,13 +82,26 @@ pub fn Hand.draw(edit self, edit deck: Deck) {
   }
 }
 
-test "a deck has each height once, and three erasers" (seed: Int) {
-  deck = shuffled_deck(seed)
-  expect deck.size == 63 and numbers_in(deck) == 60
-  for height in 21..=80 { expect deck.has(:number(height)) }
+test "a deck has each height once, and three erasers" {
+  for _ in 0..200 {
+    deck = shuffled_deck()
+    expect deck.size == 63 and numbers_in(deck) == 60
+    for height in 21..=80 { expect deck.has(:number(height)) }
+  }
 }
 
-expect shuffled_deck(1) != shuffled_deck(2)
+expect shuffled_deck() != shuffled_deck()
+
+test "a shuffle puts a card in each place about equally often" {
+  height = each(shortest, 50, tallest)
+  var times = List.filled(63, 0)
+  for _ in 0..63 * 100 {
+    times[shuffled_deck().find(:number(height)) else panic("every height is there")] += 1
+  }
+
+  // These are six standard deviations from 100.
+  expect times.all(count => 40 <= count <= 160)
+}
 
 test "erasers come free with a draw" {
   var hand = Hand {}, deck: Deck = [:eraser, :number(40), :eraser, :eraser]

@@ -1,4 +1,5 @@
 // Shared by the tests of several modules.
+import random
 import ./cards { Card, Deck }
 import ./sitting { Player, Sitting }
 
@@ -14,6 +15,13 @@ pub fn stacked_deck(first: [Int]) -> Deck {
 
   deck + first.reversed()
     .map(height => if height == eraser { Card.eraser } else { Card.number(height) })
+}
+
+// A whole deck, in an order that the seed repeats.
+pub fn seeded_deck(seed: Int) -> Deck {
+  var deck = List.filled(cards.eraser_count, Card.eraser) + stacked_deck([]), rng = random.new(seed)
+  rng.shuffle(edit deck)
+  deck
 }
 
 // The first seat gets 30, 40, 50, 60 and 70. The second gets 25, 35, 45, 55, 65 and two erasers.

@@ -93,8 +93,7 @@ fn Lobby.carry_out(edit self, edit tx: Tx, id: ClientId, request: Command) {
     }
     :start(bots) => {
       room_name = @room_of(id)
-      deck = cards.shuffled_deck(Random.below(Int.max_value()))
-      events = @rooms.at_to_edit(room_name).start(bots, deck)
+      events = @rooms.at_to_edit(room_name).start(bots, cards.shuffled_deck())
       @announce(edit tx, room_name, events)
     }
     :move(move) => {

@@ -1,5 +1,6 @@
 import random
 import ./cards { Card, Deck }
+import ./helpers { seeded_deck }
 
 fn Lobby.type_line(edit self, id: ClientId, line: Str) -> Text {
   var tx = Tx.for_test()
@@ -193,7 +194,7 @@ test "nothing that a client is sent depends on a card that it hasn't seen" (seed
   var rng = random.new(seed)
   players = 2 + rng.below(3)
   bots = if rng.below(2) == 0 { 0 } else { rng.below(players) }
-  deck = cards.shuffled_deck(seed)
+  deck = seeded_deck(seed)
   (records, held) = random_game(lobby_dealt(deck, players - bots, bots), edit rng)
   moves = records.flat_map(record => record.moves())
   names =

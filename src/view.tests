@@ -1,4 +1,5 @@
 import random
+import ./helpers { seeded_deck }
 import ./room { Member }
 
 // Someone who follows a game with pencil and paper, from nothing but what they're sent. They move
@@ -128,7 +129,7 @@ fn next_events(edit den: Room, edit rng: random.Rng) -> List<Event> {
 test "the traces, the drawing, the scores and the winner all tell the same game" (seed: Int) {
   var rng = random.new(seed), den = Room(), follower = Follower {}
   _ = den.join(Member { client: 0, name: "ann" })
-  var events = den.start(1 + rng.below(3), cards.shuffled_deck(seed))
+  var events = den.start(1 + rng.below(3), seeded_deck(seed))
   loop {
     den.keep_time(events, Clock.monotonic())
     for line in news(den, "ann", events, :plain).lines() { follower.read_line(line) }
