@@ -12,9 +12,9 @@ SPEC.md is a short brief. These are the answers chosen where it's silent.
 2. No frame ever holds more marks than the frame before it.
 3. Erasing from where the last chain ended restores the previous doorframes exactly, and returns the card just played.
 4. The chain that I'm shown is what happened on the doorframes, with no bump left out.
-5. No numbered card is ever lost or duplicated.
+5. No card is ever lost or duplicated, and an eraser goes only by being played.
 6. Nobody moves out of turn or plays a card that they don't hold, and everyone scores just what they earned.
-7. Nobody else sees my hand, and nobody can hold up my game by leaving or going silent.
+7. Nobody else sees my hand, nobody sees the deck, and nobody can hold up my game by leaving, going silent or not reading.
 
 ## Other rules that a player would notice
 - The deck has each height from 21 to 80 once, and three erasers.

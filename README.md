@@ -31,17 +31,41 @@ Friends join the same room before you start. Then use `play CARD` and `erase [FR
 There are no accounts and no encryption, and games are kept only in memory.
 
 ## What's proved
-These hold for the game's own state, in src/house.stet and src/game.stet.
+The proofs cover one room and its game. They stop at the lobby, which is trusted to pass each client's own id to its own room, and to send each text to the client that it was written for.
+
+**The doorframes**
 - A mark always bumps the shortest mark taller than itself, and a chain ends only where there's nothing taller.
 - No frame ever holds more marks than the frame before it.
-- Erasing from where the last chain ended restores the previous doorframes exactly, and returns the card just played to its owner's hand.
-- The chain that a move reports is exactly what changed on the doorframes. Putting it into words and drawing the frames are only tested.
-- No numbered card is lost or duplicated by a deal, a play or an eraser, and everyone always has a number to play.
-- A card can be played exactly when it's that seat's turn and the seat holds it. An eraser also needs a frame that it can start on. A refused move changes nothing. The order of the turns, and matching a connection to its seat, are only tested.
-- A play scores the frame where its chain ends, a round scores one for each top mark, and nothing else changes a score. Naming the winner is only tested.
+- After any play but a game's last, the next player may use an eraser that they hold, with no frame or with the one where the chain ended. That restores the previous doorframes exactly, and returns the card just played to its player's hand.
+- The chain that each move reports is exactly what changed on the doorframes. Collecting those of several bot moves, putting them into words and drawing the frames are only tested.
+
+**Cards, turns and scores**
+- A deck has each height once, and three erasers. No card is lost or duplicated by a deal or a move, an eraser goes only by being played, and everyone always has a number to play.
+- A played card leaves its player's own hand, what's drawn goes there, and no other hand changes. An eraser changes only its player's erasers and the numbers of the mark's owner.
+- A card can be played exactly when it's that seat's turn and the seat holds it. An eraser also needs a frame that it can start on. A refused move changes nothing.
+- Turns go round the table, everyone has one in each round, the lead moves on by one seat, and a game has 12, 9 or 8 rounds.
+- A play scores the frame where its chain ends, a round scores one for each top mark, and nothing else changes a score. The winners are exactly the seats with the highest score. Printing their names is only tested.
+
+**Seats and bots**
+- A client can make just the moves of the seat that it was dealt, until a bot gets that seat. Nobody's cards are played for them unless they leave or run out of time.
+- A bot's move is always allowed, and its turn always ends.
+- A game waits only for someone who is in the room, and hurrying an overdue turn always gets it played. Starting the clock, and looking at it every second, are only tested.
+- A deal, a move, a member's leaving and a missed turn can't panic in the room or its game.
+
+**Secrets**
+- A room's screen, its news, the prompt and the reason for refusing a move are the same whatever is in the deck and in other people's hands.
+- In a game with no bots, a move tells the others nothing about what its player holds or draws, beyond the card played. With bots that's only tested, and a bot's choice of card does say something about its hand, as a person's would.
+- Outside the game's own module, a hand is read only to draw it or for a bot to play it.
 
 ## What's only tested
-The shuffle, the bots, rooms, commands, time limits, players who act at once or hang up, and that nobody is shown another's hand. Some indexes and sums are checked at run time. If one failed during a command, that command would change nothing and its connection would end.
+- That no line which the lobby sends gives away a hidden card. Random games are replayed with the unseen cards moved around, and every byte is compared. Nothing checks how long a reply takes.
+- That the traces, the drawing, the scores and the winner agree, by following random games from their text alone.
+- That the shuffle is even, and that bots play well.
+- Commands, the list of rooms, which room a client is in, and the limits on a connection.
+- Players who act at once, race the clock, hang up or stop reading.
+
+## What's checked at run time
+That a client is in the room that it acts on and joins it only once, the lobby's lookups, and some indexes in the wording. If one failed during a command, that command would change nothing and its connection would end.
 
 ## Where things are
 In src/, from the inside out:
@@ -49,4 +73,5 @@ In src/, from the inside out:
 - **cards** and **game** have hands, turns and scores, and **bot** chooses moves.
 - **sitting** seats people and bots at a game, **room** gathers them, and **lobby** holds all the rooms and each client's **outbox**.
 - **command** reads what players type, and **board** and **view** write what they see.
+- **secrecy** proves that what they see gives away no hidden card.
 - **talk** handles one connection, and **main** starts the server.
