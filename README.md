@@ -47,9 +47,9 @@ The proofs cover one room and its game. They stop at the lobby, which is trusted
 - A play scores the frame where its chain ends, a round scores one for each top mark, and nothing else changes a score. The winners are exactly the seats with the highest score. Printing their names is only tested.
 
 **Seats and bots**
-- A client can make just the moves of the seat that it was dealt, until a bot gets that seat. Nobody's cards are played for them unless they leave or run out of time.
+- A client can make just the moves of the seat that it was dealt, until a bot gets that seat. A bot plays nobody's cards unless they leave or run out of time.
 - A bot's move is always allowed, and its turn always ends.
-- A game waits only for someone who is in the room, and hurrying an overdue turn always gets it played. Starting the clock, and looking at it every second, are only tested.
+- A game waits only for someone who is in the room, and hurrying an overdue turn always gets it played. When a turn is overdue, and that the lobby then hurries it, are only tested.
 - A deal, a move, a member's leaving and a missed turn can't panic in the room or its game.
 
 **Secrets**

@@ -70,6 +70,7 @@ pub fn Room.join(edit self, member: Member) -> List<Event> {
 pub fn Room.leave(edit self, client: ClientId) -> List<Event> {
   claim never panics except [Room.name_of]
   claim @members == (old @members).filter(member => member.client != client)
+  claim before Sitting.take_turn_by_bot(current, seat) { current.players[seat].is_bot }
   claim @dealt_to == old @dealt_to
   claim every other: ClientId {
     every seat: Seat {
@@ -96,6 +97,7 @@ pub fn Room.start(edit self, bots: Size?, take deck: Deck) -> List<Event> {
   proved require cards.numbers_in(deck) == 60
 
   claim never panics
+  claim before Sitting.take_turn_by_bot(current, seat) { current.players[seat].is_bot }
 
   // Nobody can wipe out a game by starting another.
   claim if (old self).is_playing() { fails and self == old self }
@@ -127,6 +129,16 @@ pub fn Room.make_move(edit self, client: ClientId, move: Move) -> List<Event> {
   }
 
   claim if fails { self == old self }
+  claim Sitting.make_move.calls.size <= 1
+  claim before Sitting.make_move(_, seat, made) {
+    (old self).has_seat(client, seat) and made == move
+  }
+
+  claim before Sitting.take_turn_by_bot(current, seat) { current.players[seat].is_bot }
+  claim every other: ClientId {
+    every seat: Seat { @has_seat(other, seat) == (old self).has_seat(other, seat) }
+  }
+
   claim every seat: Seat {
     if (old self).has_seat(client, seat) {
       old @latest is some(before)
@@ -148,6 +160,8 @@ fn in_game(events: [sitting.Event]) -> List<Event> { events.map(event => Event.i
 // Call this with the events of each change. Only a new turn restarts the clock, so nobody can gain
 // time by erasing, or by having others come and go.
 pub fn Room.keep_time(edit self, events: [Event], now: MonotonicTime) {
+  claim self == Room { ..old self, turn_began: @turn_began }
+
   if events.any(event => event is :in_game(:dealt | :played(_))) { @turn_began = now }
 }
 
