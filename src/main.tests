@@ -325,6 +325,26 @@ test "a client that falls too far behind is cut off, with no gap before that" wi
   })
 }
 
+test "a stranger who keeps reconnecting can't cost a player their seat" with scenarios {
+  with_server(() => {
+    (anns, bobs) = start_game()
+
+    // Bob's link stalls meanwhile, but for less than the minute that he's allowed.
+    began = checkpoint().at
+    for _ in 0..100 {
+      _ = send("pest", "join den 0123456789abcdef\nleave\n".repeat(25))
+      close("pest")
+      _ = receive("ann")
+    }
+
+    expect checkpoint().at - began < 60_000
+    expect not write_bytes("bob", "", 1s).is_closed()
+    expect send("ann", "{anns[0]}\n").ends_with("Waiting for bob.\n")
+    expect receive("bob").contains("Your turn")
+    expect send("bob", "{bobs[0]}\n").starts_with("bob plays {bobs[0]} ")
+  })
+}
+
 // ## The clock
 
 test "a bot plays a turn after 90 seconds, whatever else is typed meanwhile" with scenarios {
