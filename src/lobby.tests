@@ -78,6 +78,54 @@ test "whatever a crowd types, nothing panics and nobody is shown another's hand"
   expect state.clients.is_empty() and state.rooms.is_empty()
 }
 
+// ## Floods
+
+// Anything that a crowd might type. Its moves are mostly allowed, so that its games go quickly.
+fn Lobby.pestering(self, id: ClientId, edit rng: random.Rng) -> Text {
+  hand = @own_hand(id) else [21]
+  match rng.below(6) {
+    0 => "join den {id.zero_pad(command.max_name_size)}"
+    1 => "leave"
+    2 => rng.choice(["start", "start 1", "start 2", "erase", "look", "rooms", "quit"]) else "look"
+    3 => random_line(edit rng)
+    else => "play {hand[rng.below(hand.size)]}"
+  }
+}
+
+// The listener gives a client a minute to take its output. Nothing here slows the crowd down, since
+// it can always open more connections.
+test "whatever others do in a minute, it doesn't overflow a member's outbox" (seed: Int) {
+  var state = Lobby {}, tx = Tx.for_test(), rng = random.new(seed)
+  ann = state.connect(edit tx)
+  var crowd = List.filled_by(1 + rng.below(5), _ => state.connect(edit tx))
+  if rng.below(2) == 0 {
+    for id in crowd.first_items(3) { _ = state.type_line(id, "join den kid{id}") }
+    _ = state.type_line(crowd[0], "start")
+  }
+
+  _ = state.type_line(ann, "color on")
+  _ = state.type_line(ann, "join den ann")
+
+  // Those who have stayed may sit a game out, while the others come and go.
+  stayers = rng.below(crowd.size)
+  for _ in 0..600 {
+    for _ in 0..20 {
+      at = rng.below(crowd.size)
+      line = state.pestering(crowd[at], edit rng)
+      if at < stayers and line is "leave" | "quit" { continue }
+      state.run(edit tx, crowd[at], command.parse(line)) catch Refused(_) {}
+      if state.take_outbox(crowd[at]).is_last {
+        state.disconnect(edit tx, crowd[at])
+        crowd[at] = state.connect(edit tx)
+      }
+    }
+
+    _ = tasks.sleep(100ms)
+  }
+
+  expect not state.take_outbox(ann).is_last
+}
+
 // ## Secrets
 // A random game is played. It's then played again for each client, with the cards that this client
 // hasn't seen moved around. All that the client is sent has to be the same, word for word.
