@@ -14,7 +14,7 @@ SPEC.md is a short brief. These are the answers chosen where it's silent.
 4. The chain that I'm shown is what happened on the doorframes, with no bump left out.
 5. No card is ever lost or duplicated, and an eraser goes only by being played.
 6. Nobody moves out of turn or plays a card that they don't hold, and everyone scores just what they earned.
-7. Nobody else sees my hand, nobody sees the deck, and nobody can hold up my game by leaving, going silent or not reading.
+7. Nobody else sees my hand, nobody sees the deck, and nobody can hold up my game by leaving, going silent or not reading, or get me disconnected by flooding my room.
 
 ## Other rules that a player would notice
 - The deck has each height from 21 to 80 once, and three erasers.
@@ -30,4 +30,5 @@ SPEC.md is a short brief. These are the answers chosen where it's silent.
 - After 90 seconds, a bot takes the turn. After two missed turns in a row, it keeps the seat. Playing any card in between, even an eraser, starts that count again.
 - Names of players and rooms are 1 to 16 letters (a to z) or digits. Case is ignored everywhere.
 - After a burst of 50 lines, a client is slowed to ten a second.
+- A room takes 30 arrivals at once, and then five a second. Anyone beyond that is told to try again in a moment.
 - A connection ends after 30 minutes of silence, a line of over 256 bytes, ten lines in a row that can't be read as commands, a minute in which it takes none of the output that's being sent, or once 64 KB of output is waiting for it.

@@ -62,7 +62,7 @@ The proofs cover one room and its game. They stop at the lobby, which is trusted
 - That the traces, the drawing, the scores and the winner agree, by following random games from their text alone.
 - That the shuffle is even, and that bots play well.
 - Commands, the list of rooms, which room a client is in, and the limits on a connection.
-- Players who act at once, race the clock, hang up or stop reading.
+- Players who act at once, race the clock, hang up, stop reading or flood a room.
 
 ## What's checked at run time
 That a client is in the room that it acts on and joins it only once, the lobby's lookups, and some indexes in the wording. If one failed during a command, that command would change nothing and its connection would end.

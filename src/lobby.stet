@@ -129,7 +129,7 @@ fn Lobby.join(edit self, edit tx: Tx, member: Member, room_name: Name) {
   if @clients.at(member.client).room is not none { fail Refusal.already_in_room }
 
   // allow(slow-guard): a room has at most four members.
-  events = @rooms.get_or_insert(room_name, Room()).join(member)
+  events = @rooms.get_or_insert(room_name, Room()).join(member, Clock.monotonic())
   @clients.at_to_edit(member.client).room = room_name
   @announce(edit tx, room_name, events)
   @show_room(edit tx, member.client, room_name)

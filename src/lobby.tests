@@ -1,6 +1,9 @@
 import random
+import server/listener
+import server/scenarios { wait, write_bytes }
 import ./cards { Card, Deck }
 import ./helpers { seeded_deck }
+import ./talk
 
 fn Lobby.type_line(edit self, id: ClientId, line: Str) -> Text {
   var tx = Tx.for_test()
@@ -95,6 +98,7 @@ fn Lobby.pestering(self, id: ClientId, edit rng: random.Rng) -> Text {
 // The listener gives a client a minute to take its output. Nothing here slows the crowd down, since
 // it can always open more connections.
 test "whatever others do in a minute, it doesn't overflow a member's outbox" (seed: Int) {
+  set_time_limit(120s)
   var state = Lobby {}, tx = Tx.for_test(), rng = random.new(seed)
   ann = state.connect(edit tx)
   var crowd = List.filled_by(1 + rng.below(5), _ => state.connect(edit tx))
@@ -124,6 +128,48 @@ test "whatever others do in a minute, it doesn't overflow a member's outbox" (se
   }
 
   expect not state.take_outbox(ann).is_last
+}
+
+// Together, these are more than the simulated network's 64 KB and an outbox's.
+fn notices() -> List<Text> { List.filled_by(100, at => "{at}".pad_end(2000)) }
+
+fn send_bob_notices() {
+  _ = tasks.sleep(10s)
+  bob = shared_state.read(Shared, state => state.rooms.at("den").members[1].client)
+  for notice in notices() {
+    shared_state.change(Shared, (state, tx) => state.tell(edit tx, bob, notice))
+    _ = tasks.sleep(100ms)
+  }
+}
+
+// No client can fill another's outbox so fast, so this server does it itself.
+fn flooding_server() -> u8 {
+  with Shared = new() {
+    _ = listener.serve(
+      "127.0.0.1",
+      8090,
+      talk.options,
+      _ => {},
+      connection => talk.handle_connection(edit connection),
+      talk.send_goodbye,
+      background: send_bob_notices,
+    )
+  }
+
+  0
+}
+
+test "a client that falls too far behind is cut off, with no gap before that" with scenarios {
+  scenarios.run(flooding_server, () => {
+    for name in ["ann", "bob"] { _ = write_bytes(name, "join den {name}\n", 1s) }
+    wait(30s)
+
+    reply = write_bytes("bob", "", 1s)
+    (before, after) = reply.bytes().utf8_lossy().cut_text("You fell too far behind. Goodbye.\n")
+    expect after == "" and reply.is_closed()
+    expect notices().join("\n").starts_with(before) and before.size >= 64 << 10
+    expect write_bytes("ann", "", 1s).bytes() == "bob joins the room.\nbob leaves the room.\n"
+  })
 }
 
 // ## Secrets

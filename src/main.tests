@@ -303,28 +303,6 @@ test "a player who reads again in time has missed nothing, and keeps the seat" w
   })
 }
 
-test "a client that falls too far behind is cut off, with no gap before that" with scenarios {
-  with_server(() => {
-    gather("den", ["ann", "bob"])
-
-    // Bob reads none of this. It's more than the network's 64 KB and his outbox's together.
-    var heard = ""
-    for visitor in 0..100 {
-      name = visitor.zero_pad(16)
-      _ = send(name, "join den {name}\nleave\n".repeat(25))
-      news = receive("ann")
-      expect news == "{name} joins the room.\n{name} leaves the room.\n".repeat(25)
-      heard.add(news)
-    }
-
-    reply = write_bytes("bob", "", 1s)
-    (before, after) = reply.bytes().utf8_lossy().cut_text("You fell too far behind. Goodbye.\n")
-    expect after == "" and reply.is_closed()
-    expect heard.starts_with(before) and before.size >= 64 << 10
-    expect receive("ann") == "bob leaves the room.\n"
-  })
-}
-
 test "a stranger who keeps reconnecting can't cost a player their seat" with scenarios {
   with_server(() => {
     (anns, bobs) = start_game()

@@ -1,5 +1,6 @@
 // A group of players, and what happens among them. Each change returns the events to tell them
 // about.
+import rate_limit { Bucket, BucketLimit }
 import ./cards { Deck }
 import ./command { Name }
 import ./game { Move }
@@ -7,6 +8,10 @@ import ./house { Seat }
 import ./sitting { Player, Sitting }
 
 pub const turn_time: Duration = 90s
+
+// Every member is told who comes and goes. This keeps a minute of that to a third of an outbox,
+// however many connections it comes from. One connection can't reach it, at the pace of its lines.
+const arrival_rate = BucketLimit { n: 5, per: 1s, burst: 30 }
 
 // A person's name can't have a hyphen, so these are never taken.
 const bot_names: List<Text> = ["gran-bot", "uncle-bot", "baby-bot"]
@@ -17,12 +22,19 @@ pub data Member { client: ClientId, name: Name }
 
 pub type Event = joined(Name) | left(Name) | in_game(sitting.Event)
 
-pub type Refusal = room_full | name_taken | game_in_progress | wrong_player_count | not_playing
+pub type Refusal =
+  | room_full
+  | room_busy
+  | name_taken
+  | game_in_progress
+  | wrong_player_count
+  | not_playing
 
 pub type Room {
   pub readonly members: List<Member> = [],
   pub readonly latest: Sitting? = none,  // A game that's over stays here until the next is dealt.
   turn_began: MonotonicTime? = none,
+  arrivals: Bucket? = none,                              // This is none until someone joins.
   dealt_to: ProofOnly<List<ClientId>> = proof_only([]),  // Who was dealt each seat of `latest`.
 }
   claim @members.size <= game.max_players
@@ -55,7 +67,7 @@ fn Room.is_taken(self, name: Name) -> Bool {
 }
 
 // Someone who joins during a game watches it.
-pub fn Room.join(edit self, member: Member) -> List<Event> {
+pub fn Room.join(edit self, member: Member, now: MonotonicTime) -> List<Event> {
   require @members.all(other => other.client != member.client)
 
   claim @members == if succeeds { old @members + [member] } else { old @members }
@@ -63,6 +75,10 @@ pub fn Room.join(edit self, member: Member) -> List<Event> {
 
   if not @has_space() { fail Refusal.room_full }
   if @is_taken(member.name) { fail Refusal.name_taken }
+
+  var arrivals = @arrivals else Bucket.full(arrival_rate, now)
+  if arrivals.try_take(arrival_rate, now) is :wait(_) { fail Refusal.room_busy }
+  @arrivals = arrivals
   @members.push(member)
   [:joined(member.name)]
 }

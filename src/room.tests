@@ -3,17 +3,32 @@ import ./helpers { sample_deck }
 // The members' client ids count up from 0.
 fn room_of(names: [Name]) -> Room {
   var room = Room()
-  for client, name in names { _ = room.join(Member { client, name }) }
+  for client, name in names { _ = room.join(Member { client, name }, Clock.monotonic()) }
 
   room
 }
 
 test "a room takes four players, with different names" {
   var room = room_of(["ann", "bob", "cy", "di"])
-  expect room.join(Member { client: 4, name: "ed" }) fails :room_full
+  expect room.join(Member { client: 4, name: "ed" }, Clock.monotonic()) fails :room_full
   expect room.leave(1) == [:left("bob")]
-  expect room.join(Member { client: 4, name: "ann" }) fails :name_taken
-  expect room.join(Member { client: 4, name: "bob" }) == [:joined("bob")]
+  expect room.join(Member { client: 4, name: "ann" }, Clock.monotonic()) fails :name_taken
+  expect room.join(Member { client: 4, name: "bob" }, Clock.monotonic()) == [:joined("bob")]
+}
+
+test "a room takes 30 arrivals at once, and then five a second" {
+  var room = room_of(["ann"])
+  began = Clock.monotonic()
+  visitor = Member { client: 1, name: "bob" }
+  for _ in 1..30 {
+    // A refusal isn't an arrival.
+    expect room.join(Member { client: 2, name: "ann" }, began) fails :name_taken
+    _ = room.join(visitor, began)
+    _ = room.leave(1)
+  }
+
+  expect room.join(visitor, began + 199ms) fails :room_busy
+  expect room.join(visitor, began + 200ms) == [:joined("bob")]
 }
 
 test "a game needs two to four players, and someone who's alone gets a bot" {
@@ -29,9 +44,9 @@ test "a latecomer can't move, or take the name of a player who left" {
   expect room.make_move(0, :play(30)) fails :not_playing
   _ = room.start(none, sample_deck())
   expect room.leave(1) == [:left("bob"), :in_game(:handed_over(1))]
-  expect room.join(Member { client: 2, name: "bob" }) fails :name_taken
+  expect room.join(Member { client: 2, name: "bob" }, Clock.monotonic()) fails :name_taken
 
-  _ = room.join(Member { client: 2, name: "cy" })
+  _ = room.join(Member { client: 2, name: "cy" }, Clock.monotonic())
   expect room.make_move(2, :play(30)) fails :not_playing
   expect room.leave(2) == [:left("cy")]
 }
@@ -39,10 +54,10 @@ test "a latecomer can't move, or take the name of a player who left" {
 test "seats go by who is in the room at each deal, whoever had a name before" {
   var room = room_of(["ann", "bob"])
   _ = room.start(none, sample_deck())
-  _ = room.join(Member { client: 2, name: "cy" })
+  _ = room.join(Member { client: 2, name: "cy" }, Clock.monotonic())
   _ = room.leave(0)
   _ = room.leave(1)
-  _ = room.join(Member { client: 3, name: "ann" })
+  _ = room.join(Member { client: 3, name: "ann" }, Clock.monotonic())
   expect room.make_move(3, :play(30)) fails :not_playing
 
   _ = room.start(none, sample_deck())
@@ -58,7 +73,7 @@ test "only a new turn restarts the clock" {
 
   room.keep_time(room.make_move(1, :erase(none)), began + 20s)
   room.keep_time(room.leave(2), began + 30s)
-  room.keep_time(room.join(Member { client: 3, name: "di" }), began + 40s)
+  room.keep_time(room.join(Member { client: 3, name: "di" }, began + 40s), began + 40s)
   expect room.hurry(began + 100s - 1ms).is_empty()
   expect room.hurry(began + 100s).has(:in_game(:out_of_time(1)))
 }

@@ -14,8 +14,8 @@ const max_line_size = 256
 // People make typos, but this many in a row means that the client speaks some other protocol.
 const max_unknown_lines = 10
 
-// Far faster than anyone types. Without it, joining and leaving over and over could overflow the
-// outboxes of the others in a room, and so disconnect them.
+// Far faster than anyone types. A new connection gets a new burst, so what protects the others in a
+// room from a flood is the room's own limit on arrivals.
 const line_rate = BucketLimit { n: 10, per: 1s, burst: 50 }
 
 pub const options: listener.Options = listener.Options {

@@ -60,6 +60,7 @@ pub fn sorry(reason: Str) -> Text { "Sorry, {reason}." }
 pub fn room_refusal(refusal: room.Refusal) -> Text {
   match refusal {
     :room_full => "that room already has {game.max_players} players"
+    :room_busy => "too many people are coming and going in that room. Try again in a moment"
     :name_taken => "that name is taken in that room"
     :game_in_progress => "a game is already on"
     :wrong_player_count => "a game has {game.min_players} to {game.max_players} players, with bots"

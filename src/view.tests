@@ -128,7 +128,7 @@ fn next_events(edit den: Room, edit rng: random.Rng) -> List<Event> {
 
 test "the traces, the drawing, the scores and the winner all tell the same game" (seed: Int) {
   var rng = random.new(seed), den = Room(), follower = Follower {}
-  _ = den.join(Member { client: 0, name: "ann" })
+  _ = den.join(Member { client: 0, name: "ann" }, Clock.monotonic())
   var events = den.start(1 + rng.below(3), seeded_deck(seed))
   loop {
     den.keep_time(events, Clock.monotonic())
