@@ -205,6 +205,21 @@ test "when everyone types start at once, one game is dealt" with scenarios {
   })
 }
 
+test "a refusal comes after the news that explains it" with scenarios {
+  with_server(() => {
+    gather("den", ["ann", "bob"])
+
+    // Bob's blank lines use up his burst, so ann's line runs while his last one waits.
+    _ = write_bytes("bob", "\n".repeat(50) + "start\n", 0s)
+    wait(50ms)
+    expect send("ann", "start\n").starts_with("A new game begins")
+
+    heard = receive("bob")
+    expect heard.starts_with("A new game begins")
+    expect heard.ends_with("Sorry, a game is already on.\n")
+  })
+}
+
 test "when everyone plays at once, turns are kept, and all hear the same moves" with scenarios {
   with_server(() => {
     names = ["ann", "bob", "cy"]
