@@ -34,6 +34,9 @@ fn disconnect(id: ClientId) {
 }
 
 pub fn handle_connection(edit connection: listener.Connection) {
+  // All output goes through the outbox, so a client hears things in the order that they happened.
+  claim never uses listener.Connection.send except [next_line]
+
   session = Session { id: shared_state.change(Shared, (state, tx) => state.connect(edit tx)) }
   var unknown_lines = 0, allowance = Bucket.full(line_rate, Clock.monotonic())
   while next_line(edit connection, session.id) is some(line) {
