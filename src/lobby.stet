@@ -62,9 +62,14 @@ pub fn Lobby.take_outbox(edit self, id: ClientId) -> Outbox {
   replace(edit @clients.at_to_edit(id).outbox, Outbox())
 }
 
-fn Lobby.tell(edit self, edit tx: Tx, id: ClientId, message: Str) {
+pub fn Lobby.tell(edit self, edit tx: Tx, id: ClientId, message: Str) {
   @clients.at_to_edit(id).outbox.add(message)
   tx.wake_all(output_added.derive(id))
+}
+
+// The connection ends once the client has been sent this.
+pub fn Lobby.dismiss(edit self, id: ClientId, goodbye: Str) {
+  @clients.at_to_edit(id).outbox.close(goodbye)
 }
 
 // ## Commands
@@ -108,7 +113,7 @@ fn Lobby.carry_out(edit self, edit tx: Tx, id: ClientId, request: Command) {
     }
     :rules => @tell(edit tx, id, view.rules)
     :help => @tell(edit tx, id, command.help)
-    :quit => @clients.at_to_edit(id).outbox.close("Goodbye.")
+    :quit => @dismiss(id, "Goodbye.")
   }
 }
 

@@ -34,7 +34,7 @@ fn disconnect(id: ClientId) {
 }
 
 pub fn handle_connection(edit connection: listener.Connection) {
-  // All output goes through the outbox, so a client hears things in the order that they happened.
+  // Replies go through the outbox too, so that none overtakes the news that came before it.
   claim never uses listener.Connection.send except [next_line]
 
   session = Session { id: shared_state.change(Shared, (state, tx) => state.connect(edit tx)) }
@@ -45,10 +45,12 @@ pub fn handle_connection(edit connection: listener.Connection) {
     request = command.parse(line) catch mistake {
       unknown_lines += 1
       if unknown_lines == max_unknown_lines {
-        return connection.send("That's too many lines that aren't commands. Goodbye.\n")
+        goodbye = "That's too many lines that aren't commands. Goodbye."
+        shared_state.change(Shared, (state, _) => state.dismiss(session.id, goodbye))
+      } else {
+        refuse(session.id, view.mistake(mistake))
       }
 
-      connection.send("{view.sorry(view.mistake(mistake))}\n")
       continue
     }
 
@@ -57,9 +59,13 @@ pub fn handle_connection(edit connection: listener.Connection) {
       Shared,
       (state, tx) => state.run(edit tx, session.id, request),
     ) catch refused {
-      connection.send("{view.sorry(refused.reason)}\n")
+      refuse(session.id, refused.reason)
     }
   }
+}
+
+fn refuse(id: ClientId, reason: Str) {
+  shared_state.change(Shared, (state, tx) => state.tell(edit tx, id, view.sorry(reason)))
 }
 
 // Waits until the client may have another line run.
