@@ -2,6 +2,9 @@
 
 ## Open questions
 SPEC.md is a short brief. These are the answers chosen where it's silent.
+- **Should waiting in a room count as silence?** It does. Someone who waits 29½ minutes for friends is disconnected 30 seconds into their first turn, and loses the seat. A slow game can outlast a watcher in the same way. The alternative is to stop that clock during a game.
+- **Can a room keep a stranger out?** No. Anyone can take its free places, start a game before friends arrive, or scroll its screens with ten notices a second by coming and going. The alternative is a private room, or a way to remove someone.
+- **What happens to a card that's played just too late?** If the turn has come straight back to its player, as it can against bots or with two players, it's played for that new turn. Otherwise it's refused. The alternative is to refuse moves for a moment after a missed turn.
 - **How much does each thing score?** A chain that ends on frame N scores N. After every round, each frame's top mark scores 1 for its owner.
 - **Whose hand does an erased mark go to?** Its owner's, whoever played the eraser.
 - **Does an eraser take back points, or cost a turn?** Neither. It restores only the doorframes and the card, and its player then goes on to play a number.

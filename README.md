@@ -31,7 +31,7 @@ Friends join the same room before you start. Then use `play CARD` and `erase [FR
 There are no accounts and no encryption, and games are kept only in memory.
 
 ## What's proved
-The proofs cover one room and its game. They stop at the lobby, which is trusted to pass each client's own id to its own room, and to send each text to the client that it was written for.
+The proofs cover one room and its game. They stop at the lobby, which is trusted to pass each client's own id to its own room, and to send each text to the client that it was written for. The rules of a move are proved in the game itself. That its room then keeps the move, and passes on all that it reports, is only tested.
 
 **The doorframes**
 - A mark always bumps the shortest mark taller than itself, and a chain ends only where there's nothing taller.
@@ -47,7 +47,7 @@ The proofs cover one room and its game. They stop at the lobby, which is trusted
 - A play scores the frame where its chain ends, a round scores one for each top mark, and nothing else changes a score. The winners are exactly the seats with the highest score. Printing their names is only tested.
 
 **Seats and bots**
-- A client can make just the moves of the seat that it was dealt, until a bot gets that seat. A bot plays nobody's cards unless they leave or run out of time.
+- A client can make just the moves of the seat that it was dealt, until a bot gets that seat. A bot plays nobody's cards unless they leave or run out of time. That it plays just the one turn after a first miss is only tested.
 - A bot's move is always allowed, and its turn always ends.
 - A game waits only for someone who is in the room, and hurrying an overdue turn always gets it played. When a turn is overdue, and that the lobby then hurries it, are only tested.
 - A deal, a move, a member's leaving and a missed turn can't panic in the room or its game.
