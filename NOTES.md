@@ -1,15 +1,5 @@
 # Notes
 
-## Open questions
-SPEC.md is a short brief. These are the answers chosen where it's silent.
-- **Should waiting in a room count as silence?** It does. Someone who waits 29½ minutes for friends is disconnected 30 seconds into their first turn, and loses the seat. A slow game can outlast a watcher in the same way. The alternative is to stop that clock during a game.
-- **Can a room keep a stranger out?** No. Anyone can take its free places, start a game before friends arrive, or scroll its screens with ten notices a second by coming and going. The alternative is a private room, or a way to remove someone.
-- **What happens to a card that's played just too late?** If the turn has come straight back to its player, as it can against bots or with two players, it's played for that new turn. Otherwise it's refused. The alternative is to refuse moves for a moment after a missed turn.
-- **How much does each thing score?** A chain that ends on frame N scores N. After every round, each frame's top mark scores 1 for its owner.
-- **Whose hand does an erased mark go to?** Its owner's, whoever played the eraser.
-- **Does an eraser take back points, or cost a turn?** Neither. It restores only the doorframes and the card, and its player then goes on to play a number.
-- **May an eraser start somewhere other than the end of the last chain?** Yes, on any frame that has more marks than the next one. Anywhere else would break rule 2.
-
 ## Rules that must always hold
 1. A mark always bumps the shortest mark taller than itself.
 2. No frame ever holds more marks than the frame before it.
@@ -23,14 +13,20 @@ SPEC.md is a short brief. These are the answers chosen where it's silent.
 - The deck has each height from 21 to 80 once, and three erasers.
 - Everyone is dealt five numbers, and draws one after each play. Erasers that turn up on the way come free, and a card that an eraser returns makes the hand larger for the rest of the game.
 - A game has 12 rounds for two players, 9 for three and 8 for four. The lead moves on by one seat each round, so with two players each takes two turns in a row.
+- A chain that ends on frame N scores N. After every round, each frame's top mark scores 1 for its owner.
 - The highest score wins, and a tie is shared.
+- An erased mark goes to its owner's hand, whoever played the eraser.
+- An eraser takes back no points and costs no turn. It restores only the doorframes and the card, and its player then goes on to play a number.
+- An eraser may start on any frame that has more marks than the next one. Anywhere else would break rule 2.
 - A player may use several erasers in one turn, but after the first has to name the frame.
 - Seats go in the order of joining, and then to bots. They're red, blue, green and yellow.
-- A room holds four people, is open to anyone, and ends when its last member leaves. `rooms` lists the first 20 that have space, by name.
+- A room holds four people, and ends when its last member leaves. `rooms` lists the first 20 that have space, by name. It sorts them all on each call, which is fast enough.
+- A room is open to anyone. A stranger can take its free places, start a game, or come and go.
 - Any member may start a game unless one is on. Someone who's alone gets one bot by default.
 - Someone who joins during a game watches it, and is dealt into the next.
 - A bot finishes the game for a player who leaves or is disconnected. They can't take the seat back, and their name stays taken in that room until the game ends.
 - After 90 seconds, a bot takes the turn. After two missed turns in a row, it keeps the seat. Playing any card in between, even an eraser, starts that count again.
+- A card that arrives just too late is played for its player's new turn if that has already begun, and is refused otherwise.
 - Names of players and rooms are 1 to 16 letters (a to z) or digits. Case is ignored everywhere.
 - After a burst of 50 lines, a client is slowed to ten a second.
 - A room takes 30 arrivals at once, and then five a second. Anyone beyond that is told to try again in a moment.

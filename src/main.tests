@@ -372,6 +372,21 @@ test "a play that races the clock takes the turn once, or is refused" with scena
   })
 }
 
+test "a card that's too late is played for its player's new turn, if that has begun"
+    with scenarios {
+  with_server(() => {
+    (anns, _) = start_game()
+    _ = send("ann", "{anns[0]}\n")
+    wait(92s)
+
+    // Bob has missed the first round's last turn, and leads the second.
+    card = hand_in(receive("bob"))[0]
+    reply = send("bob", "{card}\n")
+    expect reply.starts_with("bob plays {card} ")
+    expect reply.ends_with("Round 2 of 12. Waiting for ann.\n")
+  })
+}
+
 test "a game ends even if everyone goes silent" with scenarios {
   with_server(() => {
     _ = start_game()
