@@ -1,5 +1,6 @@
 // These tests run the real main on a simulated network and clock.
 import tasks
+import server/listener
 import server/scenarios { checkpoint, close, send_sigterm, wait, write_bytes }
 
 fn with_server(scenario: fn()) {
@@ -47,6 +48,17 @@ test "a line that's too long ends the connection" with scenarios {
   })
 }
 
+test "a line that never ends is too long, once it's past the room for a carriage return"
+    with scenarios {
+  with_server(() => {
+    for name in ["ann", "bob"] { _ = send(name, "help\n") }
+    expect send("ann", "help".pad_end(256) + "\r") == ""
+    expect send("ann", "\n").starts_with("Commands:\n")
+    expect send("bob", "help".pad_end(257)) == ""
+    expect send("bob", " ") == "That line is too long. Goodbye.\n"
+  })
+}
+
 test "a client is dropped after half an hour of silence" with scenarios {
   with_server(() => {
     _ = send("ann", "help\n")
@@ -57,6 +69,46 @@ test "a client is dropped after half an hour of silence" with scenarios {
   })
 }
 
+test "outside a game, anything that's typed breaks the silence" with scenarios {
+  with_server(() => {
+    _ = send("ann", each("", "help\n", "join den ann\n", "join den ann\nlo"))
+    wait(20m)
+    _ = send("ann", each("\n", "hlep\n", "o"))
+    wait(29m + 55s)
+    expect receive("ann") == ""
+    wait(4s)
+    expect receive("ann") == "You've been silent for too long. Goodbye.\n"
+  })
+}
+
+fn server_for_two() -> u8 {
+  with Shared = lobby.new() {
+    _ = listener.serve(
+      "127.0.0.1",
+      8090,
+      listener.Options { ..talk.options, max_connections: 2 },
+      _ => {},
+      connection => talk.handle_connection(edit connection),
+      talk.send_goodbye,
+    )
+  }
+
+  0
+}
+
+test "on a full server, only a client that has typed nothing gives up its place" with scenarios {
+  scenarios.run(server_for_two, () => {
+    _ = send("ann", "help\n")
+    _ = receive("bob")
+    wait(10s)
+    expect send("cy", "help\n").contains("Commands:\n")
+    expect write_bytes("bob", "", 1s).is_closed()
+
+    wait(10s)
+    expect receive("di") == "The server is full. Goodbye.\n"
+  })
+}
+
 test "a shutdown says goodbye, and doesn't wait for an idle client" with scenarios {
   with_server(() => {
     _ = send("ann", "help\n")
@@ -64,6 +116,17 @@ test "a shutdown says goodbye, and doesn't wait for an idle client" with scenari
     send_sigterm()
     expect since.exit_codes() == [0]
     expect checkpoint().at - since.at < 1000
+    expect receive("ann") == "The server is shutting down. Goodbye.\n"
+  })
+}
+
+test "a shutdown says goodbye to a client that's partway through a line" with scenarios {
+  with_server(() => {
+    _ = send("ann", "join den ann\nlo")
+    since = checkpoint()
+    send_sigterm()
+    expect since.exit_codes() == [0]
+    expect checkpoint().at - since.at < 4000
     expect receive("ann") == "The server is shutting down. Goodbye.\n"
   })
 }
