@@ -457,3 +457,138 @@ test "a game ends even if everyone goes silent" with scenarios {
     expect receive("ann").contains("Game over: ")
   })
 }
+
+// ## Waiting for a turn
+
+const silent_goodbye = "You've been silent for too long. Goodbye.\n"
+
+fn time_now() -> Duration { Duration.from_ms(checkpoint().at) }
+
+// The wait is in short steps, so that the server's clock doesn't jump.
+fn wait_until(time: Duration) {
+  while time_now() < time { wait(min(time - time_now(), 5m)) }
+}
+
+// Plays the client's shortest card. Returns all that it has been sent, up to the end of that move.
+fn take_turn(name: Str) -> Text {
+  heard = send(name, "look\n")
+  heard + send(name, "{hand_in(heard)[0]}\n")
+}
+
+// Says that the client is still connected just before this time, and has had the goodbye and been
+// disconnected two seconds after it.
+fn is_dropped_at(name: Str, time: Duration) -> Bool {
+  wait_until(time - 2s)
+  if write_bytes(name, "", 1s).is_closed() { return false }
+  wait_until(time + 2s)
+  reply = write_bytes(name, "", 1s)
+  reply.is_closed() and reply.bytes().ends_with(silent_goodbye)
+}
+
+// Ann and bob join, and she types nothing while he waits until `time` to start the game. Returns
+// when they joined.
+fn start_after(time: Duration) -> Duration {
+  began = time_now()
+  gather("den", ["ann", "bob"])
+  wait_until(began + 15m)
+  _ = send("bob", "look\n")
+  wait_until(began + time)
+  _ = send("bob", "start\n")
+  began
+}
+
+test "someone who waited long for a game has the full time for their turn" with scenarios {
+  with_server(() => {
+    began = start_after(29m + 30s)
+    card = hand_in(receive("ann"))[0]
+    wait_until(began + 30m + 45s)
+    expect send("ann", "play {card}\n").starts_with("ann plays {card} ")
+    expect receive("bob").starts_with("ann plays {card} ")
+  })
+}
+
+test "someone whose time is up when they lose the seat gets the news, and then the goodbye"
+    with scenarios {
+  with_server(() => {
+    began = start_after(29m + 30s)
+    wait_until(began + 31m + 1s)
+    reply = write_bytes("ann", "", 1s)
+    expect reply.contains("ann is out of time, so a bot takes the turn.\n")
+    expect not reply.is_closed()
+
+    for _ in 0..2 { _ = take_turn("bob") }
+    turn_began = time_now()
+    wait_until(turn_began + 88s)
+    expect not write_bytes("ann", "", 1s).is_closed()
+
+    wait_until(turn_began + 92s)
+    last = write_bytes("ann", "", 1s)
+    expect last.contains("A bot will finish the game for ann.\nann plays ")
+    expect last.bytes().ends_with("Waiting for bob.\n{silent_goodbye}") and last.is_closed()
+    expect receive("bob").ends_with("ann leaves the room.\n")
+  })
+}
+
+// Cy watches a game of three, which ends after 33 minutes. Returns when it began.
+fn watch_slow_game() -> Duration {
+  names = ["ann", "bob", "di"]
+  gather("den", names)
+  began = time_now()
+  _ = send("ann", "start\n")
+  gather("den", ["cy"])
+  for turn in 0..27 {
+    wait_until(began + 33m * (turn + 1) / 27)
+    _ = take_turn(names[(turn + turn / 3) % 3])
+  }
+
+  began
+}
+
+test "a watcher sees a slow game out, and then has half an hour" with scenarios {
+  with_server(() => {
+    began = watch_slow_game()
+    expect receive("cy").contains("Game over: ")
+    expect is_dropped_at("cy", began + 63m)
+  })
+}
+
+test "a watcher of a slow game is dealt into the next" with scenarios {
+  with_server(() => {
+    wait_until(watch_slow_game() + 40m)
+    expect send("bob", "start\n").contains(", cy (yellow).\n")
+    for name in ["ann", "bob", "di"] { _ = take_turn(name) }
+
+    card = hand_in(receive("cy"))[0]
+    expect send("cy", "{card}\n").starts_with("cy plays {card} ")
+  })
+}
+
+test "someone who has lost the seat is dropped half an hour after their last line" with scenarios {
+  with_server(() => {
+    began = start_after(25m)
+    wait_until(began + 26m + 30s)
+    for _ in 0..2 {
+      wait(40s)
+      _ = take_turn("bob")
+    }
+
+    wait_until(began + 29m + 23s)
+    expect receive("ann").contains("A bot will finish the game for ann.\n")
+    expect is_dropped_at("ann", began + 30m)
+    expect send("bob", "look\n").contains("ann leaves the room.\nIn den: bob. A game is on.\n")
+  })
+}
+
+test "with no game, silence counts the same in a room and out of one" with scenarios {
+  with_server(() => {
+    began = time_now()
+    _ = receive("di")
+    gather("den", ["ann"])
+    for time in [14m, 28m] {
+      wait_until(began + time)
+      _ = send("bob", "join den bob\nleave\n")
+    }
+
+    expect is_dropped_at(each("ann", "di"), began + 30m)
+  })
+}
