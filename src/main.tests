@@ -1,4 +1,5 @@
 // These tests run the real main on a simulated network and clock.
+import random
 import tasks
 import server/listener
 import server/scenarios { checkpoint, close, send_sigterm, wait, write_bytes }
@@ -590,5 +591,121 @@ test "with no game, silence counts the same in a room and out of one" with scena
     }
 
     expect is_dropped_at(each("ann", "di"), began + 30m)
+  })
+}
+
+// What the rules say of one connection, going only by what it types and is sent. Its half hour
+// began between `earliest` and `latest`, since it's only read now and then.
+type Guest {
+  connection: Text,
+  earliest: Duration,
+  latest: Duration,
+  last_read: Duration,
+  name: Text? = none,  // This is none outside the room.
+  is_in_game: Bool = false,
+  card_to_play: Int? = none,
+  is_gone: Bool = false,
+}
+
+fn Guest.new(connection: Str) -> Guest {
+  now = time_now()
+  Guest { connection, earliest: now, latest: now + 1s, last_read: now }
+}
+
+// Sends a line, or only listens if it's empty, and checks what arrives.
+fn Guest.exchange(edit self, typed: Str) {
+  began = time_now()
+  reply = write_bytes(@connection, typed, 10ms)
+  output = reply.bytes().utf8_lossy()
+  for line in output.lines() { @follow(line, hand_in(output)) }
+
+  @last_read = began
+  @is_gone = reply.is_closed()
+  if @is_gone {
+    expect output.ends_with(silent_goodbye)
+    expect not @is_in_game and time_now() >= @earliest + 30m
+  } else if typed.is_empty() {
+    expect @is_in_game or began < @latest + 30m + 2s
+  } else {
+    (@earliest, @latest) = (began, time_now())
+  }
+}
+
+fn Guest.follow(edit self, line: Str, hand: [Int]) {
+  if line.starts_with("Scores:") { @card_to_play = none }
+  match line.words().list() {
+    [name, "joins", ..] if @name is none => @name = "{name}"
+    ["You", "leave", ..] => (@name, @is_in_game, @card_to_play) = (none, false, none)
+    ["A", "new", "game", ..] | ["In", .., "game", "is", "on."] => @is_in_game = true
+    ["A", "bot", .., "for", name] if @name == name.trim_suffix(".") => @is_in_game = false
+    ["Round", _, "of", _, "Your", "turn:", ..] => @card_to_play = hand.first()
+    ["Game", "over:", ..] if @is_in_game =>
+      (@is_in_game, @earliest, @latest) = (false, @last_read, time_now())
+    else => {}
+  }
+}
+
+fn Guest.choose_line(self, edit rng: random.Rng) -> Text {
+  if @name is none { return "join den kid{rng.below(1_000_000)}\n" }
+  if rng.below(60) == 0 { return "leave\n" }
+  if @card_to_play is some(card) { return "{card}\n" }
+  if @is_in_game { return "" }
+  rng.choice(["start\n", "start 1\n", "\n", "color off\n", "", "", "", ""]) else ""
+}
+
+test "whoever comes, plays and dozes off, each is dropped just when the rules say" (seed: Int)
+    with scenarios {
+  set_time_limit(120s)
+  with_server(() => {
+    var rng = random.new(seed), guests = List<Guest>(), wakes_at = List<Duration>()
+    for at in 0..2 + rng.below(3) {
+      guests.push(Guest("guest{at}"))
+      wakes_at.push(time_now() + 3m * rng.below(at + 1))
+    }
+
+    // The chance that each guest dozes off after a line is one in this many.
+    stamina = guests.map(_ => rng.choice([1, 4, 40, 400]) else 1)
+    pace = 20s * rng.below(4)
+    for _ in 0..300 {
+      for at, edit guest in guests {
+        guest.exchange("")
+        if not guest.is_gone and time_now() >= wakes_at[at] {
+          line = guest.choose_line(edit rng)
+          guest.exchange(line)
+          nap = if rng.below(stamina[at]) == 0 { 1m * rng.below(80) } else { pace }
+          if not line.is_empty() { wakes_at[at] = time_now() + nap }
+        }
+
+        if guest.is_gone {
+          guest = Guest("{guest.connection}+")
+          guest.exchange("")
+          wakes_at[at] = time_now()
+        }
+      }
+
+      wait(20s)
+    }
+  })
+}
+
+test "someone who never types again is dropped, however fast new games follow" with scenarios {
+  with_server(() => {
+    began = time_now()
+    gather("den", ["ann"])
+    wait_until(began + 20m + 30s * each(0..6))
+
+    // Each game is left to her and a bot, so it ends just as she loses the seat. Bob watches, and
+    // types start ten times a second as that moment comes.
+    var games = 0
+    _ = send("bob", "join den bob0\nstart\n")
+    while not write_bytes("ann", "", 10ms).is_closed() {
+      expect time_now() - began < 34m
+      games += 1
+      _ = send("bob", "leave\njoin den bob{games}\n")
+      wait(170s)
+      while not send("bob", "start\n").contains("A new game begins") {}
+    }
+
+    expect games >= 3
   })
 }
