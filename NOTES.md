@@ -8,6 +8,8 @@
 5. No card is ever lost or duplicated, and an eraser goes only by being played.
 6. Nobody moves out of turn or plays a card that they don't hold, and everyone scores just what they earned.
 7. Nobody else sees my hand, nobody sees the deck, and nobody can hold up my game by leaving, going silent or not reading, or get me disconnected by flooding my room.
+8. However long I waited for a game, I get my full time for each turn, and silence costs me my seat only by two missed turns in a row.
+9. Someone who never types again is disconnected in the end, however many games the others start.
 
 ## Other rules that a player would notice
 - The deck has each height from 21 to 80 once, and three erasers.
@@ -30,4 +32,7 @@
 - Names of players and rooms are 1 to 16 letters (a to z) or digits. Case is ignored everywhere.
 - After a burst of 50 lines, a client is slowed to ten a second.
 - A room takes 30 arrivals at once, and then five a second. Anyone beyond that is told to try again in a moment.
-- A connection ends after 30 minutes of silence, a line of over 256 bytes, ten lines in a row that can't be read as commands, a minute in which it takes none of the output that's being sent, or once 64 KB of output is waiting for it.
+- Outside a game, a client is disconnected after 30 minutes of silence. Anything that it types restarts them, even part of a line, and being sent news doesn't.
+- While a game is on, nobody is disconnected for silence who holds a seat in it, or who joined during it and is watching. When it ends, their 30 minutes start afresh.
+- Someone whose seat has gone to a bot for two missed turns gets no fresh start from that game. They're disconnected 30 minutes after their last whole line, or after their last fresh start if that's later. If that time is already up, they get the news of that turn and then the goodbye. If they leave and join again under another name, they're a watcher like any other.
+- In a game or not, a connection ends after a line of over 256 bytes, ten lines in a row that can't be read as commands, a minute in which it takes none of the output that's being sent, or once 64 KB of output is waiting for it.

@@ -50,6 +50,7 @@ The proofs cover one room and its game. They stop at the lobby, which is trusted
 - A client can make just the moves of the seat that it was dealt, until a bot gets that seat. A bot plays nobody's cards unless they leave or run out of time. That it plays just the one turn after a first miss is only tested.
 - A bot's move is always allowed, and its turn always ends.
 - A game waits only for someone who is in the room, and hurrying an overdue turn always gets it played. When a turn is overdue, and that the lobby then hurries it, are only tested.
+- While a game is on, its room counts everyone who holds a seat as playing. That the lobby then doesn't disconnect them for silence is only tested.
 - A deal, a move, a member's leaving and a missed turn can't panic in the room or its game.
 
 **Secrets**
@@ -62,6 +63,7 @@ The proofs cover one room and its game. They stop at the lobby, which is trusted
 - That the traces, the drawing, the scores and the winner agree, by following random games from their text alone.
 - That the shuffle is even, and that bots play well.
 - Commands, the list of rooms, which room a client is in, and the limits on a connection.
+- Who is disconnected for silence, and when. Random players, watchers and sleepers are followed for 100 minutes, and each goodbye is checked against the rules.
 - Players who act at once, race the clock, hang up, stop reading or flood a room.
 
 ## What's checked at run time
@@ -71,7 +73,7 @@ That a client is in the room that it acts on and joins it only once, the lobby's
 In src/, from the inside out:
 - **house** has the doorframes and their chains, with its lemmas in proofs/house.stet.
 - **cards** and **game** have hands, turns and scores, and **bot** chooses moves.
-- **sitting** seats people and bots at a game, **room** gathers them, and **lobby** holds all the rooms and each client's **outbox**.
+- **sitting** seats people and bots at a game, **room** gathers them, and **lobby** holds all the rooms and each client's **outbox** and **silence**.
 - **command** reads what players type, and **board** and **view** write what they see.
 - **secrecy** proves that what they see gives away no hidden card.
 - **talk** handles one connection, and **main** starts the server.

@@ -8,6 +8,7 @@ import ./command { Command, Name }
 import ./game
 import ./outbox { Outbox }
 import ./room { ClientId, Event, Member, Room }
+import ./silence { Silence, Standing }
 import ./view
 
 const welcome = """
@@ -25,7 +26,7 @@ type Refusal = not_in_room | already_in_room
 
 pub data Refused { reason: Text }
 
-data Client { outbox: Outbox = Outbox(), room: Name? = none, ink: Ink = :plain }
+data Client { silence: Silence, outbox: Outbox = Outbox(), room: Name? = none, ink: Ink = :plain }
 
 // A room lasts only while it has members, so the listener's limit on connections bounds both
 // tables.
@@ -46,7 +47,7 @@ pub fn new() -> SharedState<Lobby> { shared_state.new(Lobby {}, Lobby.visit_tabl
 
 pub fn Lobby.connect(edit self, edit tx: Tx) -> ClientId {
   @last_id += 1
-  @clients.put(@last_id, Client {})
+  @clients.put(@last_id, Client { silence: silence.since(Clock.monotonic()) })
   @tell(edit tx, @last_id, welcome)
   @last_id
 }
@@ -70,6 +71,31 @@ pub fn Lobby.tell(edit self, edit tx: Tx, id: ClientId, message: Str) {
 // The connection ends once the client has been sent this.
 pub fn Lobby.dismiss(edit self, id: ClientId, goodbye: Str) {
   @clients.at_to_edit(id).outbox.close(goodbye)
+}
+
+// ## Silence
+
+pub fn Lobby.hear_line(edit self, id: ClientId) {
+  @clients.at_to_edit(id).silence = silence.since(Clock.monotonic())
+}
+
+// Call this for any input, even part of a line.
+pub fn Lobby.hear_input(edit self, id: ClientId) {
+  @clients.at_to_edit(id).silence.last_input = Clock.monotonic()
+}
+
+// A connection sleeps for this long, so a change that shortens it has to send the client something.
+pub fn Lobby.time_left(self, id: ClientId, now: MonotonicTime) -> Duration {
+  client = @clients.at(id)
+  standing = client.room.map(name => @rooms.at(name).standing(id)) else Standing.no_game
+  client.silence.time_left(standing, now)
+}
+
+// The client leaves its room at once, so that it can't be dealt into a game on its way out.
+pub fn Lobby.dismiss_if_silent(edit self, edit tx: Tx, id: ClientId, now: MonotonicTime) {
+  if @time_left(id, now) > 0s { return }
+  if @clients.at(id).room is some(room_name) { @leave(edit tx, id, room_name) }
+  @dismiss(id, "{silence.reason} Goodbye.")
 }
 
 // ## Commands
@@ -153,13 +179,22 @@ fn Lobby.show_room(edit self, edit tx: Tx, id: ClientId, room_name: Name) {
   @tell(edit tx, id, "{view.summary(room_name, here)}\n{scene}")
 }
 
-// Tells everyone in a room what has just happened there. A new turn's time starts now.
+// Tells everyone in a room what has just happened there. A new turn's time starts now, and so
+// does the silence of those who have seen a game out.
 fn Lobby.announce(edit self, edit tx: Tx, room_name: Name, events: [Event]) {
-  @rooms.at_to_edit(room_name).keep_time(events, Clock.monotonic())
+  now = Clock.monotonic()
+  @rooms.at_to_edit(room_name).keep_time(events, now)
   here = copy @rooms.at(room_name)
+  has_game_ended = not here.is_playing() and events.any(event => event is :in_game(_))
   for member in here.members {
-    ink = @clients.at(member.client).ink
-    @tell(edit tx, member.client, view.news(here, member.name, events, ink))
+    edit client = @clients.at_to_edit(member.client)
+    if has_game_ended {
+      start = if here.has_lost_seat(member.name) { client.silence.last_line } else { now }
+      client.silence = silence.since(start)
+    }
+
+    news = view.news(here, member.name, events, client.ink)
+    @tell(edit tx, member.client, news)
   }
 }
 
@@ -186,5 +221,12 @@ fn Lobby.hurry(edit self, edit tx: Tx, room_name: Name, now: MonotonicTime) {
   // The player may have moved or left since the room was found to be overdue.
   edit slow = @rooms.get_to_edit(room_name) else return
   events = slow.hurry(now)
-  if not events.is_empty() { @announce(edit tx, room_name, events) }
+  if events.is_empty() { return }
+  @announce(edit tx, room_name, events)
+
+  // This can't wait for the connection of whoever has lost the seat, or a new game might come
+  // first.
+  for member in copy @rooms.at(room_name).members {
+    @dismiss_if_silent(edit tx, member.client, now)
+  }
 }

@@ -1,3 +1,4 @@
+import net
 import random
 import server/listener
 import server/scenarios { wait, write_bytes }
@@ -21,6 +22,24 @@ test "a long list of rooms is cut short" {
   lines = state.type_line(1, "rooms").lines().map(line => "{line}")
   expect lines.size == 21
   expect lines[0] == "In room10: ann." and lines[20] == "And 3 more."
+}
+
+test "a silent player is out of the room as soon as the seat is lost, before anyone can deal again" {
+  var state = Lobby {}, tx = Tx.for_test()
+  (ann, bob) = (state.connect(edit tx), state.connect(edit tx))
+  _ = state.type_line(ann, "join den ann")
+  _ = tasks.sleep(29m)
+  _ = state.type_line(ann, "start")
+  _ = state.type_line(bob, "join den bob")
+  for _ in 0..2 {
+    _ = tasks.sleep(90s)
+    state.hurry(edit tx, "den", Clock.monotonic())
+  }
+
+  expect state.type_line(bob, "start").contains("A new game begins: bob (red), gran-bot (blue).")
+  outbox = state.take_outbox(ann)
+  expect outbox.text.ends_with("to play again.\nYou've been silent for too long. Goodbye.\n")
+  expect outbox.is_last
 }
 
 // Mostly moves, so that games get to their ends.
@@ -133,17 +152,17 @@ test "whatever others do in a minute, it doesn't overflow a member's outbox" (se
 // Together, these are more than the simulated network's 64 KB and an outbox's.
 fn notices() -> List<Text> { List.filled_by(100, at => "{at}".pad_end(2000)) }
 
-fn send_bob_notices() {
-  _ = tasks.sleep(10s)
+fn send_bob_notices(delay: Duration, count: Size) {
+  _ = tasks.sleep(delay)
   bob = shared_state.read(Shared, state => state.rooms.at("den").members[1].client)
-  for notice in notices() {
+  for notice in notices().first_items(count) {
     shared_state.change(Shared, (state, tx) => state.tell(edit tx, bob, notice))
     _ = tasks.sleep(100ms)
   }
 }
 
 // No client can fill another's outbox so fast, so this server does it itself.
-fn flooding_server() -> u8 {
+fn flooding_server(delay: Duration, count: Size) -> u8 {
   with Shared = new() {
     _ = listener.serve(
       "127.0.0.1",
@@ -152,7 +171,7 @@ fn flooding_server() -> u8 {
       _ => {},
       connection => talk.handle_connection(edit connection),
       talk.send_goodbye,
-      background: send_bob_notices,
+      background: () => send_bob_notices(delay, count),
     )
   }
 
@@ -160,16 +179,43 @@ fn flooding_server() -> u8 {
 }
 
 test "a client that falls too far behind is cut off, with no gap before that" with scenarios {
-  scenarios.run(flooding_server, () => {
-    for name in ["ann", "bob"] { _ = write_bytes(name, "join den {name}\n", 1s) }
-    wait(30s)
+  scenarios.run(
+    () => flooding_server(10s, notices().size),
+    () => {
+      for name in ["ann", "bob"] { _ = write_bytes(name, "join den {name}\n", 1s) }
+      wait(30s)
 
-    reply = write_bytes("bob", "", 1s)
-    (before, after) = reply.bytes().utf8_lossy().cut_text("You fell too far behind. Goodbye.\n")
-    expect after == "" and reply.is_closed()
-    expect notices().join("\n").starts_with(before) and before.size >= 64 << 10
-    expect write_bytes("ann", "", 1s).bytes() == "bob joins the room.\nbob leaves the room.\n"
-  })
+      reply = write_bytes("bob", "", 1s)
+      (before, after) = reply.bytes().utf8_lossy().cut_text("You fell too far behind. Goodbye.\n")
+      expect after == "" and reply.is_closed()
+      expect notices().join("\n").starts_with(before) and before.size >= 64 << 10
+      expect write_bytes("ann", "", 1s).bytes() == "bob joins the room.\nbob leaves the room.\n"
+    },
+  )
+}
+
+test "a line that's typed in time counts, even if output holds up its reading" with scenarios {
+  // Bob's connection is still sending these when his half hour is up.
+  scenarios.run(
+    () => flooding_server(29m + 30s, 45),
+    () => {
+      _ = write_bytes("ann", "join den ann\n", 1s)
+
+      // He has a socket of his own, since write_bytes always reads as well.
+      bob = net.connect("127.0.0.1", 8090)
+      bob.add("join den bob\n".bytes)
+      wait(29m + 50s, jumps: 10_000)
+      has_typed = each(true, false)
+      if has_typed { bob.add("quit\n".bytes) }
+      wait(20s)
+
+      var heard = ""
+      while bob.next() is some(bytes) { heard.add(bytes.utf8_lossy()) }
+      expect heard.contains(notices()[44])
+      expect heard.lines().last()
+        == if has_typed { "Goodbye." } else { "You've been silent for too long. Goodbye." }
+    },
+  )
 }
 
 // ## Secrets

@@ -594,6 +594,64 @@ test "with no game, silence counts the same in a room and out of one" with scena
   })
 }
 
+test "half a line doesn't time out in a game" with scenarios {
+  with_server(() => {
+    began = time_now()
+    _ = send("ann", "join den ann\npla")
+    wait_until(began + 29m + 30s)
+    _ = send("bob", "join den bob\nstart\n")
+    card = hand_in(receive("ann"))[0]
+    wait_until(began + 30m + 45s)
+    expect send("ann", "y {card}\n").starts_with("ann plays {card} ")
+  })
+}
+
+test "half a line gains no time for someone who loses the seat, even once the game is over"
+    with scenarios {
+  with_server(() => {
+    began = start_after(25m)
+    _ = send("ann", "pla")
+    wait_until(began + 26m + 32s)
+    for _ in 0..2 { _ = take_turn("bob") }
+    wait_until(began + 29m)
+    if each(false, true) { _ = send("bob", "leave\n") }
+    expect is_dropped_at("ann", began + 30m)
+  })
+}
+
+test "someone who loses the seat keeps the fresh start from the game before" with scenarios {
+  with_server(() => {
+    gather("den", ["bob"])
+    _ = send("bob", "start\n")
+    gather("den", ["ann"])
+    wait(2m)
+
+    // With bob gone, the bots finish his game at once.
+    ended = time_now()
+    _ = send("bob", "leave\n")
+    wait_until(ended + 20m)
+    _ = send("bob", "join den bob\nstart\n")
+    wait_until(ended + 29m)
+    heard = receive("ann")
+    expect heard.contains("A bot will finish the game for ann.\n") and heard.count("Game over") == 2
+    expect is_dropped_at("ann", ended + 30m)
+  })
+}
+
+test "a game that starts as someone's time runs out has them for good, or not at all"
+    with scenarios {
+  with_server(() => {
+    began = time_now()
+    gather("den", ["ann", "bob"])
+    wait(1m)
+    _ = send("bob", "look\n")
+    wait_until(began + 30m + Duration.from_ms(each(-3..=3)))
+    reply = simulate(only: [], () => send("bob", "start\n"))
+    wait(5s)
+    expect write_bytes("ann", "", 1s).is_closed() != reply.contains("begins: ann (red)")
+  })
+}
+
 // What the rules say of one connection, going only by what it types and is sent. Its half hour
 // began between `earliest` and `latest`, since it's only read now and then.
 type Guest {

@@ -5,6 +5,7 @@ import ./cards { Deck }
 import ./command { Name }
 import ./game { Move }
 import ./house { Seat }
+import ./silence { Standing }
 import ./sitting { Player, Sitting }
 
 pub const turn_time: Duration = 90s
@@ -200,6 +201,26 @@ pub fn Room.hurry(edit self, now: MonotonicTime) -> List<Event> {
   }
 
   if @is_overdue(now) and edit @latest is some(current) { in_game(current.time_out()) } else { [] }
+}
+
+// ## Silence
+
+// Goes by the member's name, so it only holds during a game and at the moment that it ends. After
+// that, a newcomer may take the name of a player who left.
+pub fn Room.has_lost_seat(self, name: Name) -> Bool {
+  @latest is some(current)
+    and current.players.any(player => player.name == name)
+    and current.seat_of(name) is none
+}
+
+pub fn Room.standing(self, client: ClientId) -> Standing {
+  claim (result is :no_game) == not @is_playing()
+  claim every seat: Seat {
+    if @is_playing() and @has_seat(client, seat) { result is :playing_or_watching }
+  }
+
+  if not @is_playing() { return :no_game }
+  if @has_lost_seat(@name_of(client)) { :lost_seat } else { :playing_or_watching }
 }
 
 // ## The rules, as the claims state them

@@ -7,6 +7,7 @@ import server/listener
 import ./command
 import ./lobby { Shared }
 import ./room { ClientId }
+import ./silence
 import ./view
 
 const max_line_size = 256
@@ -19,7 +20,7 @@ const max_unknown_lines = 10
 const line_rate = BucketLimit { n: 10, per: 1s, burst: 50 }
 
 pub const options: listener.Options = listener.Options {
-  idle_timeout: 30m,
+  idle_timeout: silence.limit,  // Only until a client's first line. See wait_for_input.
   shutdown_timeout: 4s,
   files_per_connection: 0,
   memory_per_connection: 160 << 10,  // One full outbox being sent, and another waiting.
@@ -39,7 +40,10 @@ pub fn handle_connection(edit connection: listener.Connection) {
 
   session = Session { id: shared_state.change(Shared, (state, tx) => state.connect(edit tx)) }
   var unknown_lines = 0, allowance = Bucket.full(line_rate, Clock.monotonic())
-  while next_line(edit connection, session.id) is some(line) {
+  var is_first = true
+  while next_line(edit connection, session.id, is_first) is some(line) {
+    is_first = false
+    shared_state.change(Shared, (state, _) => state.hear_line(session.id))
     slow_down(edit connection, edit allowance)
     if line.trim().is_empty() { continue }
     request = command.parse(line) catch mistake {
@@ -77,13 +81,20 @@ fn slow_down(edit connection: listener.Connection, edit allowance: Bucket) {
 }
 
 // Sends the client its output until it sends a line. Returns none after its last output.
-fn next_line(edit connection: listener.Connection, id: ClientId) -> List<u8>? {
+fn next_line(edit connection: listener.Connection, id: ClientId, is_first: Bool) -> List<u8>? {
   loop {
     outbox = shared_state.change(Shared, (state, _) => state.take_outbox(id))
     connection.send(outbox.text)
     if outbox.is_last { return none }
 
     connection.mark_idle()
+
+    // A full server can evict a client that has typed nothing only while it's in read_line_or.
+    if not is_first and not needs_no_more(connection.buffered()) {
+      wait_for_input(edit connection, id)
+      continue
+    }
+
     return connection.read_line_or(
       max_line_size,
       lobby.output_added.derive(id),
@@ -92,12 +103,36 @@ fn next_line(edit connection: listener.Connection, id: ClientId) -> List<u8>? {
   }
 }
 
+// Says that there's a whole line, or too much for one and its carriage return.
+fn needs_no_more(input: [u8]) -> Bool { input.size > max_line_size + 1 or input.has('\n') }
+
+// Waits until the client types something, has output, or has been silent for too long. The lobby
+// decides that last, since the listener's own timeout knows nothing of games.
+fn wait_for_input(edit connection: listener.Connection, id: ClientId) {
+  connection.idle_timeout = forever
+  time_left = shared_state.read(Shared, state => state.time_left(id, Clock.monotonic()))
+
+  // Once the time is up, a stream of output mustn't put off the goodbye.
+  match connection.wait_for_more_input_or(
+    lobby.output_added.derive(id),
+    max(time_left, 0s),
+    () => time_left > 0s and shared_state.read(Shared, state => state.has_output(id)),
+  ) {
+    :input => shared_state.change(Shared, (state, _) => state.hear_input(id))
+    :condition_met => {}
+    :timed_out => shared_state.change(
+      Shared,
+      (state, tx) => state.dismiss_if_silent(edit tx, id, Clock.monotonic()),
+    )
+  }
+}
+
 // The listener calls this whenever a connection ends, unless handle_connection returned normally.
 pub fn send_goodbye(socket: net.Conn, reason: listener.EndReason) {
   why = match reason {
     :full => "The server is full."
     :draining => "The server is shutting down."
-    :idle => "You've been silent for too long."
+    :idle => silence.reason
     :too_long => "That line is too long."
     :stopped(_) | :closed | :aborted => return
   }
