@@ -1,5 +1,8 @@
 # Notes
 
+## Open question
+- Should one address be limited in how many games it can leave paused? Anyone can start 1,000 games and hang up on each, and for the next ten minutes bots then finish every other game that would have paused. Games that are already paused are safe. There's no such limit for now, since none was asked for.
+
 ## Rules that must always hold
 1. A mark always bumps the shortest mark taller than itself.
 2. No frame ever holds more marks than the frame before it.
@@ -10,6 +13,9 @@
 7. Nobody else sees my hand, nobody sees the deck, and nobody can hold up my game by leaving, going silent or not reading, or get me disconnected by flooding my room.
 8. However long I waited for a game, I get my full time for each turn, and silence costs me my seat only by two missed turns in a row.
 9. Someone who never types again is disconnected in the end, however many games the others start.
+10. Nobody else is shown my key, nobody without it can take my seat or see my hand, and only one connection has a seat at a time.
+11. While I'm away, nothing that a stranger does in my room stops me from coming back.
+12. Nobody who's playing waits for someone who's away, and every game ends, however its players come and go.
 
 ## Other rules that a player would notice
 - The deck has each height from 21 to 80 once, and three erasers.
@@ -22,17 +28,26 @@
 - An eraser may start on any frame that has more marks than the next one. Anywhere else would break rule 2.
 - A player may use several erasers in one turn, but after the first has to name the frame.
 - Seats go in the order of joining, and then to bots. They're red, blue, green and yellow.
-- A room holds four people, and ends when its last member leaves. `rooms` lists the first 20 that have space, by name. It sorts them all on each call, which is fast enough.
+- A room has four places, and ends once it has no members and no paused game. `rooms` lists the first 20 that have members and space, by name. It sorts them all on each call, which is fast enough.
 - A room is open to anyone. A stranger can take its free places, start a game, or come and go.
 - Any member may start a game unless one is on. Someone who's alone gets one bot by default.
 - Someone who joins during a game watches it, and is dealt into the next.
-- A bot finishes the game for a player who leaves or is disconnected. They can't take the seat back, and their name stays taken in that room until the game ends.
-- After 90 seconds, a bot takes the turn. After two missed turns in a row, it keeps the seat. Playing any card in between, even an eraser, starts that count again.
+- `leave` and `quit` give up a seat and its place for good, away or not, and a bot finishes the game for that player. A player's name stays taken in that room until the game ends.
+- After 90 seconds, a bot takes the turn. After two missed turns in a row, the player is away. Playing any card in between, even an eraser, starts that count again.
+- At the deal, each person is told a key of ten letters and digits, for that seat in that game. It isn't shown again.
+- A player is also away once their connection ends other than by `quit`, even if the server ended it. A bot plays for them, and their place is kept until the game ends. If they're still in the room, they see what a watcher sees, and their moves are refused.
+- `back ROOM KEY` takes a seat back from outside any room, with no missed turns, and makes its player the latest to join. It works while the old connection is open, which is then closed, and none of its remaining lines are run. The limit on arrivals doesn't apply.
+- An away player who's still in the room types `back`, with their own room and key or with neither, and keeps their place in the order. Any other seat's key is a wrong key for them.
+- A seat can be taken back five times in a game, counting moves from a connection that's still open. After that its key is refused, and a player who would be away loses the seat for good.
+- A refused `back` tells a player that they have their seat. It tells anyone else in a room who gives a key, and isn't away, that they're already in a room. Otherwise it says only that there's no seat to go back to, even for a word that can't be a name or a key. `back` with one word after it isn't a command.
+- While nobody is playing, a game pauses when the turn comes to an away player. A turn that ran out is played first. A paused game counts as on, and can be watched.
+- Any player's return resumes a paused game, with a full 90 seconds for the turn. No other return restarts the clock.
+- Bots finish a paused game ten minutes after the last person stopped playing, or once nobody is away. At most 1,000 games are paused at once, and bots finish any further one straight away. The room is told that a bot will finish the game for each player who was away.
 - A card that arrives just too late is played for its player's new turn if that has already begun, and is refused otherwise.
 - Names of players and rooms are 1 to 16 letters (a to z) or digits. Case is ignored everywhere.
 - After a burst of 50 lines, a client is slowed to ten a second.
 - A room takes 30 arrivals at once, and then five a second. Anyone beyond that is told to try again in a moment.
 - Outside a game, a client is disconnected after 30 minutes of silence. Anything that it types restarts them, even part of a line, and being sent news doesn't.
-- While a game is on, nobody is disconnected for silence who holds a seat in it, or who joined during it and is watching. When it ends, their 30 minutes start afresh.
-- Someone whose seat has gone to a bot for two missed turns gets no fresh start from that game. They're disconnected 30 minutes after their last whole line, or after their last fresh start if that's later. If that time is already up, they get the news of that turn and then the goodbye. If they leave and join again under another name, they're a watcher like any other.
+- While a game is on, nobody is disconnected for silence who is playing in it, or who joined during it and is watching. When it ends, their 30 minutes start afresh.
+- Someone who is away, or has lost the seat by missing turns, gets no fresh start from that game. They're disconnected 30 minutes after their last whole line, or after their last fresh start if that's later. If that time is already up, they get the news of that turn and then the goodbye. An away player's key still works after that. If they leave and join again under another name, they're a watcher like any other.
 - In a game or not, a connection ends after a line of over 256 bytes, ten lines in a row that can't be read as commands, a minute in which it takes none of the output that's being sent, or once 64 KB of output is waiting for it.
