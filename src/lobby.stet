@@ -193,7 +193,7 @@ fn Lobby.announce(edit self, edit tx: Tx, room_name: Name, events: [Event]) {
       client.silence = silence.since(start)
     }
 
-    news = view.news(here, member.name, events, client.ink)
+    news = view.news(room_name, here, member.name, events, client.ink)
     @tell(edit tx, member.client, news)
   }
 }

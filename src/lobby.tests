@@ -251,7 +251,14 @@ fn Lobby.take_step(edit self, step: Step) -> Record {
     :out_of_time => @hurry(edit tx, "den", Clock.monotonic() + room.turn_time)
   }
 
-  Record { step, was_refused, sent: List.filled_by(client_count, at => @take_outbox(at + 1).text) }
+  Record { step, was_refused, sent: List.filled_by(client_count, at => @take_masked(at + 1)) }
+}
+
+// Each deal has new keys, so this writes KEY for the client's own. Anyone else's is left to show.
+fn Lobby.take_masked(edit self, id: ClientId) -> Text {
+  text = @take_outbox(id).text
+  own = @rooms.get("den")?.key_of("kid{id}") else return text
+  text.replace("back den {own.spell()}\n", "back den KEY\n")
 }
 
 fn Lobby.random_step(self, edit rng: random.Rng) -> Step {
@@ -365,7 +372,7 @@ test "nothing that a client is sent depends on a card that it hasn't seen" (seed
 }
 
 // The test above deals its own decks, so this one covers the real `start`.
-test "a deal tells each player only their own hand" {
+test "a deal tells each player only their own hand and key" {
   var openings = Set<Text>(), hands = Set<List<Int>?>()
   for _ in 0..30 {
     var state = Lobby {}, tx = Tx.for_test()

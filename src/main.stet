@@ -8,13 +8,18 @@ import tasks
 import server/listener
 import ./board
 import ./game
+import ./key
 import ./lobby { Shared }
 import ./secrecy
 import ./sitting
 import ./talk
+import ./view
 
 // A hand is read only to draw it, which secrecy.stet covers, or for a bot to play it.
 claim never uses game.Game.hand except [board.draw, sitting.Sitting.take_turn_by_bot]
+
+// A key is put into words only in the news, which secrecy.stet covers too.
+claim never uses key.Key.spell except [view.news]
 
 data Options is cli.Cli {
   listen: net.Address,  // where players connect

@@ -767,3 +767,32 @@ test "someone who never types again is dropped, however fast new games follow" w
     expect games >= 3
   })
 }
+
+// ## Coming back
+
+const key_line = "If you're cut off, connect again and type: "
+
+// What the latest deal in some output said to type, such as "back den 0123456789".
+fn way_back_in(output: Str) -> Text {
+  told = output.lines().filter_map(line => line.strip_prefix(key_line))
+  "{told.last() else panic("no key was given")}\n"
+}
+
+test "each deal tells each person a new key, and tells nobody else" with scenarios {
+  with_server(() => {
+    gather("den", ["ann", "bob"])
+    told = [send("ann", "start 1\n"), receive("bob")]
+    for output in told {
+      expect output.starts_with("A new game begins: ") and output.count(key_line) == 1
+      expect output.lines()[1].strip_prefix("{key_line}back den ")?.size == 10
+    }
+
+    keys = told.map(output => "{way_back_in(output).trim().last_bytes(10)}")
+    expect not told[0].contains(keys[1]) and not told[1].contains(keys[0])
+
+    var seen = send("cy", "join den cy\nlook\nrooms\n")
+    for name in ["ann", "bob"] { _ = send(name, "leave\n") }
+    seen += send("cy", "start\n")
+    expect seen.count(key_line) == 1 and not keys.any(old_key => seen.contains(old_key))
+  })
+}

@@ -5,6 +5,7 @@ import ./cards { Deck }
 import ./command { Name }
 import ./game { Move }
 import ./house { Seat }
+import ./key { Key }
 import ./silence { Standing }
 import ./sitting { Player, Sitting }
 
@@ -34,6 +35,7 @@ pub type Refusal =
 pub type Room {
   pub readonly members: List<Member> = [],
   pub readonly latest: Sitting? = none,  // A game that's over stays here until the next is dealt.
+  keys: List<Key> = [],                  // By seat, for each person who was dealt into `latest`.
   turn_began: MonotonicTime? = none,
   arrivals: Bucket? = none,                              // This is none until someone joins.
   dealt_to: ProofOnly<List<ClientId>> = proof_only([]),  // Who was dealt each seat of `latest`.
@@ -55,6 +57,11 @@ pub fn Room.name_of(self, client: ClientId) -> Name {
   claim any member in @members { member.client == client and member.name == result }
 
   @members.first_where(member => member.client == client)?.name else panic("the client is a member")
+}
+
+pub fn Room.key_of(self, name: Name) -> Key? {
+  current = try @latest
+  @keys[try current.seat_of(name)]
 }
 
 // ## Coming and going
@@ -131,6 +138,7 @@ pub fn Room.start(edit self, bots: Size?, take deck: Deck) -> List<Event> {
 
   (dealt, events) = sitting.deal(players, deck)
   @latest = dealt
+  @keys = @members.map(_ => key.draw())
   @dealt_to = proof_only(@members.map(member => member.client))
   in_game(events)
 }
@@ -233,6 +241,8 @@ pub spec fn Room.has_seat(self, client: ClientId, seat: Int) -> Bool {
     and not player.is_bot
     and @dealt_to.get(seat) == client
 }
+
+pub spec fn Room.key_at(self, seat: Int) -> Key? { @keys.get(seat) }
 
 spec fn are_distinct(members: [Member]) -> Bool {
   every later in 0..members.size {

@@ -1,5 +1,5 @@
-// Proves that what a member is told doesn't depend on another's hand, or on the deck. Each rule
-// here compares two rooms that differ only in those. Nothing calls this code.
+// Proves that what a member is told doesn't depend on another's hand or key, or on the deck. Each
+// rule here compares two rooms that differ only in those. Nothing calls this code.
 import ./board { Ink }
 import ./command { Name }
 import ./game { Move }
@@ -8,7 +8,7 @@ import ./room { ClientId, Event, Member, Room }
 import ./sitting { Sitting }
 import ./view
 
-// Says that two rooms differ at most in cards that this client may not see.
+// Says that two rooms differ at most in cards and keys that this client may not see.
 spec fn look_alike(a: Room, b: Room, client: ClientId) -> Bool {
   a.members == b.members
     and a.latest is some(first)
@@ -18,6 +18,7 @@ spec fn look_alike(a: Room, b: Room, client: ClientId) -> Bool {
     and every seat: Seat {
       a.has_seat(client, seat) == b.has_seat(client, seat)
         and (not a.has_seat(client, seat) or game.look_alike(first.game, second.game, seat))
+        and (not a.has_seat(client, seat) or a.key_at(seat) == b.key_at(seat))
     }
 }
 
@@ -29,10 +30,17 @@ pub proof fn scene_keeps_secrets(a: Room, b: Room, viewer: Member, room_name: Na
 }
 
 // What's sent after each change, including the prompt.
-pub proof fn news_keeps_secrets(a: Room, b: Room, viewer: Member, events: [Event], ink: Ink) {
+pub proof fn news_keeps_secrets(
+  a: Room,
+  b: Room,
+  viewer: Member,
+  room_name: Name,
+  events: [Event],
+  ink: Ink,
+) {
   require a.members.has(viewer), look_alike(a, b, viewer.client)
-  claim if view.news(a, viewer.name, events, ink) returns first
-      and view.news(b, viewer.name, events, ink) returns second {
+  claim if view.news(room_name, a, viewer.name, events, ink) returns first
+      and view.news(room_name, b, viewer.name, events, ink) returns second {
     first == second
   }
 }

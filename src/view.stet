@@ -38,8 +38,15 @@ pub fn scene(shown: Room, viewer: Name, ink: Ink) -> Text {
 // ## Events
 
 // Tells a member what has happened. If that changed the game, it shows the game too.
-pub fn news(shown: Room, viewer: Name, events: [Event], ink: Ink) -> Text {
-  var parts = events.map(event => narrate(shown, event, ink))
+pub fn news(room_name: Name, shown: Room, viewer: Name, events: [Event], ink: Ink) -> Text {
+  var parts = List<Text>()
+  for event in events {
+    parts.push(narrate(shown, event, ink))
+    if event is :in_game(:dealt) and shown.key_of(viewer) is some(own) {
+      parts.push("If you're cut off, connect again and type: back {room_name} {own.spell()}")
+    }
+  }
+
   if events.any(event => event is :in_game(_)) { parts.push(scene(shown, viewer, ink)) }
   parts.join("\n")
 }

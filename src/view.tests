@@ -132,7 +132,7 @@ test "the traces, the drawing, the scores and the winner all tell the same game"
   var events = den.start(1 + rng.below(3), seeded_deck(seed))
   loop {
     den.keep_time(events, Clock.monotonic())
-    for line in news(den, "ann", events, :plain).lines() { follower.read_line(line) }
+    for line in news("den", den, "ann", events, :plain).lines() { follower.read_line(line) }
     if not den.is_playing() { break }
     events = next_events(edit den, edit rng)
   }
