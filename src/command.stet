@@ -1,6 +1,7 @@
 // What a client can type.
 import ./board { Ink }
 import ./game { Move }
+import ./key { Key }
 
 pub const max_name_size = 16
 
@@ -8,9 +9,13 @@ pub const max_name_size = 16
 pub type Name = Text
   where 1 <= it.size <= max_name_size and it.bytes.all(byte => byte is 'a'..='z' | '0'..='9')
 
+// A word that can't be a name or a key is none, and is refused like any other wrong one.
+pub data Pass { room: Name?, key: Key? }
+
 pub type Command =
   | rooms
   | join(room: Name, name: Name)
+  | back(Pass?)
   | leave
   | start(bots: Size?)
   | move(Move)
@@ -43,6 +48,8 @@ pub fn parse(line: [u8]) -> Command fails Mistake {
   match text.words().list() {
     ["rooms"] => :rooms
     ["join", room, name] => :join(parse_name(room), parse_name(name))
+    ["back"] => :back(none)
+    ["back", room, word] => :back(Pass { room: Name.of(room), key: key.parse(word) })
     ["leave"] => :leave
     ["start"] => :start(none)
     ["start", bots] => :start(parse_number(bots))

@@ -8,8 +8,14 @@ test "a name is short, and only letters and digits" {
 }
 
 test "a command has to have just its own arguments" {
-  expect parse(each("", "join den", "join den ann bob", "quit now")) fails :unknown_command
+  expect parse(
+    each("", "join den", "join den ann bob", "quit now", "back den")
+  ) fails :unknown_command
 }
+
+expect parse("back") == :back(none)
+expect parse("BACK Den 01234ABCDE") == :back(Pass { room: "den", key: key.parse("01234abcde") })
+expect parse("back d.n short") == :back(Pass { room: none, key: none })
 
 expect parse("play 42") == :move(:play(42))
 expect parse("42") == :move(:play(42))

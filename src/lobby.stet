@@ -4,7 +4,7 @@ import shared_state { SharedState, Table, Tx, Visitor }
 import tasks
 import ./board { Ink }
 import ./cards
-import ./command { Command, Name }
+import ./command { Command, Name, Pass }
 import ./game
 import ./outbox { Outbox }
 import ./room { ClientId, Event, Member, Room }
@@ -69,8 +69,9 @@ pub fn Lobby.tell(edit self, edit tx: Tx, id: ClientId, message: Str) {
 }
 
 // The connection ends once the client has been sent this.
-pub fn Lobby.dismiss(edit self, id: ClientId, goodbye: Str) {
+pub fn Lobby.dismiss(edit self, edit tx: Tx, id: ClientId, goodbye: Str) {
   @clients.at_to_edit(id).outbox.close(goodbye)
+  tx.wake_all(output_added.derive(id))
 }
 
 // ## Silence
@@ -95,13 +96,16 @@ pub fn Lobby.time_left(self, id: ClientId, now: MonotonicTime) -> Duration {
 pub fn Lobby.dismiss_if_silent(edit self, edit tx: Tx, id: ClientId, now: MonotonicTime) {
   if @time_left(id, now) > 0s { return }
   if @clients.at(id).room is some(room_name) { @leave(edit tx, id, room_name) }
-  @dismiss(id, "{silence.reason} Goodbye.")
+  @dismiss(edit tx, id, "{silence.reason} Goodbye.")
 }
 
 // ## Commands
 
 // Fails with the reason to give the client, if the command is refused.
 pub fn Lobby.run(edit self, edit tx: Tx, id: ClientId, request: Command) fails Refused {
+  // A line may have been waiting when another connection took this one's seat.
+  if @clients.at(id).outbox.is_last { return }
+
   @carry_out(edit tx, id, request) catch refusal {
     reason = match refusal {
       Refusal(:not_in_room) => "you aren't in a room. Type join ROOM NAME"
@@ -118,6 +122,7 @@ fn Lobby.carry_out(edit self, edit tx: Tx, id: ClientId, request: Command) {
   match request {
     :rooms => @tell(edit tx, id, @list_rooms())
     :join(room_name, name) => @join(edit tx, Member { client: id, name }, room_name)
+    :back(pass) => @come_back(edit tx, id, pass)
     :leave => {
       @leave(edit tx, id, @room_of(id))
       @tell(edit tx, id, "You leave the room.")
@@ -139,7 +144,7 @@ fn Lobby.carry_out(edit self, edit tx: Tx, id: ClientId, request: Command) {
     }
     :rules => @tell(edit tx, id, view.rules)
     :help => @tell(edit tx, id, command.help)
-    :quit => @dismiss(id, "Goodbye.")
+    :quit => @dismiss(edit tx, id, "Goodbye.")
   }
 }
 
@@ -171,6 +176,29 @@ fn Lobby.leave(edit self, edit tx: Tx, id: ClientId, room_name: Name) {
   @clients.at_to_edit(id).room = none
   @announce(edit tx, room_name, events)
   if @rooms.at(room_name).members.is_empty() { @rooms.remove(room_name) }
+}
+
+fn Lobby.come_back(edit self, edit tx: Tx, id: ClientId, pass: Pass?) {
+  room_name =
+    @clients.at(id).room else return @rejoin(edit tx, id, pass else fail room.Refusal.no_seat)
+
+  here = @rooms.at(room_name)
+  if here.is_seated(here.name_of(id)) { fail room.Refusal.already_seated }
+  if pass is not none { fail Refusal.already_in_room }
+  fail room.Refusal.no_seat
+}
+
+fn Lobby.rejoin(edit self, edit tx: Tx, id: ClientId, pass: Pass) {
+  room_name = pass.room else fail room.Refusal.no_seat
+  edit there = @rooms.get_to_edit(room_name) else fail room.Refusal.no_seat
+  (replaced, events) = there.rejoin(id, pass.key)
+  if replaced is some(old_id) {
+    @clients.at_to_edit(old_id).room = none
+    @dismiss(edit tx, old_id, "You've come back on another connection. Goodbye.")
+  }
+
+  @clients.at_to_edit(id).room = room_name
+  @announce(edit tx, room_name, events)
 }
 
 fn Lobby.show_room(edit self, edit tx: Tx, id: ClientId, room_name: Name) {

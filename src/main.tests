@@ -796,3 +796,101 @@ test "each deal tells each person a new key, and tells nobody else" with scenari
     expect seen.count(key_line) == 1 and not keys.any(old_key => seen.contains(old_key))
   })
 }
+
+const no_seat = "Sorry, there's no seat to go back to.\n"
+const replaced_goodbye = "You've come back on another connection. Goodbye.\n"
+
+// When ann started a game with bob, and what each was told.
+data Deal { began: Duration, ann: Text, bob: Text }
+
+fn their_game() -> Deal {
+  gather("den", ["ann", "bob"])
+  began = time_now()
+  Deal { began, ann: send("ann", "start\n"), bob: receive("bob") }
+}
+
+// Opens a connection, and returns the reply to its first line.
+fn connect_and_send(connection: Str, text: Str) -> Text {
+  _ = receive(connection)
+  send(connection, text)
+}
+
+test "a key works while the old connection is open, and the turn's clock runs on" with scenarios {
+  with_server(() => {
+    deal = their_game()
+    wait_until(deal.began + 1m)
+    reply = connect_and_send("ann2", way_back_in(deal.ann))
+    expect reply == "ann is back.\n" + send("ann2", "look\n")
+    expect reply.contains("In den: bob, ann. A game is on.") and hand_in(reply) == hand_in(deal.ann)
+
+    last = write_bytes("ann", "", 1s)
+    expect last.bytes() == replaced_goodbye and last.is_closed()
+    expect receive("bob") == "ann is back.\n"
+
+    wait_until(deal.began + 88s)
+    expect receive("bob") == ""
+    wait_until(deal.began + 92s)
+    expect receive("bob").starts_with("ann is out of time, so a bot takes the turn.\n")
+    expect send("ann2", each("back\n", way_back_in(deal.ann), way_back_in(deal.bob)))
+      .ends_with("Sorry, you already have your seat.\n")
+  })
+}
+
+test "a refusal to come back doesn't say what was wrong" with scenarios {
+  with_server(() => {
+    deal = their_game()
+    gather("attic", ["cy"])
+    _ = send("cy", "start\n")
+    way_back = way_back_in(deal.ann)
+    for wrong in [
+      "back\n",
+      "back den 0123456789\n",
+      "back den x\n",
+      way_back.replace("\n", "0\n"),
+      way_back.replace(" den ", " attic "),
+      way_back.replace(" den ", " loft "),
+      way_back.replace(" den ", " d.n "),
+    ] {
+      expect connect_and_send("di", wrong) == no_seat
+    }
+
+    expect receive("ann") == ""
+    gather("den", ["di"])
+    expect send("di", "back\n") == no_seat
+    expect send("di", way_back) == "Sorry, you're already in a room. Type leave first.\n"
+
+    _ = send("ann", "{each("leave", "quit")}\n")
+    expect connect_and_send("ed", way_back) == no_seat
+  })
+}
+
+test "a line that was waiting on the old connection isn't run" with scenarios {
+  with_server(() => {
+    deal = their_game()
+    _ = receive("ann2")
+
+    // The blank lines use up the burst, so the key is used while the last line waits.
+    _ = write_bytes("ann", "\n".repeat(50) + each(way_back_in(deal.ann), "join den al\n"), 0s)
+    wait(50ms)
+    expect send("ann2", way_back_in(deal.ann)).starts_with("ann is back.\n")
+    expect receive("ann") == replaced_goodbye
+    expect receive("bob") == "ann is back.\n"
+  })
+}
+
+test "of seven who give one key at once, five get the seat in turn, and one keeps it"
+    with scenarios {
+  with_server(() => {
+    deal = their_game()
+    names = List.filled_by(7, at => "ann{at}")
+    replies = simulate(only: [], () => tasks.map(names, name => send(name, way_back_in(deal.ann))))
+    expect replies.count(reply => reply.ends_with(no_seat)) == 2
+    expect replies.count(reply => reply.ends_with(replaced_goodbye)) == 4
+    expect receive("ann") == replaced_goodbye
+    expect receive("bob") == "ann is back.\n".repeat(5)
+
+    card = hand_in(deal.ann)[0]
+    seated = names.filter(name => send(name, "look\n").contains("Your hand"))
+    expect seated.size == 1 and send(seated[0], "{card}\n").starts_with("ann plays {card} ")
+  })
+}

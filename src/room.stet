@@ -22,7 +22,7 @@ pub type ClientId = Int
 
 pub data Member { client: ClientId, name: Name }
 
-pub type Event = joined(Name) | left(Name) | in_game(sitting.Event)
+pub type Event = joined(Name) | left(Name) | came_back(Name) | in_game(sitting.Event)
 
 pub type Refusal =
   | room_full
@@ -31,22 +31,24 @@ pub type Refusal =
   | game_in_progress
   | wrong_player_count
   | not_playing
+  | already_seated
+  | no_seat
 
 pub type Room {
   pub readonly members: List<Member> = [],
   pub readonly latest: Sitting? = none,  // A game that's over stays here until the next is dealt.
   keys: List<Key> = [],                  // By seat, for each person who was dealt into `latest`.
   turn_began: MonotonicTime? = none,
-  arrivals: Bucket? = none,                              // This is none until someone joins.
-  dealt_to: ProofOnly<List<ClientId>> = proof_only([]),  // Who was dealt each seat of `latest`.
+  arrivals: Bucket? = none,                             // This is none until someone joins.
+  holders: ProofOnly<List<ClientId>> = proof_only([]),  // Who was last given each seat of `latest`.
 }
   claim @members.size <= game.max_players
   claim are_distinct(@members)
-  // Nobody is dealt two seats, and whoever still has one is in the room, under the same name.
-  claim every later in 0..@dealt_to.size {
-    every seat in 0..later { @dealt_to[seat] != @dealt_to[later] }
+  // Nobody is given two seats, and whoever still has one is in the room, under the same name.
+  claim every later in 0..@holders.size {
+    every seat in 0..later { @holders[seat] != @holders[later] }
   }
-  claim if @latest is some(current) { are_present(current.players, @dealt_to, @members) }
+  claim if @latest is some(current) { are_present(current.players, @holders, @members) }
   claim if @latest is some(current) { current.waits_for_no_bot() }
 
 pub fn Room.new() -> Room { Room {} }
@@ -79,7 +81,7 @@ pub fn Room.join(edit self, member: Member, now: MonotonicTime) -> List<Event> {
   require @members.all(other => other.client != member.client)
 
   claim @members == if succeeds { old @members + [member] } else { old @members }
-  claim @latest == old @latest and @dealt_to == old @dealt_to
+  claim @latest == old @latest and @holders == old @holders
 
   if not @has_space() { fail Refusal.room_full }
   if @is_taken(member.name) { fail Refusal.name_taken }
@@ -95,7 +97,7 @@ pub fn Room.leave(edit self, client: ClientId) -> List<Event> {
   claim never panics except [Room.name_of]
   claim @members == (old @members).filter(member => member.client != client)
   claim before Sitting.take_turn_by_bot(current, seat) { current.players[seat].is_bot }
-  claim @dealt_to == old @dealt_to
+  claim @holders == old @holders
   claim every other: ClientId {
     every seat: Seat {
       @has_seat(other, seat) == (other != client and (old self).has_seat(other, seat))
@@ -110,6 +112,31 @@ pub fn Room.leave(edit self, client: ClientId) -> List<Event> {
   }
 
   events
+}
+
+// ## Coming back
+
+// Says whether a member has a seat in the game that's on.
+pub fn Room.is_seated(self, name: Name) -> Bool {
+  @is_playing() and @latest?.seat_of(name) is not none
+}
+
+// Gives the seat that has this key to a new connection. If the old one is still in the room, it's
+// put out, and returned.
+pub fn Room.rejoin(edit self, client: ClientId, given: Key?) -> (ClientId?, List<Event>) {
+  require @members.all(other => other.client != client)
+
+  seat = @keys.find_where(own => own == given) else fail Refusal.no_seat
+  edit current = @latest else fail Refusal.no_seat
+  if current.game.is_over() or not current.players[seat].may_return() { fail Refusal.no_seat }
+
+  name = Name(copy current.players[seat].name)
+  events = [Event.came_back(name)] + in_game(current.take_back(seat))
+  replaced = @members.first_where(member => member.name == name)?.client
+  @members.retain(member => member.name != name)
+  @members.push(Member { client, name })
+  @holders = proof_only(@holders.with_item_at(seat, client))
+  (replaced, events)
 }
 
 // ## Playing
@@ -139,7 +166,7 @@ pub fn Room.start(edit self, bots: Size?, take deck: Deck) -> List<Event> {
   (dealt, events) = sitting.deal(players, deck)
   @latest = dealt
   @keys = @members.map(_ => key.draw())
-  @dealt_to = proof_only(@members.map(member => member.client))
+  @holders = proof_only(@members.map(member => member.client))
   in_game(events)
 }
 
@@ -233,13 +260,13 @@ pub fn Room.standing(self, client: ClientId) -> Standing {
 
 // ## The rules, as the claims state them
 
-// Says that the seat was dealt to this client, and hasn't gone to a bot. It doesn't go by names, as
-// the code does.
+// Says that the seat was last given to this client, and hasn't gone to a bot. It doesn't go by
+// names, as the code does.
 pub spec fn Room.has_seat(self, client: ClientId, seat: Int) -> Bool {
   @latest is some(current)
     and current.players.get(seat) is some(player)
     and not player.is_bot
-    and @dealt_to.get(seat) == client
+    and @holders.get(seat) == client
 }
 
 pub spec fn Room.key_at(self, seat: Int) -> Key? { @keys.get(seat) }
@@ -252,10 +279,10 @@ spec fn are_distinct(members: [Member]) -> Bool {
   }
 }
 
-spec fn are_present(players: [Player], dealt_to: [ClientId], members: [Member]) -> Bool {
+spec fn are_present(players: [Player], holders: [ClientId], members: [Member]) -> Bool {
   every seat, player in players {
     player.is_bot or any member in members {
-      dealt_to.get(seat) == member.client and member.name == player.name
+      holders.get(seat) == member.client and member.name == player.name
     }
   }
 }

@@ -4,7 +4,11 @@ import ./cards { Deck }
 import ./game { Game, Move }
 import ./house { Chain, Seat }
 
-pub data Player { name: Text, is_bot: Bool, missed_last_turn: Bool = false }
+pub const max_returns = 5
+
+pub data Player { name: Text, is_bot: Bool, missed_last_turn: Bool = false, returns: Size = 0 }
+
+pub fn Player.may_return(self) -> Bool { not @is_bot and @returns < max_returns }
 
 // Everyone in the room is told of these, so none of them holds a card that's still secret.
 pub type Event =
@@ -77,6 +81,18 @@ pub fn Sitting.hand_over(edit self, seat: Seat) -> List<Event> {
   @players[seat].is_bot = true
   if @game.is_over() { return [] }
   [Event.handed_over(seat)] + @move_bots()
+}
+
+// Gives a person their seat as it now stands.
+pub fn Sitting.take_back(edit self, seat: Seat) -> List<Event> {
+  proved require seat < @players.size and @players[seat].may_return()
+
+  claim never panics
+  claim spares_others(old self, seat, self) and not @players[seat].is_bot and @waits_for_no_bot()
+
+  @players[seat].missed_last_turn = false
+  @players[seat].returns += 1
+  @move_bots()
 }
 
 fn Sitting.move_bots(edit self) -> List<Event> {

@@ -45,3 +45,10 @@ test "an eraser shows that its player is back, even if they miss the rest of tha
   _ = sitting.make_move(1, :erase(none))
   expect not sitting.time_out().has(:handed_over(1))
 }
+
+test "someone who takes their seat back has no missed turns" {
+  var sitting = sitting_after([50])
+  _ = sitting.time_out()
+  _ = sitting.take_back(1)
+  expect not sitting.time_out().has(:handed_over(1))
+}

@@ -50,7 +50,7 @@ pub fn handle_connection(edit connection: listener.Connection) {
       unknown_lines += 1
       if unknown_lines == max_unknown_lines {
         goodbye = "That's too many lines that aren't commands. Goodbye."
-        shared_state.change(Shared, (state, _) => state.dismiss(session.id, goodbye))
+        shared_state.change(Shared, (state, tx) => state.dismiss(edit tx, session.id, goodbye))
       } else {
         refuse(session.id, view.mistake(mistake))
       }

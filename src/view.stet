@@ -37,7 +37,8 @@ pub fn scene(shown: Room, viewer: Name, ink: Ink) -> Text {
 
 // ## Events
 
-// Tells a member what has happened. If that changed the game, it shows the game too.
+// Tells a member what has happened. If that changed the game, or they've just come back to it, it
+// shows the game too.
 pub fn news(room_name: Name, shown: Room, viewer: Name, events: [Event], ink: Ink) -> Text {
   var parts = List<Text>()
   for event in events {
@@ -47,7 +48,9 @@ pub fn news(room_name: Name, shown: Room, viewer: Name, events: [Event], ink: In
     }
   }
 
-  if events.any(event => event is :in_game(_)) { parts.push(scene(shown, viewer, ink)) }
+  is_back = events.has(:came_back(viewer))
+  if is_back { parts.push(summary(room_name, shown)) }
+  if is_back or events.any(event => event is :in_game(_)) { parts.push(scene(shown, viewer, ink)) }
   parts.join("\n")
 }
 
@@ -55,6 +58,7 @@ fn narrate(shown: Room, event: Event, ink: Ink) -> Text {
   match event {
     :joined(name) => "{name} joins the room."
     :left(name) => "{name} leaves the room."
+    :came_back(name) => "{name} is back."
     :in_game(happened) =>
       board.narrate(shown.latest else panic("the room has a game"), happened, ink)
   }
@@ -72,6 +76,8 @@ pub fn room_refusal(refusal: room.Refusal) -> Text {
     :game_in_progress => "a game is already on"
     :wrong_player_count => "a game has {game.min_players} to {game.max_players} players, with bots"
     :not_playing => "you aren't in a game"
+    :already_seated => "you already have your seat"
+    :no_seat => "there's no seat to go back to"
   }
 }
 
