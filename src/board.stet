@@ -104,6 +104,7 @@ pub fn narrate(shown: Sitting, event: Event, ink: Ink) -> Text {
       "A new game begins: {players.join(", ")}."
     }
     :out_of_time(seat) => "{name_of(shown, seat)} is out of time, so a bot takes the turn."
+    :went_away(seat) => "A bot will play for {name_of(shown, seat)} until they're back."
     :handed_over(seat) => "A bot will finish the game for {name_of(shown, seat)}."
     :played(chain) => trace_play(shown, chain, ink)
     :erased(seat, chain) => trace_erase(shown, seat, chain, ink)

@@ -31,7 +31,7 @@ pub fn sample_deck() -> Deck {
 
 // Ann and Bob are dealt the sample deck, and play these cards in turn.
 pub fn sitting_after(played: [Int]) -> Sitting {
-  players = ["ann", "bob"].map(name => Player { name, is_bot: false })
+  players = ["ann", "bob"].map(name => Player { name, status: :playing })
   var sample = sitting.deal(players, sample_deck()).0
   for height in played {
     seat = sample.game.turn() else panic("the game is over")

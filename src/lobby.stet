@@ -7,7 +7,7 @@ import ./cards
 import ./command { Command, Name, Pass }
 import ./game
 import ./outbox { Outbox }
-import ./room { ClientId, Event, Member, Room }
+import ./room { ClientId, Event, Member, Parting, Room }
 import ./silence { Silence, Standing }
 import ./view
 
@@ -53,7 +53,7 @@ pub fn Lobby.connect(edit self, edit tx: Tx) -> ClientId {
 }
 
 pub fn Lobby.disconnect(edit self, edit tx: Tx, id: ClientId) {
-  if @clients.at(id).room is some(room_name) { @leave(edit tx, id, room_name) }
+  if @clients.at(id).room is some(room_name) { @leave(edit tx, id, room_name, :cut_off) }
   @clients.remove(id)
 }
 
@@ -95,7 +95,7 @@ pub fn Lobby.time_left(self, id: ClientId, now: MonotonicTime) -> Duration {
 // The client leaves its room at once, so that it can't be dealt into a game on its way out.
 pub fn Lobby.dismiss_if_silent(edit self, edit tx: Tx, id: ClientId, now: MonotonicTime) {
   if @time_left(id, now) > 0s { return }
-  if @clients.at(id).room is some(room_name) { @leave(edit tx, id, room_name) }
+  if @clients.at(id).room is some(room_name) { @leave(edit tx, id, room_name, :cut_off) }
   @dismiss(edit tx, id, "{silence.reason} Goodbye.")
 }
 
@@ -124,7 +124,7 @@ fn Lobby.carry_out(edit self, edit tx: Tx, id: ClientId, request: Command) {
     :join(room_name, name) => @join(edit tx, Member { client: id, name }, room_name)
     :back(pass) => @come_back(edit tx, id, pass)
     :leave => {
-      @leave(edit tx, id, @room_of(id))
+      @leave(edit tx, id, @room_of(id), :for_good)
       @tell(edit tx, id, "You leave the room.")
     }
     :start(bots) => {
@@ -144,7 +144,10 @@ fn Lobby.carry_out(edit self, edit tx: Tx, id: ClientId, request: Command) {
     }
     :rules => @tell(edit tx, id, view.rules)
     :help => @tell(edit tx, id, command.help)
-    :quit => @dismiss(edit tx, id, "Goodbye.")
+    :quit => {
+      if @clients.at(id).room is some(room_name) { @leave(edit tx, id, room_name, :for_good) }
+      @dismiss(edit tx, id, "Goodbye.")
+    }
   }
 }
 
@@ -171,8 +174,8 @@ fn Lobby.join(edit self, edit tx: Tx, member: Member, room_name: Name) {
   @show_room(edit tx, member.client, room_name)
 }
 
-fn Lobby.leave(edit self, edit tx: Tx, id: ClientId, room_name: Name) {
-  events = @rooms.at_to_edit(room_name).leave(id)
+fn Lobby.leave(edit self, edit tx: Tx, id: ClientId, room_name: Name, how: Parting) {
+  events = @rooms.at_to_edit(room_name).leave(id, how)
   @clients.at_to_edit(id).room = none
   @announce(edit tx, room_name, events)
   if @rooms.at(room_name).members.is_empty() { @rooms.remove(room_name) }
@@ -182,10 +185,19 @@ fn Lobby.come_back(edit self, edit tx: Tx, id: ClientId, pass: Pass?) {
   room_name =
     @clients.at(id).room else return @rejoin(edit tx, id, pass else fail room.Refusal.no_seat)
 
-  here = @rooms.at(room_name)
-  if here.is_seated(here.name_of(id)) { fail room.Refusal.already_seated }
-  if pass is not none { fail Refusal.already_in_room }
-  fail room.Refusal.no_seat
+  edit here = @rooms.at_to_edit(room_name)
+  if pass is some(given) {
+    name = here.name_of(id)
+    own = Pass { room: room_name, key: here.key_of(name) }
+    match here.status_of(name) {
+      some(:playing) => fail room.Refusal.already_seated
+      some(:away) => if given != own { fail room.Refusal.no_seat }
+      some(:bot) | none => fail Refusal.already_in_room
+    }
+  }
+
+  events = here.sit_back_down(id)
+  @announce(edit tx, room_name, events)
 }
 
 fn Lobby.rejoin(edit self, edit tx: Tx, id: ClientId, pass: Pass) {

@@ -60,7 +60,7 @@ fn Lobby.own_hand(self, id: ClientId) -> List<Int>? {
   here = @rooms.at(try @clients.at(id).room)
   current = try here.latest
   name = here.name_of(id)
-  seat = try current.players.find_where(player => player.name == name and not player.is_bot)
+  seat = try current.players.find_where(player => player.name == name and player.status is :playing)
   current.game.hand(seat).numbers.sorted()
 }
 

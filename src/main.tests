@@ -309,7 +309,7 @@ test "a game goes on when the player to move hangs up" with scenarios {
     close("ann")
     output = receive("bob")
     expect output.starts_with(
-      "ann leaves the room.\nA bot will finish the game for ann.\nann plays "
+      "ann leaves the room.\nA bot will play for ann until they're back.\nann plays "
     )
     expect output.contains("Your turn")
   })
@@ -344,8 +344,7 @@ fn stop_reading(name: Str) {
   wait(10s)
 }
 
-test "a player who stops reading holds nobody up, and loses the seat after a minute"
-    with scenarios {
+test "a player who stops reading holds nobody up, and is away after a minute" with scenarios {
   with_server(() => {
     gather("den", ["ann", "bob", "cy"])
     anns = hand_in(send("ann", "start\n"))
@@ -360,7 +359,9 @@ test "a player who stops reading holds nobody up, and loses the seat after a min
 
     wait(10s)
     output = receive("bob")
-    expect output.starts_with("cy leaves the room.\nA bot will finish the game for cy.\ncy plays ")
+    expect output.starts_with(
+      "cy leaves the room.\nA bot will play for cy until they're back.\ncy plays "
+    )
     expect output.contains("Round 2 of 9. Your turn")
   })
 }
@@ -524,7 +525,7 @@ test "someone whose time is up when they lose the seat gets the news, and then t
 
     wait_until(turn_began + 92s)
     last = write_bytes("ann", "", 1s)
-    expect last.contains("A bot will finish the game for ann.\nann plays ")
+    expect last.contains("A bot will play for ann until they're back.\nann plays ")
     expect last.bytes().ends_with("Waiting for bob.\n{silent_goodbye}") and last.is_closed()
     expect receive("bob").ends_with("ann leaves the room.\n")
   })
@@ -574,7 +575,7 @@ test "someone who has lost the seat is dropped half an hour after their last lin
     }
 
     wait_until(began + 29m + 23s)
-    expect receive("ann").contains("A bot will finish the game for ann.\n")
+    expect receive("ann").contains("A bot will play for ann until they're back.\n")
     expect is_dropped_at("ann", began + 30m)
     expect send("bob", "look\n").contains("ann leaves the room.\nIn den: bob. A game is on.\n")
   })
@@ -633,7 +634,8 @@ test "someone who loses the seat keeps the fresh start from the game before" wit
     _ = send("bob", "join den bob\nstart\n")
     wait_until(ended + 29m)
     heard = receive("ann")
-    expect heard.contains("A bot will finish the game for ann.\n") and heard.count("Game over") == 2
+    expect heard.contains("A bot will play for ann until they're back.\n")
+      and heard.count("Game over") == 2
     expect is_dropped_at("ann", ended + 30m)
   })
 }
@@ -696,6 +698,7 @@ fn Guest.follow(edit self, line: Str, hand: [Int]) {
     ["You", "leave", ..] => (@name, @is_in_game, @card_to_play) = (none, false, none)
     ["A", "new", "game", ..] | ["In", .., "game", "is", "on."] => @is_in_game = true
     ["A", "bot", .., "for", name] if @name == name.trim_suffix(".") => @is_in_game = false
+    ["A", "bot", .., name, "until", _, _] if @name == name => @is_in_game = false
     ["Round", _, "of", _, "Your", "turn:", ..] => @card_to_play = hand.first()
     ["Game", "over:", ..] if @is_in_game =>
       (@is_in_game, @earliest, @latest) = (false, @last_read, time_now())
@@ -892,5 +895,170 @@ test "of seven who give one key at once, five get the seat in turn, and one keep
     card = hand_in(deal.ann)[0]
     seated = names.filter(name => send(name, "look\n").contains("Your hand"))
     expect seated.size == 1 and send(seated[0], "{card}\n").starts_with("ann plays {card} ")
+  })
+}
+
+// Returns once the server has noticed.
+fn hang_up(connection: Str) {
+  close(connection)
+  wait(100ms)
+}
+
+const ann_goes_away = "ann leaves the room.\nA bot will play for ann until they're back.\n"
+
+test "someone who hangs up comes back to their hand and their score" with scenarios {
+  with_server(() => {
+    deal = their_game()
+    gather("den", ["cy"])
+    hand = hand_in(take_turn("ann"))
+    for name in ["bob", "cy"] { _ = receive(name) }
+    hang_up("ann")
+    for name in ["bob", "cy"] { expect receive(name).starts_with(ann_goes_away) }
+
+    reply = connect_and_send("ann", way_back_in(deal.ann).upper_ascii())
+    for name in ["bob", "cy"] { expect receive(name) == "ann is back.\n" }
+    expect reply.starts_with("ann is back.\nIn den: bob, cy, ann. A game is on.\n")
+    expect hand_in(reply) == hand and reply.contains("Scores: ann (red) 1, bob (blue) 0.\n")
+    expect reply.ends_with("Round 1 of 12. Waiting for bob.\n")
+  })
+}
+
+test "a bot plays at once for someone who's away, and leaves them the rest of their cards"
+    with scenarios {
+  with_server(() => {
+    deal = their_game()
+    hand = hand_in(take_turn("ann"))
+    hang_up("ann")
+    _ = take_turn("bob")
+    by_bot =
+      plays_in(take_turn("bob")).filter_map(play => play.strip_prefix("ann plays ")?.to_int())
+    expect by_bot.size == 2
+
+    reply = connect_and_send("ann", way_back_in(deal.ann))
+    expect reply.ends_with("Round 3 of 12. Waiting for bob.\n")
+    expect hand.all(card => by_bot.has(card) or hand_in(reply).has(card))
+
+    for _ in 0..2 { _ = take_turn("bob") }
+    seen = receive("ann")
+    expect seen.lines().last()?.starts_with("Round 4 of 12. Your turn") == true
+    card = hand_in(seen)[0]
+    expect send("ann", "{card}\n").starts_with("ann plays {card} ")
+  })
+}
+
+test "a place is kept for someone who's away, until the game ends" with scenarios {
+  with_server(() => {
+    deal = their_game()
+    hang_up("ann")
+    expect send("cy", "join den ann\n").ends_with("Sorry, that name is taken in that room.\n")
+    gather("den", ["cy", "di"])
+    expect connect_and_send("ed", "join den ed\n") == "Sorry, that room already has 4 players.\n"
+    expect send("ed", "rooms\n").starts_with("No room has space.")
+
+    if each(true, false) {
+      expect send("ann", way_back_in(deal.ann)).contains("In den: bob, cy, di, ann. ")
+    } else {
+      for _ in 0..12 { _ = take_turn("bob") }
+      expect connect_and_send("ann", way_back_in(deal.ann)) == no_seat
+      expect send("ed", "join den ann\n").contains("In den: bob, cy, di, ann.\n")
+      expect send("ed", "back\n") == no_seat
+    }
+  })
+}
+
+test "the limit on arrivals doesn't refuse a return" with scenarios {
+  with_server(() => {
+    deal = their_game()
+    hang_up("ann")
+    for name in ["cy", "di", "ann"] { _ = receive(name) }
+
+    // These all arrive at the same moment, so the room has had no time to recover.
+    for name in ["cy", "di"] {
+      _ = write_bytes(name, "join den {name}\nleave\n".repeat(25), 0s)
+    }
+
+    expect send("ann", way_back_in(deal.ann)).starts_with("ann is back.\n")
+    expect (receive("cy") + receive("di")).contains("Try again in a moment.")
+  })
+}
+
+test "a seat can be taken back five times, and is then lost" with scenarios {
+  with_server(() => {
+    deal = their_game()
+    _ = take_turn("ann")
+    for _ in 0..5 {
+      _ = receive("bob")
+      hang_up("ann")
+      expect receive("bob").starts_with(ann_goes_away)
+      expect connect_and_send("ann", way_back_in(deal.ann)).starts_with("ann is back.\n")
+    }
+
+    _ = receive("bob")
+    hang_up("ann")
+    expect receive("bob").starts_with("ann leaves the room.\nA bot will finish the game for ann.\n")
+    expect connect_and_send("ann", way_back_in(deal.ann)) == no_seat
+  })
+}
+
+// Ann misses two turns, and stays in the room. It's then bob's turn in round 3.
+fn doze_off() -> Deal {
+  deal = their_game()
+  wait(92s)
+  for _ in 0..2 { _ = take_turn("bob") }
+  wait(92s)
+  for name in ["ann", "bob"] {
+    expect receive(name).contains("takes the turn.\nA bot will play for ann until they're back.\n")
+  }
+
+  deal
+}
+
+test "someone who's away in the room comes back by their own key, or by none" with scenarios {
+  with_server(() => {
+    deal = doze_off()
+    expect send("ann", each("play 40\n", "erase\n")) == "Sorry, a bot has your seat. Type back.\n"
+    for wrong in [
+      way_back_in(deal.bob),
+      way_back_in(deal.ann).replace(" den ", " loft "),
+      "back den x\n",
+    ] {
+      expect send("ann", wrong) == no_seat
+    }
+
+    reply = send("ann", each("back\n", way_back_in(deal.ann)))
+    expect reply == "ann is back.\n" + send("ann", "look\n")
+    expect reply.contains("In den: ann, bob. ") and hand_in(reply).size >= 5
+    expect receive("bob") == "ann is back.\n"
+  })
+}
+
+test "someone who's away in the room keeps their seat unless they leave or quit" with scenarios {
+  with_server(() => {
+    deal = doze_off()
+    last_line = each("leave", "quit", "x".repeat(300))
+    _ = send("ann", "{last_line}\n")
+    heard = receive("bob")
+    reply = connect_and_send("ann2", way_back_in(deal.ann))
+    if last_line is "leave" | "quit" {
+      expect heard.starts_with("ann leaves the room.\nA bot will finish the game for ann.\n")
+      expect reply == no_seat
+    } else {
+      expect heard == "ann leaves the room.\n" and reply.starts_with("ann is back.\n")
+    }
+  })
+}
+
+test "someone who's dropped for silence while away can still come back" with scenarios {
+  with_server(() => {
+    began = start_after(25m)
+    way_back = way_back_in(receive("ann"))
+    wait_until(began + 26m + 30s)
+    for _ in 0..2 {
+      wait(40s)
+      _ = take_turn("bob")
+    }
+
+    expect is_dropped_at("ann", began + 30m)
+    expect connect_and_send("ann2", way_back).starts_with("ann is back.\n")
   })
 }

@@ -7,7 +7,7 @@ import ./game { Move }
 import ./house { Seat }
 import ./key { Key }
 import ./silence { Standing }
-import ./sitting { Player, Sitting }
+import ./sitting { Player, Sitting, Status }
 
 pub const turn_time: Duration = 90s
 
@@ -22,6 +22,8 @@ pub type ClientId = Int
 
 pub data Member { client: ClientId, name: Name }
 
+pub type Parting = for_good | cut_off
+
 pub type Event = joined(Name) | left(Name) | came_back(Name) | in_game(sitting.Event)
 
 pub type Refusal =
@@ -31,6 +33,7 @@ pub type Refusal =
   | game_in_progress
   | wrong_player_count
   | not_playing
+  | away
   | already_seated
   | no_seat
 
@@ -63,12 +66,29 @@ pub fn Room.name_of(self, client: ClientId) -> Name {
 
 pub fn Room.key_of(self, name: Name) -> Key? {
   current = try @latest
-  @keys[try current.seat_of(name)]
+  @keys[try current.seat_kept_for(name)]
+}
+
+// Returns none unless a game is on, and a seat in it was dealt to this name.
+pub fn Room.status_of(self, name: Name) -> Status? {
+  if not @is_playing() { return none }
+  @latest?.players.first_where(player => player.name == name)?.status
 }
 
 // ## Coming and going
 
-pub fn Room.has_space(self) -> Bool { @members.size < game.max_players }
+pub fn Room.has_space(self) -> Bool {
+  @members.size + places_kept(@latest, @members) < game.max_players
+}
+
+// Counts those who are away from a game that's on, and aren't in the room.
+fn places_kept(latest: Sitting?, members: [Member]) -> Size {
+  current = latest else return 0
+  if current.game.is_over() { return 0 }
+  current.players.count(
+    player => player.status is :away and not members.any(member => member.name == player.name)
+  )
+}
 
 // A player who has left keeps their name until the game ends, since a bot plays under it.
 fn Room.is_taken(self, name: Name) -> Bool {
@@ -93,10 +113,11 @@ pub fn Room.join(edit self, member: Member, now: MonotonicTime) -> List<Event> {
   [:joined(member.name)]
 }
 
-pub fn Room.leave(edit self, client: ClientId) -> List<Event> {
+// Someone who is cut off keeps their seat to come back to.
+pub fn Room.leave(edit self, client: ClientId, how: Parting) -> List<Event> {
   claim never panics except [Room.name_of]
   claim @members == (old @members).filter(member => member.client != client)
-  claim before Sitting.take_turn_by_bot(current, seat) { current.players[seat].is_bot }
+  claim before Sitting.take_turn_by_bot(current, seat) { not current.players[seat].is_playing() }
   claim @holders == old @holders
   claim every other: ClientId {
     every seat: Seat {
@@ -107,8 +128,12 @@ pub fn Room.leave(edit self, client: ClientId) -> List<Event> {
   name = @name_of(client)
   @members.retain(member => member.client != client)
   var events: List<Event> = [:left(name)]
-  if edit @latest is some(current) and current.seat_of(name) is some(seat) {
-    events.append(in_game(current.hand_over(seat)))
+  if edit @latest is some(current) and current.seat_kept_for(name) is some(seat) {
+    if how is :for_good {
+      events.append(in_game(current.hand_over(seat)))
+    } else if current.players[seat].is_playing() {
+      events.append(in_game(current.step_away(seat)))
+    }
   }
 
   events
@@ -116,9 +141,14 @@ pub fn Room.leave(edit self, client: ClientId) -> List<Event> {
 
 // ## Coming back
 
-// Says whether a member has a seat in the game that's on.
-pub fn Room.is_seated(self, name: Name) -> Bool {
-  @is_playing() and @latest?.seat_of(name) is not none
+// Gives a member who's away their seat back.
+pub fn Room.sit_back_down(edit self, client: ClientId) -> List<Event> {
+  name = @name_of(client)
+  edit current = @latest else fail Refusal.no_seat
+  seat = current.seat_kept_for(name) else fail Refusal.no_seat
+  if current.game.is_over() { fail Refusal.no_seat }
+  if current.players[seat].is_playing() { fail Refusal.already_seated }
+  [Event.came_back(name)] + in_game(current.take_back(seat))
 }
 
 // Gives the seat that has this key to a new connection. If the old one is still in the room, it's
@@ -148,7 +178,7 @@ pub fn Room.start(edit self, bots: Size?, take deck: Deck) -> List<Event> {
   proved require cards.numbers_in(deck) == 60
 
   claim never panics
-  claim before Sitting.take_turn_by_bot(current, seat) { current.players[seat].is_bot }
+  claim before Sitting.take_turn_by_bot(current, seat) { not current.players[seat].is_playing() }
 
   // Nobody can wipe out a game by starting another.
   claim if (old self).is_playing() { fails and self == old self }
@@ -160,8 +190,8 @@ pub fn Room.start(edit self, bots: Size?, take deck: Deck) -> List<Event> {
   bot_count = bots else max(game.min_players - @members.size, 0)
   if game.PlayerCount.of(@members.size + bot_count) is none { fail Refusal.wrong_player_count }
 
-  var players = @members.map(member => Player { name: member.name, is_bot: false })
-  for name in bot_names[..bot_count] { players.push(Player { name, is_bot: true }) }
+  var players = @members.map(member => Player { name: member.name, status: :playing })
+  for name in bot_names[..bot_count] { players.push(Player { name, status: :bot }) }
 
   (dealt, events) = sitting.deal(players, deck)
   @latest = dealt
@@ -186,7 +216,7 @@ pub fn Room.make_move(edit self, client: ClientId, move: Move) -> List<Event> {
     (old self).has_seat(client, seat) and made == move
   }
 
-  claim before Sitting.take_turn_by_bot(current, seat) { current.players[seat].is_bot }
+  claim before Sitting.take_turn_by_bot(current, seat) { not current.players[seat].is_playing() }
   claim every other: ClientId {
     every seat: Seat { @has_seat(other, seat) == (old self).has_seat(other, seat) }
   }
@@ -200,6 +230,7 @@ pub fn Room.make_move(edit self, client: ClientId, move: Move) -> List<Event> {
   }
 
   name = @name_of(client)
+  if @status_of(name) == :away { fail Refusal.away }
   edit current = @latest else fail Refusal.not_playing
   seat = current.seat_of(name) else fail Refusal.not_playing
   in_game(current.make_move(seat, move))
@@ -240,8 +271,9 @@ pub fn Room.hurry(edit self, now: MonotonicTime) -> List<Event> {
 
 // ## Silence
 
-// Goes by the member's name, so it only holds during a game and at the moment that it ends. After
-// that, a newcomer may take the name of a player who left.
+// Someone who's away counts as having lost the seat. This goes by the member's name, so it only
+// holds during a game and at the moment that it ends. After that, a newcomer may take the name of a
+// player who left.
 pub fn Room.has_lost_seat(self, name: Name) -> Bool {
   @latest is some(current)
     and current.players.any(player => player.name == name)
@@ -260,12 +292,12 @@ pub fn Room.standing(self, client: ClientId) -> Standing {
 
 // ## The rules, as the claims state them
 
-// Says that the seat was last given to this client, and hasn't gone to a bot. It doesn't go by
+// Says that the seat was last given to this client, who is playing it. It doesn't go by
 // names, as the code does.
 pub spec fn Room.has_seat(self, client: ClientId, seat: Int) -> Bool {
   @latest is some(current)
     and current.players.get(seat) is some(player)
-    and not player.is_bot
+    and player.is_playing()
     and @holders.get(seat) == client
 }
 
@@ -281,7 +313,7 @@ spec fn are_distinct(members: [Member]) -> Bool {
 
 spec fn are_present(players: [Player], holders: [ClientId], members: [Member]) -> Bool {
   every seat, player in players {
-    player.is_bot or any member in members {
+    not player.is_playing() or any member in members {
       holders.get(seat) == member.client and member.name == player.name
     }
   }

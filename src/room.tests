@@ -11,7 +11,7 @@ fn room_of(names: [Name]) -> Room {
 test "a room takes four players, with different names" {
   var room = room_of(["ann", "bob", "cy", "di"])
   expect room.join(Member { client: 4, name: "ed" }, Clock.monotonic()) fails :room_full
-  expect room.leave(1) == [:left("bob")]
+  expect room.leave(1, :for_good) == [:left("bob")]
   expect room.join(Member { client: 4, name: "ann" }, Clock.monotonic()) fails :name_taken
   expect room.join(Member { client: 4, name: "bob" }, Clock.monotonic()) == [:joined("bob")]
 }
@@ -24,7 +24,7 @@ test "a room takes 30 arrivals at once, and then five a second" {
     // A refusal isn't an arrival.
     expect room.join(Member { client: 2, name: "ann" }, began) fails :name_taken
     _ = room.join(visitor, began)
-    _ = room.leave(1)
+    _ = room.leave(1, :for_good)
   }
 
   expect room.join(visitor, began + 199ms) fails :room_busy
@@ -43,20 +43,20 @@ test "a latecomer can't move, or take the name of a player who left" {
   var room = room_of(["ann", "bob"])
   expect room.make_move(0, :play(30)) fails :not_playing
   _ = room.start(none, sample_deck())
-  expect room.leave(1) == [:left("bob"), :in_game(:handed_over(1))]
+  expect room.leave(1, :for_good) == [:left("bob"), :in_game(:handed_over(1))]
   expect room.join(Member { client: 2, name: "bob" }, Clock.monotonic()) fails :name_taken
 
   _ = room.join(Member { client: 2, name: "cy" }, Clock.monotonic())
   expect room.make_move(2, :play(30)) fails :not_playing
-  expect room.leave(2) == [:left("cy")]
+  expect room.leave(2, :for_good) == [:left("cy")]
 }
 
 test "seats go by who is in the room at each deal, whoever had a name before" {
   var room = room_of(["ann", "bob"])
   _ = room.start(none, sample_deck())
   _ = room.join(Member { client: 2, name: "cy" }, Clock.monotonic())
-  _ = room.leave(0)
-  _ = room.leave(1)
+  _ = room.leave(0, :for_good)
+  _ = room.leave(1, :for_good)
   _ = room.join(Member { client: 3, name: "ann" }, Clock.monotonic())
   expect room.make_move(3, :play(30)) fails :not_playing
 
@@ -72,7 +72,7 @@ test "only a new turn restarts the clock" {
   room.keep_time(room.make_move(0, :play(50)), began + 10s)
 
   room.keep_time(room.make_move(1, :erase(none)), began + 20s)
-  room.keep_time(room.leave(2), began + 30s)
+  room.keep_time(room.leave(2, :for_good), began + 30s)
   room.keep_time(room.join(Member { client: 3, name: "di" }, began + 40s), began + 40s)
   expect room.hurry(began + 100s - 1ms).is_empty()
   expect room.hurry(began + 100s).has(:in_game(:out_of_time(1)))

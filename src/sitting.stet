@@ -6,14 +6,26 @@ import ./house { Chain, Seat }
 
 pub const max_returns = 5
 
-pub data Player { name: Text, is_bot: Bool, missed_last_turn: Bool = false, returns: Size = 0 }
+// A bot plays for someone who's away, until they're back. A seat that's a bot's stays a bot's.
+pub type Status = playing | away | bot
 
-pub fn Player.may_return(self) -> Bool { not @is_bot and @returns < max_returns }
+pub data Player { name: Text, status: Status, missed_last_turn: Bool = false, returns: Size = 0 }
+
+pub fn Player.is_playing(self) -> Bool { @status is :playing }
+
+pub fn Player.may_return(self) -> Bool { @status is not :bot and @returns < max_returns }
+
+// Returns the event that says whether they can come back.
+fn Player.stop_playing(edit self, seat: Seat) -> Event {
+  @status = if @may_return() { :away } else { :bot }
+  if @status is :away { :went_away(seat) } else { :handed_over(seat) }
+}
 
 // Everyone in the room is told of these, so none of them holds a card that's still secret.
 pub type Event =
   | dealt
   | out_of_time(Seat)
+  | went_away(Seat)
   | handed_over(Seat)
   | played(Chain)
   | erased(seat: Seat, chain: Chain)
@@ -32,9 +44,14 @@ pub fn deal(take players: List<Player>, take deck: Deck) -> (Sitting, List<Event
   (sitting, events)
 }
 
-// The seat of the person who has this name.
+// The seat that the person with this name is playing.
 pub fn Sitting.seat_of(self, name: Str) -> Seat? {
-  @players.find_where(player => player.name == name and not player.is_bot)
+  @players.find_where(player => player.name == name and player.is_playing())
+}
+
+// The seat that's theirs, whether they're playing it or away.
+pub fn Sitting.seat_kept_for(self, name: Str) -> Seat? {
+  @players.find_where(player => player.name == name and player.status is not :bot)
 }
 
 pub fn Sitting.make_move(edit self, seat: Seat, move: Move) -> List<Event> {
@@ -42,7 +59,7 @@ pub fn Sitting.make_move(edit self, seat: Seat, move: Move) -> List<Event> {
   claim succeeds == (old @game).allows(seat, move)
   claim if fails { self == old self } else { @waits_for_no_bot() }
   claim spares_others(old self, seat, self)
-  claim if succeeds { @players[seat].is_bot == (old @players)[seat].is_bot }
+  claim if succeeds { @players[seat].status == (old @players)[seat].status }
   claim if succeeds and @has_no_bots() { tells_move(old @game, seat, move, result, @game) }
 
   events = @apply(seat, move)
@@ -50,8 +67,8 @@ pub fn Sitting.make_move(edit self, seat: Seat, move: Move) -> List<Event> {
   events + @move_bots()
 }
 
-// A bot plays the turn for someone who has run out of time. If they missed their last turn too, it
-// keeps the seat.
+// A bot plays the turn for someone who has run out of time. If they missed their last turn too,
+// they stop playing.
 pub fn Sitting.time_out(edit self) -> List<Event> {
   proved require not @game.is_over()
 
@@ -59,16 +76,33 @@ pub fn Sitting.time_out(edit self) -> List<Event> {
   claim @game.turns_taken > old @game.turns_taken and @waits_for_no_bot()
   claim (old @game).turn() is some(slow)
     and spares_others(old self, slow, self)
-    and @players[slow].is_bot
-      == ((old @players)[slow].is_bot or (old @players)[slow].missed_last_turn)
+    and @players[slow].status
+      == if (old @players)[slow].missed_last_turn {
+        status_on_going((old @players)[slow])
+      } else {
+        (old @players)[slow].status
+      }
 
   seat = @game.turn() else panic("a game that's over has no clock")
   var events: List<Event> = [:out_of_time(seat)]
-  if @players[seat].missed_last_turn { return events + @hand_over(seat) }
+  if @players[seat].missed_last_turn { events.push(@players[seat].stop_playing(seat)) }
 
   @players[seat].missed_last_turn = true
   events.append(@take_turn_by_bot(seat))
   events + @move_bots()
+}
+
+// Has a bot play for someone whose connection has ended.
+pub fn Sitting.step_away(edit self, seat: Seat) -> List<Event> {
+  proved require seat < @players.size
+
+  claim never panics
+  claim spares_others(old self, seat, self) and @waits_for_no_bot()
+  claim @players[seat].status == status_on_going((old @players)[seat])
+
+  event = @players[seat].stop_playing(seat)
+  if @game.is_over() { return [] }
+  [event] + @move_bots()
 }
 
 // Gives a seat to a bot for the rest of the game.
@@ -76,9 +110,11 @@ pub fn Sitting.hand_over(edit self, seat: Seat) -> List<Event> {
   proved require seat < @players.size
 
   claim never panics
-  claim spares_others(old self, seat, self) and @players[seat].is_bot and @waits_for_no_bot()
+  claim spares_others(old self, seat, self)
+    and @players[seat].status is :bot
+    and @waits_for_no_bot()
 
-  @players[seat].is_bot = true
+  @players[seat].status = :bot
   if @game.is_over() { return [] }
   [Event.handed_over(seat)] + @move_bots()
 }
@@ -88,8 +124,9 @@ pub fn Sitting.take_back(edit self, seat: Seat) -> List<Event> {
   proved require seat < @players.size and @players[seat].may_return()
 
   claim never panics
-  claim spares_others(old self, seat, self) and not @players[seat].is_bot and @waits_for_no_bot()
+  claim spares_others(old self, seat, self) and @players[seat].is_playing() and @waits_for_no_bot()
 
+  @players[seat].status = :playing
   @players[seat].missed_last_turn = false
   @players[seat].returns += 1
   @move_bots()
@@ -100,10 +137,12 @@ fn Sitting.move_bots(edit self) -> List<Event> {
   claim @waits_for_no_bot() and @game.turns_taken >= old @game.turns_taken
   claim @players == old @players
   claim if (old self).waits_for_no_bot() { self == old self and result.is_empty() }
-  claim every seat, player in @players { player.is_bot or keeps_cards(old @game, seat, @game) }
+  claim every seat, player in @players {
+    not player.is_playing() or keeps_cards(old @game, seat, @game)
+  }
 
   var events = List<Event>()
-  while @game.turn() is some(seat) and @players[seat].is_bot {
+  while @game.turn() is some(seat) and not @players[seat].is_playing() {
     decreases @game.rounds() * @game.players - @game.turns_taken
 
     events.append(@take_turn_by_bot(seat))
@@ -148,11 +187,16 @@ fn Sitting.apply(edit self, seat: Seat, move: Move) -> List<Event> {
 
 // Bots move as soon as they can, so between calls it's a person's turn, or the game is over.
 pub spec fn Sitting.waits_for_no_bot(self) -> Bool {
-  @game.turn() is not some(seat) or not @players[seat].is_bot
+  @game.turn() is not some(seat) or @players[seat].is_playing()
 }
 
 pub spec fn Sitting.has_no_bots(self) -> Bool {
-  every player in @players { not player.is_bot }
+  every player in @players { player.is_playing() }
+}
+
+// A seat is kept for its player until they've taken it back five times.
+pub spec fn status_on_going(player: Player) -> Status {
+  if player.status is :bot or player.returns >= 5 { :bot } else { :away }
 }
 
 // Says that the events give this move's whole chain, and the top marks if it ended a round.
@@ -180,7 +224,7 @@ pub spec fn spares_others(before: Sitting, seat: Seat, after: Sitting) -> Bool {
   after.players.size == before.players.size and every other, player in before.players {
     after.players[other].name == player.name
       and (other == seat or after.players[other] == player)
-      and (other == seat or player.is_bot or keeps_cards(before.game, other, after.game))
+      and (other == seat or not player.is_playing() or keeps_cards(before.game, other, after.game))
   }
 }
 

@@ -8,7 +8,7 @@ test "the end of a round is an event" {
 }
 
 test "bots move until it's a person's turn" {
-  players = [Player { name: "bot", is_bot: true }, Player { name: "ann", is_bot: false }]
+  players = [Player { name: "bot", status: :bot }, Player { name: "ann", status: :playing }]
   (sitting, events) = deal(players, sample_deck())
   expect events is [:dealt, :played(_)]
   expect sitting.game.turn() == 1
@@ -24,7 +24,7 @@ test "a bot takes over a seat, and moves at once if it's that seat's turn" {
   expect sitting.game.is_over()
 }
 
-test "a seat is lost only by missing two turns in a row" {
+test "a player is away only after missing two turns in a row" {
   var sitting = sitting_after([50])
   expect sitting.time_out()[0] == :out_of_time(1)
 
@@ -34,8 +34,8 @@ test "a seat is lost only by missing two turns in a row" {
     _ = sitting.make_move(seat, :play(sitting.game.hand(seat).numbers[0]))
   }
 
-  expect not sitting.time_out().has(:handed_over(1))
-  expect sitting.time_out().has(:handed_over(1))
+  expect not sitting.time_out().has(:went_away(1))
+  expect sitting.time_out().has(:went_away(1))
   expect sitting.game.turn() == 0
 }
 
@@ -43,12 +43,22 @@ test "an eraser shows that its player is back, even if they miss the rest of tha
   var sitting = sitting_after([50])
   _ = sitting.time_out()
   _ = sitting.make_move(1, :erase(none))
-  expect not sitting.time_out().has(:handed_over(1))
+  expect not sitting.time_out().has(:went_away(1))
 }
 
 test "someone who takes their seat back has no missed turns" {
   var sitting = sitting_after([50])
   _ = sitting.time_out()
   _ = sitting.take_back(1)
-  expect not sitting.time_out().has(:handed_over(1))
+  expect not sitting.time_out().has(:went_away(1))
+}
+
+test "after five returns, two missed turns lose the seat for good" {
+  var sitting = sitting_after([50])
+  returns = each(4, 5)
+  for _ in 0..returns { _ = sitting.take_back(1) }
+  _ = sitting.time_out()
+  expect sitting.time_out()[1]
+    == if returns == 4 { Event.went_away(1) } else { Event.handed_over(1) }
+  expect sitting.players[1].may_return() == (returns == 4)
 }

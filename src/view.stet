@@ -76,6 +76,7 @@ pub fn room_refusal(refusal: room.Refusal) -> Text {
     :game_in_progress => "a game is already on"
     :wrong_player_count => "a game has {game.min_players} to {game.max_players} players, with bots"
     :not_playing => "you aren't in a game"
+    :away => "a bot has your seat. Type back"
     :already_seated => "you already have your seat"
     :no_seat => "there's no seat to go back to"
   }
