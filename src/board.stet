@@ -48,7 +48,9 @@ pub fn draw(shown: Sitting, viewer: Seat?, ink: Ink) -> Text {
 
   if viewer is some(seat) { lines.push(describe_hand(shown.game.hand(seat))) }
   round = "Round {shown.game.rounds_played() + 1} of {shown.game.rounds()}"
-  if viewer == turn {
+  if shown.is_paused() {
+    lines.push("{round}. Paused until a player is back.")
+  } else if viewer == turn {
     lines.push("{round}. Your turn: {choices(shown.game.house, shown.game.hand(turn))}.")
   } else {
     lines.push("{round}. Waiting for {name_of(shown, turn)}.")

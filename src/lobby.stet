@@ -16,6 +16,7 @@ const welcome = """
   Type join ROOM NAME to play, rules to learn how, or help for the commands.
   """
 const max_rooms_listed = 20
+const max_paused_games = 1000
 
 // Derive a client's own Notify from this one, by its id.
 pub const output_added: tasks.Notify = tasks.Notify.new()
@@ -28,17 +29,19 @@ pub data Refused { reason: Text }
 
 data Client { silence: Silence, outbox: Outbox = Outbox(), room: Name? = none, ink: Ink = :plain }
 
-// A room lasts only while it has members, so the listener's limit on connections bounds both
-// tables.
+// A room lasts only while it has members or a paused game, so the listener's limit on connections
+// and max_paused_games bound these tables.
 pub type Lobby {
   clients: Table<ClientId, Client> = Table(),
   rooms: Table<Name, Room> = Table(),
+  paused_since: Table<Name, MonotonicTime> = Table(),
   last_id: ClientId = 0,
 }
 
 fn Lobby.visit_tables(edit self, edit visitor: Visitor) {
   @clients.visit(edit visitor)
   @rooms.visit(edit visitor)
+  @paused_since.visit(edit visitor)
 }
 
 pub fn new() -> SharedState<Lobby> { shared_state.new(Lobby {}, Lobby.visit_tables) }
@@ -156,7 +159,8 @@ fn Lobby.carry_out(edit self, edit tx: Tx, id: ClientId, request: Command) {
 fn Lobby.room_of(self, id: ClientId) -> Name { @clients.at(id).room else fail Refusal.not_in_room }
 
 fn Lobby.list_rooms(self) -> Text {
-  names = @rooms.keys_where((_, listed) => listed.has_space()).sorted()
+  names =
+    @rooms.keys_where((_, listed) => not listed.members.is_empty() and listed.has_space()).sorted()
   if names.is_empty() { return "No room has space. Type join ROOM NAME to make one." }
 
   var lines = names.first_items(max_rooms_listed).map(name => view.summary(name, @rooms.at(name)))
@@ -178,7 +182,6 @@ fn Lobby.leave(edit self, edit tx: Tx, id: ClientId, room_name: Name, how: Parti
   events = @rooms.at_to_edit(room_name).leave(id, how)
   @clients.at_to_edit(id).room = none
   @announce(edit tx, room_name, events)
-  if @rooms.at(room_name).members.is_empty() { @rooms.remove(room_name) }
 }
 
 fn Lobby.come_back(edit self, edit tx: Tx, id: ClientId, pass: Pass?) {
@@ -219,10 +222,12 @@ fn Lobby.show_room(edit self, edit tx: Tx, id: ClientId, room_name: Name) {
   @tell(edit tx, id, "{view.summary(room_name, here)}\n{scene}")
 }
 
-// Tells everyone in a room what has just happened there. A new turn's time starts now, and so
-// does the silence of those who have seen a game out.
-fn Lobby.announce(edit self, edit tx: Tx, room_name: Name, events: [Event]) {
+// Call this after each change to a room. It tells everyone there what has just happened. A new
+// turn's time starts now, and so does a new pause's, and the silence of those who have seen a game
+// out.
+fn Lobby.announce(edit self, edit tx: Tx, room_name: Name, take events: List<Event>) {
   now = Clock.monotonic()
+  events.append(@track_pause(room_name, now))
   @rooms.at_to_edit(room_name).keep_time(events, now)
   here = copy @rooms.at(room_name)
   has_game_ended = not here.is_playing() and events.any(event => event is :in_game(_))
@@ -236,6 +241,23 @@ fn Lobby.announce(edit self, edit tx: Tx, room_name: Name, events: [Event]) {
     news = view.news(room_name, here, member.name, events, client.ink)
     @tell(edit tx, member.client, news)
   }
+
+  if here.members.is_empty() and not here.is_playing() { @rooms.remove(room_name) }
+}
+
+// If too many games are paused already, bots finish this one. Returns the events of that.
+fn Lobby.track_pause(edit self, room_name: Name, now: MonotonicTime) -> List<Event> {
+  if not @rooms.at(room_name).is_paused() {
+    @paused_since.remove(room_name)
+  } else if not @paused_since.has(room_name) {
+    if @paused_since.size() >= max_paused_games {
+      return @rooms.at_to_edit(room_name).stop_waiting()
+    }
+
+    @paused_since.put(room_name, now)
+  }
+
+  []
 }
 
 // ## Slow players
@@ -244,9 +266,7 @@ fn Lobby.announce(edit self, edit tx: Tx, room_name: Name, events: [Event]) {
 pub fn hurry_slow_players() {
   while tasks.sleep(1s) is :woke {
     now = Clock.monotonic()
-    overdue =
-      shared_state.read(Shared, state => state.rooms.keys_where((_, each) => each.is_overdue(now)))
-    for room_name in overdue {
+    for room_name in shared_state.read(Shared, state => state.overdue_rooms(now)) {
       // Isolated, so that a bug in one game can't end the server.
       tasks.isolated(
         () => shared_state.change(Shared, (state, tx) => state.hurry(edit tx, room_name, now))
@@ -257,16 +277,26 @@ pub fn hurry_slow_players() {
   }
 }
 
+// Those where a turn or a pause has run out.
+fn Lobby.overdue_rooms(self, now: MonotonicTime) -> List<Name> {
+  @rooms.keys_where((_, each) => each.is_overdue(now))
+    + @paused_since.keys_where((name, _) => @has_pause_run_out(name, now))
+}
+
+fn Lobby.has_pause_run_out(self, room_name: Name, now: MonotonicTime) -> Bool {
+  @paused_since.get(room_name) is some(since) and now - since >= room.pause_time
+}
+
 fn Lobby.hurry(edit self, edit tx: Tx, room_name: Name, now: MonotonicTime) {
-  // The player may have moved or left since the room was found to be overdue.
+  // The player may have moved, left or come back since the room was found to be overdue.
+  has_run_out = @has_pause_run_out(room_name, now)
   edit slow = @rooms.get_to_edit(room_name) else return
-  events = slow.hurry(now)
+  events = if has_run_out { slow.stop_waiting() } else { slow.hurry(now) }
   if events.is_empty() { return }
+  members = copy slow.members
   @announce(edit tx, room_name, events)
 
   // This can't wait for the connection of whoever has lost the seat, or a new game might come
   // first.
-  for member in copy @rooms.at(room_name).members {
-    @dismiss_if_silent(edit tx, member.client, now)
-  }
+  for member in members { @dismiss_if_silent(edit tx, member.client, now) }
 }

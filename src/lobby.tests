@@ -24,11 +24,42 @@ test "a long list of rooms is cut short" {
   expect lines[0] == "In room10: ann." and lines[20] == "And 3 more."
 }
 
+// Someone starts a game alone, and hangs up. Returns their key.
+fn Lobby.pause_game_in(edit self, room_name: Str) -> Text {
+  var tx = Tx.for_test()
+  id = @connect(edit tx)
+  _ = @type_line(id, "join {room_name} ann")
+  dealt = @type_line(id, "start")
+  @disconnect(edit tx, id)
+  "{dealt.lines()[1].last_bytes(10)}"
+}
+
+test "a thousand games can be paused, and bots finish any more" {
+  var state = Lobby {}, tx = Tx.for_test()
+  keys = List.filled_by(1001, at => state.pause_game_in("room{at}"))
+  expect state.rooms.size() == 1000 and not state.rooms.has("room1000")
+
+  // A game that's paused already isn't one more, whatever happens in its room.
+  (ann, bob) = (state.connect(edit tx), state.connect(edit tx))
+  expect state.type_line(bob, "join room0 bob").ends_with("Paused until a player is back.\n")
+  expect state.type_line(ann, "back room0 {keys[0]}").contains("\nann is back.\n")
+
+  is_place_taken = each(true, false)
+  if is_place_taken { _ = state.pause_game_in("den") }
+  state.disconnect(edit tx, ann)
+  heard = state.take_outbox(bob).text
+  expect heard.contains("Paused") != is_place_taken
+    and heard.contains("Game over") == is_place_taken
+}
+
 test "a silent player is out of the room as soon as the seat is lost, before anyone can deal again" {
   var state = Lobby {}, tx = Tx.for_test()
   (ann, bob) = (state.connect(edit tx), state.connect(edit tx))
   _ = state.type_line(ann, "join den ann")
   _ = tasks.sleep(29m)
+
+  // With no room for another pause, her game ends as she loses the seat.
+  for at in 0..max_paused_games { _ = state.pause_game_in("room{at}") }
   _ = state.type_line(ann, "start")
   _ = state.type_line(bob, "join den bob")
   for _ in 0..2 {
@@ -97,7 +128,9 @@ test "whatever a crowd types, nothing panics and nobody is shown another's hand"
   expect endings_seen > 0
 
   for id in ids { state.disconnect(edit tx, id) }
-  expect state.clients.is_empty() and state.rooms.is_empty()
+  later = Clock.monotonic() + room.pause_time
+  for name in state.overdue_rooms(later) { state.hurry(edit tx, name, later) }
+  expect state.clients.is_empty() and state.rooms.is_empty() and state.paused_since.is_empty()
 }
 
 // ## Floods

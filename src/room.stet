@@ -10,6 +10,7 @@ import ./silence { Standing }
 import ./sitting { Player, Sitting, Status }
 
 pub const turn_time: Duration = 90s
+pub const pause_time: Duration = 10m
 
 // Every member is told who comes and goes. This keeps a minute of that to a third of an outbox,
 // however many connections it comes from. One connection can't reach it, at the pace of its lines.
@@ -40,9 +41,9 @@ pub type Refusal =
 pub type Room {
   pub readonly members: List<Member> = [],
   pub readonly latest: Sitting? = none,  // A game that's over stays here until the next is dealt.
-  keys: List<Key> = [],                  // By seat, for each person who was dealt into `latest`.
-  turn_began: MonotonicTime? = none,
-  arrivals: Bucket? = none,                             // This is none until someone joins.
+  keys: List<Key> = [],  // By seat, for each person who was dealt into `latest`.
+  turn_began: MonotonicTime? = none,  // This is none during a pause.
+  arrivals: Bucket? = none,  // This is none until someone joins.
   holders: ProofOnly<List<ClientId>> = proof_only([]),  // Who was last given each seat of `latest`.
 }
   claim @members.size <= game.max_players
@@ -57,6 +58,8 @@ pub type Room {
 pub fn Room.new() -> Room { Room {} }
 
 pub fn Room.is_playing(self) -> Bool { @latest is some(current) and not current.game.is_over() }
+
+pub fn Room.is_paused(self) -> Bool { @latest is some(current) and current.is_paused() }
 
 pub fn Room.name_of(self, client: ClientId) -> Name {
   claim any member in @members { member.client == client and member.name == result }
@@ -240,16 +243,20 @@ fn in_game(events: [sitting.Event]) -> List<Event> { events.map(event => Event.i
 
 // ## The clock
 
-// Call this with the events of each change. Only a new turn restarts the clock, so nobody can gain
-// time by erasing, or by having others come and go.
+// Call this with the events of each change. Only a new turn or the end of a pause restarts the
+// clock, so nobody can gain time by erasing, or by having others come and go.
 pub fn Room.keep_time(edit self, events: [Event], now: MonotonicTime) {
   claim self == Room { ..old self, turn_began: @turn_began }
 
-  if events.any(event => event is :in_game(:dealt | :played(_))) { @turn_began = now }
+  if @is_paused() {
+    @turn_began = none
+  } else if @turn_began is none or events.any(event => event is :in_game(:dealt | :played(_))) {
+    @turn_began = now
+  }
 }
 
 pub fn Room.is_overdue(self, now: MonotonicTime) -> Bool {
-  @is_playing() and @turn_began is some(began) and now - began >= turn_time
+  @is_playing() and not @is_paused() and @turn_began is some(began) and now - began >= turn_time
 }
 
 // Returns no events unless the turn is overdue.
@@ -267,6 +274,18 @@ pub fn Room.hurry(edit self, now: MonotonicTime) -> List<Event> {
   }
 
   if @is_overdue(now) and edit @latest is some(current) { in_game(current.time_out()) } else { [] }
+}
+
+// Has bots finish the game, if it's paused.
+pub fn Room.stop_waiting(edit self) -> List<Event> {
+  claim never panics
+  claim if (old self).is_paused() {
+    not @is_playing()
+  } else {
+    self == old self and result.is_empty()
+  }
+
+  if @is_paused() and edit @latest is some(current) { in_game(current.stop_waiting()) } else { [] }
 }
 
 // ## Silence
@@ -327,9 +346,9 @@ pub proof fn name_finds_own_seat(room: Room, member: Member, seat: Seat) {
   }
 }
 
-// A game never waits for a bot, or for someone who has left.
+// A game that isn't paused never waits for a bot, or for someone who is away or has left.
 pub proof fn waits_only_for_members(room: Room) {
   claim if room.latest is some(current) and current.game.turn() is some(seat) {
-    any member in room.members { room.has_seat(member.client, seat) }
+    room.is_paused() or any member in room.members { room.has_seat(member.client, seat) }
   }
 }

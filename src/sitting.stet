@@ -54,6 +54,19 @@ pub fn Sitting.seat_kept_for(self, name: Str) -> Seat? {
   @players.find_where(player => player.name == name and player.status is not :bot)
 }
 
+pub fn Sitting.is_paused(self) -> Bool {
+  not @game.is_over() and not @players.any(player => player.is_playing())
+}
+
+// A game waits for someone who's away only if that holds up nobody who's playing.
+fn Sitting.waits_for(self, seat: Seat) -> Bool {
+  match @players[seat].status {
+    :playing => true
+    :away => @is_paused()
+    :bot => false
+  }
+}
+
 pub fn Sitting.make_move(edit self, seat: Seat, move: Move) -> List<Event> {
   claim never panics
   claim succeeds == (old @game).allows(seat, move)
@@ -132,6 +145,23 @@ pub fn Sitting.take_back(edit self, seat: Seat) -> List<Event> {
   @move_bots()
 }
 
+// Gives the seats of all who are away to bots.
+pub fn Sitting.stop_waiting(edit self) -> List<Event> {
+  proved require @is_paused()
+
+  claim never panics
+  claim @game.is_over()
+
+  var events = List<Event>()
+  for seat in @game.seats() {
+    if @players[seat].status is not :away { continue }
+    @players[seat].status = :bot
+    events.push(:handed_over(seat))
+  }
+
+  events + @move_bots()
+}
+
 fn Sitting.move_bots(edit self) -> List<Event> {
   claim terminates
   claim @waits_for_no_bot() and @game.turns_taken >= old @game.turns_taken
@@ -142,7 +172,7 @@ fn Sitting.move_bots(edit self) -> List<Event> {
   }
 
   var events = List<Event>()
-  while @game.turn() is some(seat) and not @players[seat].is_playing() {
+  while @game.turn() is some(seat) and not @waits_for(seat) {
     decreases @game.rounds() * @game.players - @game.turns_taken
 
     events.append(@take_turn_by_bot(seat))
@@ -185,9 +215,13 @@ fn Sitting.apply(edit self, seat: Seat, move: Move) -> List<Event> {
 
 // ## The rules, as the claims state them
 
-// Bots move as soon as they can, so between calls it's a person's turn, or the game is over.
+// Bots move as soon as they can, so between calls it's a person's turn, or the game is over. If
+// that person is away, nobody is playing.
 pub spec fn Sitting.waits_for_no_bot(self) -> Bool {
-  @game.turn() is not some(seat) or @players[seat].is_playing()
+  @game.turn() is not some(seat)
+    or @players[seat].status is :playing
+    or (@players[seat].status is :away
+      and every player in @players { player.status is not :playing })
 }
 
 pub spec fn Sitting.has_no_bots(self) -> Bool {
