@@ -31,7 +31,9 @@ pub const help = """
   Commands:
     rooms           list the rooms that have space
     join ROOM NAME  enter a room, which is made if it's new
-    leave           leave the room
+    back ROOM KEY   take your seat back after being cut off
+    back            take your seat back after missing turns
+    leave           leave the room, and give up your seat
     start [BOTS]    deal a game to everyone in the room, and that many bots
     play CARD       play a numbered card (the number alone will do)
     erase [FRAME]   play an eraser on that frame, or where the last chain ended

@@ -1065,6 +1065,13 @@ test "someone who's dropped for silence while away can still come back" with sce
   })
 }
 
+test "help and rules explain coming back" with scenarios {
+  with_server(() => {
+    expect send("ann", "help\n").contains("\n  back ROOM KEY ")
+    expect send("ann", "rules\n").contains("\nComing back:\n")
+  })
+}
+
 // ## Pausing
 
 // Ann joins the loft alone, and types this. Returns when she did, and the reply.

@@ -4,6 +4,7 @@ import ./cards
 import ./command { Name }
 import ./game
 import ./room { Event, Room }
+import ./sitting
 
 pub const rules: Text = """
   How to play:
@@ -22,6 +23,11 @@ pub const rules: Text = """
     and returns to its owner's hand. Points that were scored stay scored.
   Turns:
     The lead moves on by one seat each round. You have {room.turn_time.seconds()} seconds for a turn.
+  Coming back:
+    If you're cut off or miss two turns in a row, a bot plays for you. Type back
+    ROOM KEY, with the key that you got at the deal, or just back if you're still
+    in the room. You can do that {sitting.max_returns} times in a game, but not after leave or quit.
+    With nobody playing, the game pauses for up to {room.pause_time.seconds() / 60} minutes.
   """
 
 pub fn summary(name: Name, shown: Room) -> Text {
