@@ -39,6 +39,7 @@
 - `back ROOM KEY` takes a seat back from outside any room, with no missed turns, and makes its player the latest to join. It works while the old connection is open, which is then closed, and none of its remaining lines are run. The limit on arrivals doesn't apply.
 - An away player who's still in the room types `back`, with their own room and key or with neither, and keeps their place in the order. Any other seat's key is a wrong key for them.
 - A seat can be taken back five times in a game, counting moves from a connection that's still open. After that its key is refused, and a player who would be away loses the seat for good.
+- When a player who has come back goes again and no card is played, the room is shown the prompt without the doorframes. That's for rule 7.
 - A refused `back` tells a player that they have their seat. It tells anyone else in a room who gives a key, and isn't away, that they're already in a room. Otherwise it says only that there's no seat to go back to, even for a word that can't be a name or a key. `back` with one word after it isn't a command.
 - While nobody is playing, a game pauses when the turn comes to an away player. A turn that ran out is played first. A paused game counts as on, and can be watched.
 - Any player's return resumes a paused game, with a full 90 seconds for the turn. No other return restarts the clock.

@@ -5,6 +5,7 @@ import server/scenarios { wait, write_bytes }
 import ./cards { Card, Deck }
 import ./helpers { seeded_deck }
 import ./talk
+import ./sitting
 
 fn Lobby.type_line(edit self, id: ClientId, line: Str) -> Text {
   var tx = Tx.for_test()
@@ -180,6 +181,63 @@ test "whatever others do in a minute, it doesn't overflow a member's outbox" (se
   }
 
   expect not state.take_outbox(ann).is_last
+}
+
+const longest_name = "d".repeat(command.max_name_size)
+
+// Each player is cut off and comes back as often as they may. The one to move opens the new
+// connection first, so that no bot takes the turn.
+fn Lobby.use_up_returns(edit self, edit players: [ClientId]) {
+  var tx = Tx.for_test()
+  here = copy @rooms.at(longest_name)
+  for edit id in players {
+    name = here.name_of(id)
+    own = here.key_of(name) else panic("a player has a key")
+    for _ in 0..sitting.max_returns {
+      if here.latest?.seat_of(name) != here.latest?.game.turn() { @disconnect(edit tx, id) }
+      id = @connect(edit tx)
+      _ = @type_line(id, "back {longest_name} {own.spell()}")
+    }
+  }
+}
+
+// They rush through a game, and save their returns for its last round, when the drawing is largest.
+// They use those of the next game too, and then the room's arrivals.
+test "players who keep coming back don't overflow a member's outbox in a minute" (seed: Int) {
+  set_time_limit(120s)
+  var state = Lobby {}, tx = Tx.for_test(), rng = random.new(seed)
+  var players = List.filled_by(3, _ => state.connect(edit tx))
+  for id in players {
+    _ = state.type_line(id, "join {longest_name} {id.zero_pad(16)}")
+  }
+
+  _ = state.type_line(players[0], "start 1")
+  ann = state.connect(edit tx)
+  _ = state.type_line(ann, "color on")
+  _ = state.type_line(ann, "join {longest_name} ann")
+  while state.rooms.at(longest_name).latest?.game.turn() is some(seat) {
+    if state.rooms.at(longest_name).latest?.game.turns_taken == 30 {
+      state.use_up_returns(edit players)
+    }
+
+    hand = state.own_hand(players[seat]) else panic("that player has a seat")
+    _ = state.type_line(players[seat], "play {hand[rng.below(hand.size)]}")
+  }
+
+  _ = state.type_line(players[0], "start")
+  state.use_up_returns(edit players)
+  for id in players { _ = state.type_line(id, "leave") }
+  for _ in 0..600 {
+    loop {
+      state.run(edit tx, players[0], :join(longest_name, longest_name)) catch Refused(_) { break }
+      _ = state.type_line(players[0], "leave")
+    }
+
+    _ = tasks.sleep(100ms)
+  }
+
+  heard = state.take_outbox(ann)
+  expect not heard.is_last and heard.text.count(" is back.") == 30
 }
 
 // Together, these are more than the simulated network's 64 KB and an outbox's.

@@ -988,10 +988,12 @@ test "a seat can be taken back five times, and is then lost" with scenarios {
   with_server(() => {
     deal = their_game()
     _ = take_turn("ann")
-    for _ in 0..5 {
+    for returns in 0..5 {
       _ = receive("bob")
       hang_up("ann")
-      expect receive("bob").starts_with(ann_goes_away)
+      heard = receive("bob")
+      expect heard.starts_with(ann_goes_away) and heard.contains("\nRound 1 of 12. Your turn")
+      expect heard.contains("Scores: ") == (returns == 0)
       expect connect_and_send("ann", way_back_in(deal.ann)).starts_with("ann is back.\n")
     }
 

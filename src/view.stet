@@ -56,8 +56,25 @@ pub fn news(room_name: Name, shown: Room, viewer: Name, events: [Event], ink: In
 
   is_back = events.has(:came_back(viewer))
   if is_back { parts.push(summary(room_name, shown)) }
-  if is_back or events.any(event => event is :in_game(_)) { parts.push(scene(shown, viewer, ink)) }
+  if is_back or events.any(event => calls_for_drawing(shown, event)) {
+    parts.push(scene(shown, viewer, ink))
+  } else if events.any(event => event is :in_game(_)) {
+    parts.push(
+      scene(shown, viewer, ink).cut_last('\n').1 else panic("a drawing ends with a prompt")
+    )
+  }
+
   parts.join("\n")
+}
+
+// When someone who has come back goes again, the prompt alone is shown. A drawing each time would
+// let the players overflow a slow reader's outbox.
+fn calls_for_drawing(shown: Room, event: Event) -> Bool {
+  match event {
+    :in_game(:went_away(seat) | :handed_over(seat)) => shown.latest?.players[seat].returns == 0
+    :in_game(_) => true
+    :joined(_) | :left(_) | :came_back(_) => false
+  }
 }
 
 fn narrate(shown: Room, event: Event, ink: Ink) -> Text {
