@@ -191,10 +191,10 @@ fn Lobby.come_back(edit self, edit tx: Tx, id: ClientId, pass: Pass?) {
   edit here = @rooms.at_to_edit(room_name)
   if pass is some(given) {
     name = here.name_of(id)
-    own = Pass { room: room_name, key: here.key_of(name) }
+    is_own = given.room == room_name and here.is_own_key(name, given.key)
     match here.status_of(name) {
       some(:playing) => fail room.Refusal.already_seated
-      some(:away) => if given != own { fail room.Refusal.no_seat }
+      some(:away) => if not is_own { fail room.Refusal.no_seat }
       some(:bot) | none => fail Refusal.already_in_room
     }
   }
@@ -218,8 +218,7 @@ fn Lobby.rejoin(edit self, edit tx: Tx, id: ClientId, pass: Pass) {
 
 fn Lobby.show_room(edit self, edit tx: Tx, id: ClientId, room_name: Name) {
   here = @rooms.at(room_name)
-  scene = view.scene(here, here.name_of(id), @clients.at(id).ink)
-  @tell(edit tx, id, "{view.summary(room_name, here)}\n{scene}")
+  @tell(edit tx, id, view.look(room_name, here, here.name_of(id), @clients.at(id).ink))
 }
 
 // Call this after each change to a room. It tells everyone there what has just happened. A new

@@ -46,13 +46,16 @@ pub type Room {
   arrivals: Bucket? = none,  // This is none until someone joins.
   holders: ProofOnly<List<ClientId>> = proof_only([]),  // Who was last given each seat of `latest`.
 }
-  claim @members.size <= game.max_players
+  // So there's always a place for someone who comes back.
+  claim @members.size + places_kept(@latest, @members) <= game.max_players
   claim are_distinct(@members)
-  // Nobody is given two seats, and whoever still has one is in the room, under the same name.
-  claim every later in 0..@holders.size {
-    every seat in 0..later { @holders[seat] != @holders[later] }
-  }
+  claim @keys.size == @holders.size
+  claim if @latest is some(current) { are_people_first(current.players, @holders.size) }
+  // Whoever is playing a seat is in the room, under the same name.
   claim if @latest is some(current) { are_present(current.players, @holders, @members) }
+  claim if @latest is some(current) and not current.game.is_over() {
+    has_no_impostor(current.players, @holders, @members)
+  }
   claim if @latest is some(current) { current.waits_for_no_bot() }
 
 pub fn Room.new() -> Room { Room {} }
@@ -67,9 +70,16 @@ pub fn Room.name_of(self, client: ClientId) -> Name {
   @members.first_where(member => member.client == client)?.name else panic("the client is a member")
 }
 
+// The key of the seat that a member is playing.
 pub fn Room.key_of(self, name: Name) -> Key? {
-  current = try @latest
-  @keys[try current.seat_kept_for(name)]
+  claim never panics
+  claim result == if @latest?.seat_of(name) is some(seat) { @key_at(seat) } else { none }
+
+  @keys[try @latest?.seat_of(name)]
+}
+
+pub fn Room.is_own_key(self, name: Name, given: Key?) -> Bool {
+  @latest?.seat_kept_for(name) is some(seat) and @keys[seat] == given
 }
 
 // Returns none unless a game is on, and a seat in it was dealt to this name.
@@ -88,9 +98,11 @@ pub fn Room.has_space(self) -> Bool {
 fn places_kept(latest: Sitting?, members: [Member]) -> Size {
   current = latest else return 0
   if current.game.is_over() { return 0 }
-  current.players.count(
-    player => player.status is :away and not members.any(member => member.name == player.name)
-  )
+  current.players.count(player => is_absent(player, members))
+}
+
+fn is_absent(player: Player, members: [Member]) -> Bool {
+  player.status is :away and not members.any(member => member.name == player.name)
 }
 
 // A player who has left keeps their name until the game ends, since a bot plays under it.
@@ -104,7 +116,7 @@ pub fn Room.join(edit self, member: Member, now: MonotonicTime) -> List<Event> {
   require @members.all(other => other.client != member.client)
 
   claim @members == if succeeds { old @members + [member] } else { old @members }
-  claim @latest == old @latest and @holders == old @holders
+  claim @latest == old @latest and @holders == old @holders and @keys == old @keys
 
   if not @has_space() { fail Refusal.room_full }
   if @is_taken(member.name) { fail Refusal.name_taken }
@@ -121,10 +133,24 @@ pub fn Room.leave(edit self, client: ClientId, how: Parting) -> List<Event> {
   claim never panics except [Room.name_of]
   claim @members == (old @members).filter(member => member.client != client)
   claim before Sitting.take_turn_by_bot(current, seat) { not current.players[seat].is_playing() }
-  claim @holders == old @holders
+  claim @holders == old @holders and @keys == old @keys
   claim every other: ClientId {
     every seat: Seat {
       @has_seat(other, seat) == (other != client and (old self).has_seat(other, seat))
+    }
+  }
+
+  // Nobody's going costs another their way back, unless the game ends. Only a player's can do that.
+  claim every seat: Seat {
+    if @is_playing() and @holders.get(seat) != client { @is_kept(seat) == (old self).is_kept(seat) }
+  }
+
+  claim if (old self).is_playing() and not @holders.has(client) { @latest == old @latest }
+
+  // A player's own way back is closed just by leaving for good.
+  claim every seat: Seat {
+    if @is_playing() and (old self).has_seat(client, seat) {
+      @is_kept(seat) == (how is :cut_off and (old self).is_kept(seat))
     }
   }
 
@@ -139,6 +165,19 @@ pub fn Room.leave(edit self, client: ClientId, how: Parting) -> List<Event> {
     }
   }
 
+  prove @members.size < old @members.size
+  prove places_kept(@latest, @members) <= places_kept(old @latest, old @members) + 1 by {
+    if old @latest is some(before) and @latest is some(after) {
+      absent_but_for(
+        before.seat_kept_for(name) else -1,
+        before.players,
+        old @members,
+        after.players,
+        @members,
+      )
+    }
+  }
+
   events
 }
 
@@ -146,6 +185,18 @@ pub fn Room.leave(edit self, client: ClientId, how: Parting) -> List<Event> {
 
 // Gives a member who's away their seat back.
 pub fn Room.sit_back_down(edit self, client: ClientId) -> List<Event> {
+  claim never panics except [Room.name_of]
+  claim before Sitting.take_turn_by_bot(current, seat) { not current.players[seat].is_playing() }
+  claim if fails { self == old self }
+
+  // Without a key, a client can only have the seat that was last given to it.
+  claim @holders == old @holders and @keys == old @keys and @members == old @members
+  claim every other: ClientId {
+    every seat: Seat {
+      other == client or @has_seat(other, seat) == (old self).has_seat(other, seat)
+    }
+  }
+
   name = @name_of(client)
   edit current = @latest else fail Refusal.no_seat
   seat = current.seat_kept_for(name) else fail Refusal.no_seat
@@ -159,6 +210,25 @@ pub fn Room.sit_back_down(edit self, client: ClientId) -> List<Event> {
 pub fn Room.rejoin(edit self, client: ClientId, given: Key?) -> (ClientId?, List<Event>) {
   require @members.all(other => other.client != client)
 
+  claim never panics
+  claim before Sitting.take_turn_by_bot(current, seat) { not current.players[seat].is_playing() }
+  claim if fails { self == old self }
+  claim @keys == old @keys
+
+  // The key is all that it takes, whoever is in the room and however many have come and gone.
+  claim succeeds
+    == (given is some(own) and @keys.find(own) is some(seat) and (old self).is_kept(seat))
+
+  // The client gets just the seat that has this key. Whoever had it loses it, and nobody else does.
+  claim if succeeds {
+    given is some(own) and @keys.find(own) is some(taken) and every other: ClientId {
+      every seat: Seat {
+        @has_seat(other, seat)
+          == if seat == taken { other == client } else { (old self).has_seat(other, seat) }
+      }
+    }
+  }
+
   seat = @keys.find_where(own => own == given) else fail Refusal.no_seat
   edit current = @latest else fail Refusal.no_seat
   if current.game.is_over() or not current.players[seat].may_return() { fail Refusal.no_seat }
@@ -169,6 +239,14 @@ pub fn Room.rejoin(edit self, client: ClientId, given: Key?) -> (ClientId?, List
   @members.retain(member => member.name != name)
   @members.push(Member { client, name })
   @holders = proof_only(@holders.with_item_at(seat, client))
+  prove @members.size <= old @members.size + Int(replaced is none)
+  prove places_kept(@latest, @members) + Int(replaced is none)
+      <= places_kept(old @latest, old @members) by {
+    if old @latest is some(before) and @latest is some(after) {
+      absent_but_for(seat, before.players, old @members, after.players, @members)
+    }
+  }
+
   (replaced, events)
 }
 
@@ -322,6 +400,15 @@ pub spec fn Room.has_seat(self, client: ClientId, seat: Int) -> Bool {
 
 pub spec fn Room.key_at(self, seat: Int) -> Key? { @keys.get(seat) }
 
+// Says that the seat is in a game that's on, and its player may still take it back.
+spec fn Room.is_kept(self, seat: Int) -> Bool {
+  @latest is some(current)
+    and not current.game.is_over()
+    and current.players.get(seat) is some(player)
+    and player.status is not :bot
+    and player.returns < 5
+}
+
 spec fn are_distinct(members: [Member]) -> Bool {
   every later in 0..members.size {
     every at in 0..later {
@@ -338,6 +425,56 @@ spec fn are_present(players: [Player], holders: [ClientId], members: [Member]) -
   }
 }
 
+// The first seats were dealt to people with different names, and the rest to bots.
+spec fn are_people_first(players: [Player], people: Int) -> Bool {
+  people <= players.size and every later, player in players {
+    if later < people {
+      Name.of(player.name) is not none
+        and every seat in 0..later { players[seat].name != player.name }
+    } else {
+      player.status is :bot
+    }
+  }
+}
+
+// A member who has a player's name is that player, even while they're away.
+spec fn has_no_impostor(players: [Player], holders: [ClientId], members: [Member]) -> Bool {
+  every seat, player in players {
+    player.status is :bot or every member in members {
+      member.name != player.name or holders.get(seat) == member.client
+    }
+  }
+}
+
+// If nobody else has become absent, the count can have grown only by this seat.
+proof fn absent_but_for(
+  seat: Int,
+  before: [Player],
+  were_in: List<Member>,
+  after: [Player],
+  are_in: List<Member>,
+) {
+  require after.size == before.size
+  require every at, player in after {
+    at == seat or not is_absent(player, are_in) or is_absent(before[at], were_in)
+  }
+
+  claim after.count(player => is_absent(player, are_in))
+      - Int(after.get(seat) is some(player) and is_absent(player, are_in))
+    <= before.count(player => is_absent(player, were_in))
+      - Int(before.get(seat) is some(player) and is_absent(player, were_in))
+
+  if after.size > 0 {
+    absent_but_for(seat, before[..after.size - 1], were_in, after[..after.size - 1], are_in)
+  }
+}
+
+// Nobody plays two seats.
+pub proof fn one_seat_each(room: Room, client: ClientId, first: Seat, second: Seat) {
+  require room.has_seat(client, first), room.has_seat(client, second)
+  claim first == second
+}
+
 // Looking a member up by name, as view.stet does, finds their own seat and nobody else's.
 pub proof fn name_finds_own_seat(room: Room, member: Member, seat: Seat) {
   require room.members.has(member)
@@ -346,9 +483,11 @@ pub proof fn name_finds_own_seat(room: Room, member: Member, seat: Seat) {
   }
 }
 
-// A game that isn't paused never waits for a bot, or for someone who is away or has left.
+// Unless nobody is playing it, a game never waits for a bot, or for someone who is away or has
+// left.
 pub proof fn waits_only_for_members(room: Room) {
   claim if room.latest is some(current) and current.game.turn() is some(seat) {
-    room.is_paused() or any member in room.members { room.has_seat(member.client, seat) }
+    (any member in room.members { room.has_seat(member.client, seat) })
+      or (room.is_kept(seat) and every player in current.players { player.status is not :playing })
   }
 }

@@ -27,6 +27,7 @@ pub proof fn scene_keeps_secrets(a: Room, b: Room, viewer: Member, room_name: Na
   require a.members.has(viewer), look_alike(a, b, viewer.client)
   claim view.summary(room_name, a) == view.summary(room_name, b)
   claim view.scene(a, viewer.name, ink) == view.scene(b, viewer.name, ink)
+  claim view.look(room_name, a, viewer.name, ink) == view.look(room_name, b, viewer.name, ink)
 }
 
 // What's sent after each change, including the prompt.
@@ -42,6 +43,19 @@ pub proof fn news_keeps_secrets(
   claim if view.news(room_name, a, viewer.name, events, ink) returns first
       and view.news(room_name, b, viewer.name, events, ink) returns second {
     first == second
+  }
+
+  prove a.key_of(viewer.name) == b.key_of(viewer.name)
+
+  scene_keeps_secrets(a, b, viewer, room_name, ink)
+  story_keeps_secrets(a, b, viewer, events, ink)
+}
+
+proof fn story_keeps_secrets(a: Room, b: Room, viewer: Member, events: [Event], ink: Ink) {
+  require look_alike(a, b, viewer.client)
+  claim if view.narrate_all(a, events, ink) returns first
+      and view.narrate_all(b, events, ink) returns second {
+    identical(first, second)
   }
 }
 

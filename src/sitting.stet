@@ -33,9 +33,12 @@ pub type Event =
 
 pub type Sitting { pub readonly players: List<Player>, pub readonly game: Game }
   claim @players.size == @game.players
+  // No seat is taken back more than five times, and whoever is away can still take theirs.
+  claim every player in @players { player.returns + Int(player.status is :away) <= 5 }
 
 pub fn deal(take players: List<Player>, take deck: Deck) -> (Sitting, List<Event>) {
   require game.min_players <= players.size <= game.max_players
+  proved require every player in players { player.returns == 0 }
 
   claim result.0.players == old players and result.0.waits_for_no_bot()
 
@@ -138,6 +141,8 @@ pub fn Sitting.take_back(edit self, seat: Seat) -> List<Event> {
 
   claim never panics
   claim spares_others(old self, seat, self) and @players[seat].is_playing() and @waits_for_no_bot()
+  claim @players[seat].returns == (old @players)[seat].returns + 1
+  claim not @players[seat].missed_last_turn and keeps_cards(old @game, seat, @game)
 
   @players[seat].status = :playing
   @players[seat].missed_last_turn = false
@@ -150,10 +155,15 @@ pub fn Sitting.stop_waiting(edit self) -> List<Event> {
   proved require @is_paused()
 
   claim never panics
-  claim @game.is_over()
+  claim @game.is_over() and @players.size == old @players.size
+  claim every seat, player in @players {
+    player.status is :bot and player.name == (old @players)[seat].name
+  }
 
   var events = List<Event>()
-  for seat in @game.seats() {
+  for seat in 0..@game.players {
+    invariant every at in 0..seat { @players[at].status is :bot }
+
     if @players[seat].status is not :away { continue }
     @players[seat].status = :bot
     events.push(:handed_over(seat))

@@ -3,8 +3,9 @@ import ./board { Ink }
 import ./cards
 import ./command { Name }
 import ./game
+import ./key { Key }
 import ./room { Event, Room }
-import ./sitting
+import ./sitting { Player }
 
 pub const rules: Text = """
   How to play:
@@ -41,37 +42,47 @@ pub fn scene(shown: Room, viewer: Name, ink: Ink) -> Text {
   board.draw(current, current.seat_of(viewer), ink)
 }
 
+pub fn look(room_name: Name, shown: Room, viewer: Name, ink: Ink) -> Text {
+  "{summary(room_name, shown)}\n{scene(shown, viewer, ink)}"
+}
+
 // ## Events
 
 // Tells a member what has happened. If that changed the game, or they've just come back to it, it
 // shows the game too.
 pub fn news(room_name: Name, shown: Room, viewer: Name, events: [Event], ink: Ink) -> Text {
-  var parts = List<Text>()
-  for event in events {
-    parts.push(narrate(shown, event, ink))
-    if event is :in_game(:dealt) and shown.key_of(viewer) is some(own) {
-      parts.push("If you're cut off, connect again and type: back {room_name} {own.spell()}")
-    }
+  var parts = narrate_all(shown, events, ink)
+  if events.find(:in_game(:dealt)) is some(at) and shown.key_of(viewer) is some(own) {
+    parts.insert(at + 1, way_back(room_name, own))
   }
 
-  is_back = events.has(:came_back(viewer))
-  if is_back { parts.push(summary(room_name, shown)) }
-  if is_back or events.any(event => calls_for_drawing(shown, event)) {
-    parts.push(scene(shown, viewer, ink))
+  if events.has(:came_back(viewer)) {
+    parts.push(look(room_name, shown, viewer, ink))
   } else if events.any(event => event is :in_game(_)) {
-    parts.push(
-      scene(shown, viewer, ink).cut_last('\n').1 else panic("a drawing ends with a prompt")
-    )
+    parts.push(drawing_or_prompt(scene(shown, viewer, ink), shown.latest?.players else [], events))
   }
 
   parts.join("\n")
 }
 
+pub fn narrate_all(shown: Room, events: [Event], ink: Ink) -> List<Text> {
+  events.map(event => narrate(shown, event, ink))
+}
+
+fn way_back(room_name: Name, own: Key) -> Text {
+  "If you're cut off, connect again and type: back {room_name} {own.spell()}"
+}
+
+fn drawing_or_prompt(drawing: Str, players: [Player], events: [Event]) -> Text {
+  if events.any(event => calls_for_drawing(players, event)) { return drawing }
+  drawing.cut_last('\n').1 else panic("a drawing ends with a prompt")
+}
+
 // When someone who has come back goes again, the prompt alone is shown. A drawing each time would
 // let the players overflow a slow reader's outbox.
-fn calls_for_drawing(shown: Room, event: Event) -> Bool {
+fn calls_for_drawing(players: [Player], event: Event) -> Bool {
   match event {
-    :in_game(:went_away(seat) | :handed_over(seat)) => shown.latest?.players[seat].returns == 0
+    :in_game(:went_away(seat) | :handed_over(seat)) => players[seat].returns == 0
     :in_game(_) => true
     :joined(_) | :left(_) | :came_back(_) => false
   }
