@@ -162,8 +162,6 @@ pub fn Sitting.stop_waiting(edit self) -> List<Event> {
 
   var events = List<Event>()
   for seat in 0..@game.players {
-    invariant every at in 0..seat { @players[at].status is :bot }
-
     if @players[seat].status is not :away { continue }
     @players[seat].status = :bot
     events.push(:handed_over(seat))
