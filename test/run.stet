@@ -1,5 +1,5 @@
-// Plays many full games at once against the built server, over real sockets. The server's path is
-// in PROGRAM, and a free port is in PORT.
+// Plays many full games at once against the built server, over real sockets, and then pauses as
+// many as it allows. The server's path is in PROGRAM, and a free port is in PORT.
 import exec
 import net
 import settings
@@ -7,6 +7,7 @@ import settings
 const room_count = 50
 const players = 4
 const rounds = 8
+const max_paused_games = 1000
 
 // Reads up to the end of the first line that has `wanted` in it, or a little further.
 fn read_through(client: net.Conn, wanted: Str) -> Text {
@@ -55,6 +56,35 @@ fn Party.take_turn(edit self, turn: Int) {
   }
 }
 
+// Starts a game alone, and hangs up. Returns the line that takes the seat back.
+fn start_and_hang_up(port: net.Port, room: Int) -> Text {
+  client = net.connect("127.0.0.1", port)
+  client.add("join p{room.zero_pad(15)} ann\nstart 3\n".bytes)
+  told = read_through(client, "Your turn").cut_text("and type: ").1 else panic("no key was given")
+  "{told.cut('\n').0}\n"
+}
+
+fn comes_back(port: net.Port, line: Str) -> Bool {
+  client = net.connect("127.0.0.1", port)
+  client.add("{line}quit\n".bytes)
+  read_through(client, "Goodbye.").contains("Round 1 of 8. Your turn")
+}
+
+fn pause_too_many_games(port: net.Port) {
+  ways_back = List.filled_by(max_paused_games + 1, room => start_and_hang_up(port, room))
+
+  // A room is listed until the server notices that its player has gone.
+  asker = net.connect("127.0.0.1", port)
+  loop {
+    asker.add("rooms\ncolor off\n".bytes)
+    if read_through(asker, "Marks are now").contains("No room has space.") { break }
+  }
+
+  if ways_back.count(line => comes_back(port, line)) != max_paused_games {
+    panic("the wrong number of games was paused")
+  }
+}
+
 fn main() {
   program = Env.get("PROGRAM") else panic("PROGRAM isn't set")
   port = settings.port("PORT") else panic("PORT isn't set")
@@ -68,6 +98,8 @@ fn main() {
   for turn in 0..rounds * players {
     for edit party in parties { party.take_turn(turn) }
   }
+
+  pause_too_many_games(port)
 
   if exec.stop(server, :term, 10s) is not :exited(0) { panic("the server didn't stop cleanly") }
 }
