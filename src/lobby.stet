@@ -206,6 +206,8 @@ fn Lobby.come_back(edit self, edit tx: Tx, id: ClientId, pass: Pass?) {
 fn Lobby.rejoin(edit self, edit tx: Tx, id: ClientId, pass: Pass) {
   room_name = pass.room else fail room.Refusal.no_seat
   edit there = @rooms.get_to_edit(room_name) else fail room.Refusal.no_seat
+
+  // allow(slow-guard): a room has at most four members.
   (replaced, events) = there.rejoin(id, pass.key)
   if replaced is some(old_id) {
     @clients.at_to_edit(old_id).room = none

@@ -233,6 +233,7 @@ pub fn Room.rejoin(edit self, client: ClientId, given: Key?) -> (ClientId?, List
   edit current = @latest else fail Refusal.no_seat
   if current.game.is_over() or not current.players[seat].may_return() { fail Refusal.no_seat }
 
+  // allow(slow-guard): a name has at most 16 bytes.
   name = Name(copy current.players[seat].name)
   events = [Event.came_back(name)] + in_game(current.take_back(seat))
   replaced = @members.first_where(member => member.name == name)?.client
