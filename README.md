@@ -28,6 +28,8 @@ Connect with a client such as `nc 127.0.0.1 7070`. To play against two bots, typ
 
 Friends join the same room before you start. Then use `play CARD` and `erase [FRAME]`. `rules` explains the game, `help` lists the commands, and `color on` paints each mark in its owner's color.
 
+At the deal you're told a key. If you're cut off, or miss two turns in a row, a bot plays for you until you type `back ROOM KEY` on a new connection, or just `back` in the room. You can do that five times in a game. While nobody is playing, the game pauses for up to ten minutes.
+
 There are no accounts and no encryption, and games are kept only in memory.
 
 ## What's proved
@@ -47,23 +49,32 @@ The proofs cover one room and its game. They stop at the lobby, which is trusted
 - A play scores the frame where its chain ends, a round scores one for each top mark, and nothing else changes a score. The winners are exactly the seats with the highest score. Printing their names is only tested.
 
 **Seats and bots**
-- A client can make just the moves of the seat that it was dealt, until a bot gets that seat. A bot plays nobody's cards unless they leave or run out of time. That it plays just the one turn after a first miss is only tested.
+- A client can make just the moves of the seat that it was dealt or has taken back, and none while it's away or once a bot has that seat. A bot plays nobody's cards unless they leave, are away or run out of time. That it plays just the one turn after a first miss is only tested.
 - A bot's move is always allowed, and its turn always ends.
-- A game waits only for someone who is in the room, and hurrying an overdue turn always gets it played. When a turn is overdue, and that the lobby then hurries it, are only tested.
-- While a game is on, its room counts everyone who holds a seat as playing. That the lobby then doesn't disconnect them for silence is only tested.
-- A deal, a move, a member's leaving and a missed turn can't panic in the room or its game.
+- While anyone is playing, a game waits only for someone who is playing and in the room. Otherwise it waits only for someone who can still come back.
+- Hurrying an overdue turn always gets it played, and giving up on a pause always ends the game. When a turn or a pause has run out, and that the lobby then acts on it, are only tested.
+- While a game is on, its room counts everyone who holds a seat and isn't away as playing. That the lobby then doesn't disconnect them for silence is only tested.
+- A deal, a move, a member's leaving, a missed turn, a return and the end of a pause can't panic in the room or its game.
+
+**Coming back**
+- From outside a room, a key works exactly when it's that of a seat in the game that's on, which hasn't gone to a bot for good or been taken back five times. Who is in the room, and the limit on arrivals, make no difference, and the room never has more than four members.
+- A key gets just its own seat, and whichever client had that seat no longer does. No client plays two seats, and no seat is taken back more than five times. That the lobby closes the old connection is only tested.
+- Without a key, a client can take back only the seat that it last had. That this works, and the check of a key that's typed in the room, are only tested.
+- Being cut off leaves a player's way back open for as long as the game is on, and leaving for good closes it.
+- During a game, someone who never had a seat in it changes neither the game nor its keys by joining, leaving, moving or trying to start another. That the lobby keeps a paused game's room is only tested.
 
 **Secrets**
-- A room's screen, its news, the prompt and the reason for refusing a move are the same whatever is in the deck and in other people's hands.
+- A room's screen, its news, the prompt and the reason for refusing a move are the same whatever is in the deck and in other people's hands, and whatever their keys are. A key is put into words only in the news.
 - In a game with no bots, a move tells the others nothing about what its player holds or draws, beyond the card played. With bots that's only tested, and a bot's choice of card does say something about its hand, as a person's would.
 - Outside the game's own module, a hand is read only to draw it or for a bot to play it.
 
 ## What's only tested
 - That no line which the lobby sends gives away a hidden card. Random games are replayed with the unseen cards moved around, and every byte is compared. Nothing checks how long a reply takes.
 - That the traces, the drawing, the scores and the winner agree, by following random games from their text alone.
-- That the shuffle is even, and that bots play well.
+- That the shuffle is even, that keys are random and differ, and that bots play well.
 - Commands, the list of rooms, which room a client is in, and the limits on a connection.
 - Who is disconnected for silence, and when. Random players, watchers and sleepers are followed for 100 minutes, and each goodbye is checked against the rules.
+- The refusals of `back`, the clocks around a return, and the limit of 1,000 paused games. A random crowd comes and goes, and is checked against a model of the rules for seats, keys, places and clocks.
 - Players who act at once, race the clock, hang up, stop reading or flood a room.
 
 ## What's checked at run time
@@ -73,7 +84,7 @@ That a client is in the room that it acts on and joins it only once, the lobby's
 In src/, from the inside out:
 - **house** has the doorframes and their chains, with its lemmas in proofs/house.stet.
 - **cards** and **game** have hands, turns and scores, and **bot** chooses moves.
-- **sitting** seats people and bots at a game, **room** gathers them, and **lobby** holds all the rooms and each client's **outbox** and **silence**.
+- **sitting** seats people and bots at a game, **room** gathers them and keeps each seat's **key**, and **lobby** holds all the rooms and each client's **outbox** and **silence**.
 - **command** reads what players type, and **board** and **view** write what they see.
-- **secrecy** proves that what they see gives away no hidden card.
+- **secrecy** proves that what they see gives away no hidden card or key.
 - **talk** handles one connection, and **main** starts the server.
