@@ -60,7 +60,7 @@ The proofs cover one room and its game. They stop at the lobby, which is trusted
 - From outside a room, a key works exactly when it's that of a seat in the game that's on, which hasn't gone to a bot for good or been taken back five times. Who is in the room, and the limit on arrivals, make no difference, and the room never has more than four members.
 - A key gets just its own seat, and whichever client had that seat no longer does. No client plays two seats, and no seat is taken back more than five times. That the lobby closes the old connection is only tested.
 - Without a key, a client can take back only the seat that it last had. That this works, and the check of a key that's typed in the room, are only tested.
-- Being cut off leaves a player's way back open for as long as the game is on, and leaving for good closes it.
+- While the game goes on, a player who is cut off can come back unless they've done so five times, and one who leaves for good can't. That a hang-up counts as the first, and `leave` and `quit` as the second, is only tested.
 - During a game, someone who never had a seat in it changes neither the game nor its keys by joining, leaving, moving or trying to start another. That the lobby keeps a paused game's room is only tested.
 
 **Secrets**
