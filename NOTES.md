@@ -1,7 +1,7 @@
 # Notes
 
 ## Open question
-- Should one address be limited in how many games it can leave paused? Anyone can start 1,000 games and hang up on each, and for the next ten minutes bots then finish every other game that would have paused. Games that are already paused are safe. There's no such limit for now, since none was asked for.
+- Should talk have a limit of its own, or a way to mute someone? A stranger who joins a room can fill everyone's screen, at ten lines a second or more by reconnecting, and on a very slow link the game's news then waits behind it. It can't get anyone disconnected. There's no such limit for now, since none was asked for.
 
 ## Rules that must always hold
 1. A mark always bumps the shortest mark taller than itself.
@@ -16,6 +16,8 @@
 10. Nobody else is shown my key, nobody without it can take my seat or see my hand, and only one connection has a seat at a time.
 11. While I'm away, nothing that a stranger does in my room stops me from coming back.
 12. Nobody who's playing waits for someone who's away, and every game ends, however its players come and go.
+13. What I say is heard only in my room, and under my own name.
+14. Talking changes no card, score, seat or turn, and gains nobody time on a turn or a pause.
 
 ## Other rules that a player would notice
 - The deck has each height from 21 to 80 once, and three erasers.
@@ -45,10 +47,15 @@
 - Any player's return resumes a paused game, with a full 90 seconds for the turn. No other return restarts the clock.
 - Bots finish a paused game ten minutes after the last person stopped playing, or once nobody is away. At most 1,000 games are paused at once, and bots finish any further one straight away. The room is told that a bot will finish the game for each player who was away.
 - A card that arrives just too late is played for its player's new turn if that has already begun, and is refused otherwise.
-- Names of players and rooms are 1 to 16 letters (a to z) or digits. Case is ignored everywhere.
+- `say WORDS` tells everyone in the room "NAME says: WORDS", the speaker too, with no doorframes or prompt. Spaces at either end are dropped. Watchers and away players talk and listen like anyone else, and nothing is saved for those who come later.
+- `say` is refused outside a room, and otherwise if it has no words. It's still a command, so it ends a run of lines that aren't. It breaks the speaker's silence, and isn't a move.
+- In what's said, a character that could move the cursor, start a new line or reverse the text is shown as U+FFFD, and so are bytes that aren't UTF-8. Tabs are kept. That's for rule 13.
+- Someone who has 64 KB of output waiting misses what's said until they catch up, and isn't told so. The others still hear it. That's for rule 7.
+- What's said isn't censored. Rules 7 and 10 don't stop a player from telling the room their own cards or key.
+- Names of players and rooms are 1 to 16 letters (a to z) or digits. Case is ignored everywhere but in what's said.
 - After a burst of 50 lines, a client is slowed to ten a second.
 - A room takes 30 arrivals at once, and then five a second. Anyone beyond that is told to try again in a moment.
 - Outside a game, a client is disconnected after 30 minutes of silence. Anything that it types restarts them, even part of a line, and being sent news doesn't.
 - While a game is on, nobody is disconnected for silence who is playing in it, or who joined during it and is watching. When it ends, their 30 minutes start afresh.
 - Someone who is away, or has lost the seat by missing turns, gets no fresh start from that game. They're disconnected 30 minutes after their last whole line, or after their last fresh start if that's later. If that time is already up, they get the news of that turn and then the goodbye. An away player's key still works after that. If they leave and join again under another name, they're a watcher like any other.
-- In a game or not, a connection ends after a line of over 256 bytes, ten lines in a row that can't be read as commands, a minute in which it takes none of the output that's being sent, or once 64 KB of output is waiting for it.
+- In a game or not, a connection ends after a line of over 256 bytes, ten lines in a row that can't be read as commands, a minute in which it takes none of the output that's being sent, or once 64 KB of output is waiting for it, not counting what's said.
