@@ -28,6 +28,8 @@ Connect with a client such as `nc 127.0.0.1 7070`. To play against two bots, typ
 
 Friends join the same room before you start. Then use `play CARD` and `erase [FRAME]`. `rules` explains the game, `help` lists the commands, and `color on` paints each mark in its owner's color.
 
+`say WORDS` talks to everyone in your room, at any time, whether you're playing or watching.
+
 At the deal you're told a key. If you're cut off, or miss two turns in a row, a bot plays for you until you type `back ROOM KEY` on a new connection, or just `back` in the room. You can do that five times in a game. While nobody is playing, the game pauses for up to ten minutes. At most 1,000 games are paused at once, and bots finish any more. There's no limit by address, since a household shares one, so one client can use up all 1,000.
 
 There are no accounts and no encryption, and games are kept only in memory.

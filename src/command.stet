@@ -19,6 +19,7 @@ pub type Command =
   | leave
   | start(bots: Size?)
   | move(Move)
+  | say(words: Text)
   | look
   | color(Ink)
   | rules
@@ -37,6 +38,7 @@ pub const help = """
     start [BOTS]    deal a game to everyone in the room, and that many bots
     play CARD       play a numbered card (the number alone will do)
     erase [FRAME]   play an eraser on that frame, or where the last chain ended
+    say WORDS       talk to everyone in the room
     look            show the game again
     color on|off    show marks in color, if your terminal can
     rules           explain the game
@@ -44,9 +46,10 @@ pub const help = """
     quit            hang up
   """
 
-// Ignores case and extra spaces.
+// Ignores case and extra spaces, except within what's said.
 pub fn parse(line: [u8]) -> Command fails Mistake {
-  text = line.utf8_lossy().lower_ascii()
+  typed = line.utf8_lossy()
+  text = typed.lower_ascii()
   match text.words().list() {
     ["rooms"] => :rooms
     ["join", room, name] => :join(parse_name(room), parse_name(name))
@@ -59,6 +62,7 @@ pub fn parse(line: [u8]) -> Command fails Mistake {
     [card] if card[0].is_digit() => :move(:play(parse_number(card)))
     ["erase"] => :move(:erase(none))
     ["erase", frame] => :move(:erase(parse_frame(frame)))
+    ["say", ..] => :say(typed.trim()["say".size..].trim())
     ["look"] => :look
     ["color", "on"] => :color(:colored)
     ["color", "off"] => :color(:plain)

@@ -23,6 +23,11 @@ expect parse("erase 1") == :move(:erase(0))
 expect parse("erase 0") fails :bad_number
 expect parse("start 0") == :start(0)
 
+expect parse(" sAy   Ready,  Bob? Olé!  ") == :say("Ready,  Bob? Olé!")
+expect parse("say\tsay") == :say("say")
+expect parse(each("say", "SAY  ")) == :say("")
+expect parse(each("sayhello", "say: hello", "says hello")) fails :unknown_command
+
 test "a number is plain digits, and not huge" {
   number = each("-1", "+1", "1.5", "ten", "9223372036854775807", "9".repeat(30))
   expect parse("{each("play", "erase", "start")} {number}") fails :bad_number

@@ -23,7 +23,7 @@ pub const output_added: tasks.Notify = tasks.Notify.new()
 
 pub shared port Shared = SharedState<Lobby>
 
-type Refusal = not_in_room | already_in_room
+type Refusal = not_in_room | already_in_room | nothing_to_say
 
 pub data Refused { reason: Text }
 
@@ -113,6 +113,7 @@ pub fn Lobby.run(edit self, edit tx: Tx, id: ClientId, request: Command) fails R
     reason = match refusal {
       Refusal(:not_in_room) => "you aren't in a room. Type join ROOM NAME"
       Refusal(:already_in_room) => "you're already in a room. Type leave first"
+      Refusal(:nothing_to_say) => "there's nothing to say"
       room.Refusal(why) => view.room_refusal(why)
       game.Refusal(why) => view.game_refusal(why)
     }
@@ -140,6 +141,7 @@ fn Lobby.carry_out(edit self, edit tx: Tx, id: ClientId, request: Command) {
       events = @rooms.at_to_edit(room_name).make_move(id, move)
       @announce(edit tx, room_name, events)
     }
+    :say(words) => @say(edit tx, id, words)
     :look => @show_room(edit tx, id, @room_of(id))
     :color(ink) => {
       @clients.at_to_edit(id).ink = ink
@@ -216,6 +218,15 @@ fn Lobby.rejoin(edit self, edit tx: Tx, id: ClientId, pass: Pass) {
 
   @clients.at_to_edit(id).room = room_name
   @announce(edit tx, room_name, events)
+}
+
+// This isn't a change to the room, so it isn't announced, and no clock is touched.
+fn Lobby.say(edit self, edit tx: Tx, id: ClientId, words: Str) {
+  here = @rooms.at(@room_of(id))
+  if words.is_empty() { fail Refusal.nothing_to_say }
+
+  line = view.speech(here.name_of(id), words)
+  for listener in here.members.map(member => member.client) { @tell(edit tx, listener, line) }
 }
 
 fn Lobby.show_room(edit self, edit tx: Tx, id: ClientId, room_name: Name) {

@@ -1228,3 +1228,139 @@ test "a return that races the end of a pause gets the game as it was, or is refu
     expect receive("ann") == ""
   })
 }
+
+// ## Talking
+
+test "what's said is heard by those in the room, and by nobody else or later" with scenarios {
+  with_server(() => {
+    gather("den", ["ann", "bob"])
+    gather("loft", ["cy"])
+    _ = receive("di")
+    heard = "ann says: Ready,  Bob? Olé!\n"
+    expect send("ann", "SAY   Ready,  Bob? Olé!  \n") == heard and receive("bob") == heard
+    expect receive("cy") == "" and receive("di") == ""
+    expect not send("ed", "join den ed\nlook\n").contains("Ready")
+  })
+}
+
+test "a say that's refused isn't heard, and is still a command" with scenarios {
+  with_server(() => {
+    gather("den", ["ann"])
+    for line in ["say hello\n", "say\n"] {
+      expect connect_and_send("di", line) == "Sorry, you aren't in a room. Type join ROOM NAME.\n"
+    }
+
+    _ = send("di", "join den di\n")
+    for _ in 0..10 {
+      expect send("di", "say\n") == "Sorry, there's nothing to say.\n"
+      wait(1s)
+    }
+
+    expect send("di", "sayhello\n") == "Sorry, that isn't a command. Type help for the list.\n"
+    expect receive("ann") == "di joins the room.\n"
+  })
+}
+
+// Says that the speaker and these others each get just this one line.
+fn is_heard(speaker: Str, words: Str, others: [Str]) -> Bool {
+  line = "{speaker} says: {words}\n"
+  send(speaker, "say {words}\n") == line and others.all(name => receive(name) == line)
+}
+
+test "players and watchers talk, and a command that's said isn't run" with scenarios {
+  with_server(() => {
+    (anns, _) = start_game()
+    expect is_heard("ann", "play {anns[0]}", ["bob"])
+    expect is_heard("bob", "quit", ["ann"])
+    gather("den", ["cy"])
+    for name in ["ann", "bob"] { _ = receive(name) }
+    expect is_heard("cy", "Good luck", ["ann", "bob"])
+
+    seen = send("ann", "look\n")
+    expect hand_in(seen) == anns and not seen.contains("|-")
+    expect seen.contains("\nRound 1 of 12. Your turn: play CARD")
+  })
+}
+
+test "talking gains no time on a turn, and doesn't keep a seat or bring it back" with scenarios {
+  with_server(() => {
+    deal = their_game()
+    wait_until(deal.began + 1m)
+    expect is_heard("ann", "thinking", ["bob"])
+    wait_until(deal.began + 92s)
+    expect receive("ann").starts_with("ann is out of time, so a bot takes the turn.\n")
+    for _ in 0..2 { _ = take_turn("bob") }
+    _ = receive("ann")
+
+    wait_until(deal.began + 2m)
+    expect is_heard("ann", "thinking", ["bob"])
+    wait_until(deal.began + 3m + 5s)
+    for name in ["ann", "bob"] {
+      expect receive(name).contains("\nA bot will play for ann until they're back.\n")
+    }
+
+    expect is_heard("ann", "Sorry, the door", ["bob"])
+    expect is_heard("bob", "No hurry", ["ann"])
+    expect send("ann", "play 40\n") == "Sorry, a bot has your seat. Type back.\n"
+  })
+}
+
+test "talking doesn't make a pause longer, and isn't saved for someone who's away" with scenarios {
+  with_server(() => {
+    (began, dealt) = start_alone("start\n")
+    wait_until(began + 10s)
+    hang_up("ann")
+    gather("loft", ["cy"])
+    wait_until(began + 5m)
+    expect is_heard("cy", "Anyone here?", [])
+
+    if each(true, false) {
+      wait_until(began + 10m + 8s)
+      expect receive("cy") == ""
+      wait_until(began + 10m + 12s)
+      expect receive("cy").contains("Game over: ")
+    } else {
+      wait_until(began + 6m)
+      reply = connect_and_send("ann", way_back_in(dealt))
+      expect reply.starts_with("ann is back.\n") and not reply.contains("Anyone")
+      expect receive("cy") == "ann is back.\n"
+      expect is_heard("ann", "I am", ["cy"])
+    }
+  })
+}
+
+test "the longest say is heard whole, and breaks only the speaker's silence" with scenarios {
+  with_server(() => {
+    began = time_now()
+    gather("den", ["bob", "ann"])
+    wait_until(began + 20m)
+    expect is_heard("ann", "x".repeat(252), ["bob"])
+    expect is_dropped_at("bob", began + 30m)
+    expect is_dropped_at("ann", began + 50m)
+  })
+}
+
+test "a say that's too long ends the connection unheard" with scenarios {
+  with_server(() => {
+    gather("den", ["ann", "bob"])
+    expect send("ann", "say {"x".repeat(253)}\n") == "That line is too long. Goodbye.\n"
+    wait(3s)
+    expect receive("bob") == "ann leaves the room.\n"
+  })
+}
+
+test "when everyone talks at once, all hear every line, in the same order" with scenarios {
+  with_server(() => {
+    names = ["ann", "bob", "cy", "di"]
+    gather("den", names)
+    replies = simulate(only: [], () => tasks.map(names, name => send(name, "say 1\nsay 2\n")))
+    expect replies.all(reply => reply == replies[0]) and replies[0].lines().size == 8
+    for name in names {
+      expect replies[0].lines().filter_map(line => line.strip_prefix("{name} says: ")) == ["1", "2"]
+    }
+  })
+}
+
+test "help explains talking" with scenarios {
+  with_server(() => { expect send("ann", "help\n").contains("\n  say WORDS ") })
+}

@@ -46,6 +46,8 @@ pub fn look(room_name: Name, shown: Room, viewer: Name, ink: Ink) -> Text {
   "{summary(room_name, shown)}\n{scene(shown, viewer, ink)}"
 }
 
+pub fn speech(speaker: Name, words: Str) -> Text { "{speaker} says: {words}" }
+
 // ## Events
 
 // Tells a member what has happened. If that changed the game, or they've just come back to it, it
