@@ -1349,6 +1349,14 @@ test "a say that's too long ends the connection unheard" with scenarios {
   })
 }
 
+test "what's said can't start a line or move the cursor, to pass for another's" with scenarios {
+  with_server(() => {
+    gather("den", ["ann", "bob"])
+    _ = write_bytes("ann", concat(["say hi\rbob says: \u{1b}[2K", [0x9b], "1G\r\n"]), 1s)
+    expect receive("bob") == "ann says: hi\u{fffd}bob says: \u{fffd}[2K\u{fffd}1G\n"
+  })
+}
+
 test "when everyone talks at once, all hear every line, in the same order" with scenarios {
   with_server(() => {
     names = ["ann", "bob", "cy", "di"]

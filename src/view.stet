@@ -46,7 +46,15 @@ pub fn look(room_name: Name, shown: Room, viewer: Name, ink: Ink) -> Text {
   "{summary(room_name, shown)}\n{scene(shown, viewer, ink)}"
 }
 
-pub fn speech(speaker: Name, words: Str) -> Text { "{speaker} says: {words}" }
+// With a carriage return, an escape or the like, the words could pass for someone else's.
+pub fn speech(speaker: Name, words: Str) -> Text {
+  var line = "{speaker} says: "
+  for char in words.chars {
+    line.push_char(if char.is_unsafe_to_print() and char != '\t' { '\u{fffd}' } else { char })
+  }
+
+  line
+}
 
 // ## Events
 

@@ -143,3 +143,15 @@ test "the traces, the drawing, the scores and the winner all tell the same game"
 
   expect follower.has_seen_the_end
 }
+
+test "what's said is shown as typed, in any script" {
+  words =
+    each("a\tb", "¿Qué?  ça va", "e\u{301}", "你好", "שלום", "a\u{a0}b", "👩\u{200d}👧", "\{x}")
+  expect speech("ann", words) == "ann says: {words}"
+}
+
+test "a character that a terminal would act on isn't passed on" {
+  code = each(0x00, 0x07, 0x08, 0x0a, 0x0b, 0x0c, 0x0d, 0x1b, 0x7f, 0x85, 0x9b, 0x2028, 0x202e)
+  char = Char.of(u32(code)) else panic("that's a character")
+  expect speech("ann", "a{char}b") == "ann says: a\u{fffd}b"
+}
