@@ -1,7 +1,7 @@
 # Notes
 
 ## Open question
-- Should talk have a limit of its own, or a way to mute someone? A stranger who joins a room can fill everyone's screen, at ten lines a second or more by reconnecting, and on a very slow link the game's news then waits behind it. It can't get anyone disconnected. There's no such limit for now, since none was asked for.
+- Should talk have a limit of its own, or a way to mute someone? A stranger can fill everyone's screen, at up to about 65 KB a second by reconnecting. Nobody who keeps reading is disconnected for it. But on a link slower than that, news and moves wait behind the talk, and at 2 KB a second that can cost a turn. There's no such limit for now, since none was asked for.
 
 ## Rules that must always hold
 1. A mark always bumps the shortest mark taller than itself.

@@ -226,7 +226,10 @@ fn Lobby.say(edit self, edit tx: Tx, id: ClientId, words: Str) {
   if words.is_empty() { fail Refusal.nothing_to_say }
 
   line = view.speech(here.name_of(id), words)
-  for listener in here.members.map(member => member.client) { @tell(edit tx, listener, line) }
+  for member in here.members {
+    @clients.at_to_edit(member.client).outbox.add_speech(line)
+    tx.wake_all(output_added.derive(member.client))
+  }
 }
 
 fn Lobby.show_room(edit self, edit tx: Tx, id: ClientId, room_name: Name) {

@@ -1,4 +1,5 @@
 // These tests run the real main on a simulated network and clock.
+import net
 import random
 import tasks
 import server/listener
@@ -1366,6 +1367,56 @@ test "when everyone talks at once, all hear every line, in the same order" with 
     for name in names {
       expect replies[0].lines().filter_map(line => line.strip_prefix("{name} says: ")) == ["1", "2"]
     }
+  })
+}
+
+const longest_say = "say {"x".repeat(252)}\n"
+
+// A stranger says 12 KB from a new connection, which has a new burst of lines.
+fn heckle() {
+  _ = send("pest", "join den pest\n" + longest_say.repeat(48))
+  close("pest")
+}
+
+test "a stranger who floods the room with talk can't cost a player their seat" with scenarios {
+  with_server(() => {
+    (anns, bobs) = start_game()
+
+    // Bob's link stalls meanwhile, but for less than the minute that he's allowed.
+    began = time_now()
+    for _ in 0..30 {
+      heckle()
+      expect receive("ann").count("pest says: ") == 48
+    }
+
+    expect send("ann", "{anns[0]}\n").ends_with("Waiting for bob.\n")
+    expect time_now() - began < 1m
+    heard = receive("bob")
+    expect heard.count("pest leaves the room.\n") == 30 and heard.contains("Your turn")
+    expect is_heard("ann", "Go on", ["bob"])
+    expect send("bob", "{bobs[0]}\n").starts_with("bob plays {bobs[0]} ")
+  })
+}
+
+test "a player who reads more slowly than the room talks can still play" with scenarios {
+  with_server(() => {
+    // He has a socket of his own, since write_bytes reads all that there is.
+    bob = net.connect("127.0.0.1", 8090)
+    bob.add("join den bob\n".bytes)
+    gather("den", ["ann"])
+    _ = send("ann", "start\n")
+    var seen = List<u8>(), heard = ""
+    _ = net.read_or_idle(bob, edit seen, 8000, 1s)
+    card = hand_in(seen.utf8_lossy())[0]
+
+    for round in 0..80 {
+      if round == 40 { bob.add("{card}\n".bytes) }
+      heckle()
+      heard += receive("ann")
+      _ = net.read_or_idle(bob, edit seen, 8000, 1s)
+    }
+
+    expect plays_in(heard) == ["bob plays {card}"] and not heard.contains("bob leaves")
   })
 }
 

@@ -4,15 +4,30 @@
 const max_size = 64 << 10
 
 // Once `is_last` is set, nothing more is added, and the connection ends after `text`.
-pub type Outbox { pub readonly text: Text = "", pub readonly is_last: Bool = false }
+pub type Outbox {
+  pub readonly text: Text = "",
+  pub readonly is_last: Bool = false,
+  speech_size: Size = 0,  // How much of `text` is what people said.
+}
 
 pub fn Outbox.new() -> Outbox { Outbox {} }
 
 // Adds a message of one or more lines, and ends its last line.
 pub fn Outbox.add(edit self, message: Str) {
   if @is_last { return }
-  if @text.size + message.size >= max_size { return @close("You fell too far behind. Goodbye.") }
+  if @text.size - @speech_size + message.size >= max_size {
+    return @close("You fell too far behind. Goodbye.")
+  }
+
   @text.add("{message}\n")
+}
+
+// Others can talk faster than a client reads, and that mustn't get it disconnected. So a line that
+// doesn't fit is left out, and one that does takes no room from other messages.
+pub fn Outbox.add_speech(edit self, line: Str) {
+  if @is_last or @text.size + line.size >= max_size { return }
+  @text.add("{line}\n")
+  @speech_size += line.size + 1
 }
 
 pub fn Outbox.close(edit self, goodbye: Str) {
@@ -31,4 +46,16 @@ test "a client that falls too far behind is told so, and gets nothing more" {
   outbox.add("and another")
   expect outbox.is_last
   expect outbox.text == "{filler}\nYou fell too far behind. Goodbye.\n"
+}
+
+test "speech that doesn't fit is left out, and other messages still have all their room" {
+  var outbox = Outbox()
+  filler = "x".repeat(max_size - 1)
+  outbox.add_speech(filler)
+  outbox.add_speech("one too many")
+  outbox.add(filler)
+  expect not outbox.is_last and outbox.text == "{filler}\n{filler}\n"
+
+  outbox.add("one too many")
+  expect outbox.is_last
 }
