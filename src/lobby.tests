@@ -306,7 +306,21 @@ fn Model.check_output(self, played: game.Game?, id: ClientId, output: Str) {
   }
 }
 
-test "however a crowd comes and goes, seats, keys, places and clocks follow the rules" (seed: Int) {
+// Call this when every outbox is empty. The model doesn't change, so a clock that talking had
+// restarted would be found out later.
+fn Model.check_talk(self, edit state: Lobby, speaker: ClientId, ids: [ClientId]) {
+  name = @present.first_where(((id, _)) => id == speaker)?.1
+  expect state.refusal_of(speaker, "say Back soon")
+    == if name is none { some("you aren't in a room. Type join ROOM NAME") } else { none }
+  for id in ids {
+    expect state.take_outbox(id).text
+      == if name is some(own) and @is_present(id) { "{own} says: Back soon\n" } else { "" }
+  }
+}
+
+test "however a crowd comes, goes and talks, seats, keys, places and clocks follow the rules" (
+  seed: Int,
+) {
   set_time_limit(120s)
   var state = Lobby {}, tx = Tx.for_test(), rng = random.new(seed), model = Model {}
   var ids = List.filled_by(2 + rng.below(5), _ => state.connect(edit tx)), closed = Set<ClientId>()
@@ -331,6 +345,9 @@ test "however a crowd comes and goes, seats, keys, places and clocks follow the 
         model.part(id, is_for_good: false)
       }
     }
+
+    open = ids.filter(id => not closed.has(id))
+    if rng.choice(open) is some(speaker) { model.check_talk(edit state, speaker, open) }
 
     members = state.rooms.get("den")?.members else []
     expect members.map(member => (member.client, "{member.name}")) == model.present
@@ -419,6 +436,9 @@ test "players who keep coming back don't overflow a member's outbox in a minute"
   ann = state.connect(edit tx)
   _ = state.type_line(ann, "color on")
   _ = state.type_line(ann, "join {longest_name} ann")
+
+  // They may fill her outbox with talk first.
+  for _ in 0..each(0, 300) { _ = state.type_line(players[0], "say {"x".repeat(252)}") }
   while state.rooms.at(longest_name).latest?.game.turn() is some(seat) {
     if state.rooms.at(longest_name).latest?.game.turns_taken == 30 {
       state.use_up_returns(edit players)
