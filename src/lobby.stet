@@ -222,6 +222,24 @@ fn Lobby.rejoin(edit self, edit tx: Tx, id: ClientId, pass: Pass) {
 
 // This isn't a change to the room, so it isn't announced, and no clock is touched.
 fn Lobby.say(edit self, edit tx: Tx, id: ClientId, words: Str) {
+  claim identical(self, Lobby { ..old self, clients: @clients })
+  claim if fails { identical(self, old self) }
+  claim fails == (words.is_empty() or (old self).clients.get(id)?.room is none)
+
+  // Nobody outside the speaker's room hears it, and the name on it is the speaker's own.
+  claim every other: ClientId {
+    (old self).members_with(id).any(member => member.client == other)
+      or @clients.get(other) == (old self).clients.get(other)
+  }
+
+  claim before view.speech(name, said) {
+    said == words and (old self).members_with(id).has(Member { client: id, name })
+  }
+
+  claim before Outbox.add_speech(_, heard) { last view.speech returned heard }
+  claim never uses Outbox.add
+  claim never uses Outbox.close
+
   here = @rooms.at(@room_of(id))
   if words.is_empty() { fail Refusal.nothing_to_say }
 
@@ -230,6 +248,12 @@ fn Lobby.say(edit self, edit tx: Tx, id: ClientId, words: Str) {
     @clients.at_to_edit(member.client).outbox.add_speech(line)
     tx.wake_all(output_added.derive(member.client))
   }
+}
+
+// The members of the room that a client is in.
+spec fn Lobby.members_with(self, id: ClientId) -> [Member] {
+  room_name = @clients.get(id)?.room else return []
+  @rooms.get(room_name)?.members else []
 }
 
 fn Lobby.show_room(edit self, edit tx: Tx, id: ClientId, room_name: Name) {

@@ -14,6 +14,8 @@ pub fn Outbox.new() -> Outbox { Outbox {} }
 
 // Adds a message of one or more lines, and ends its last line.
 pub fn Outbox.add(edit self, message: Str) {
+  claim @is_last == (old @is_last or (old self).news_size() + message.size >= 64 << 10)
+
   if @is_last { return }
   if @text.size - @speech_size + message.size >= max_size {
     return @close("You fell too far behind. Goodbye.")
@@ -25,6 +27,13 @@ pub fn Outbox.add(edit self, message: Str) {
 // Others can talk faster than a client reads, and that mustn't get it disconnected. So a line that
 // doesn't fit is left out, and one that does takes no room from other messages.
 pub fn Outbox.add_speech(edit self, line: Str) {
+  claim @is_last == old @is_last and @news_size() == (old self).news_size()
+  claim if old @is_last or old @text.size + line.size >= 64 << 10 {
+    self == old self
+  } else {
+    @text == "{old @text}{line}\n"
+  }
+
   if @is_last or @text.size + line.size >= max_size { return }
   @text.add("{line}\n")
   @speech_size += line.size + 1
@@ -35,6 +44,9 @@ pub fn Outbox.close(edit self, goodbye: Str) {
   @text.add("{goodbye}\n")
   @is_last = true
 }
+
+// How much is waiting, apart from what people said.
+pub spec fn Outbox.news_size(self) -> Int { @text.size - @speech_size }
 
 test "a client that falls too far behind is told so, and gets nothing more" {
   var outbox = Outbox()

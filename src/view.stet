@@ -48,6 +48,9 @@ pub fn look(room_name: Name, shown: Room, viewer: Name, ink: Ink) -> Text {
 
 // With a carriage return, an escape or the like, the words could pass for someone else's.
 pub fn speech(speaker: Name, words: Str) -> Text {
+  claim result.starts_with("{speaker} says: ")
+  claim every byte in result.bytes { byte >= ' ' or byte == '\t' }
+
   var line = "{speaker} says: "
   for char in words.chars {
     line.push_char(if char.is_unsafe_to_print() and char != '\t' { '\u{fffd}' } else { char })
