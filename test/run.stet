@@ -1,5 +1,5 @@
-// Plays many full games at once against the built server, over real sockets, and then pauses as
-// many as it allows. The server's path is in PROGRAM, and a free port is in PORT.
+// Plays and talks through many full games at once against the built server, over real sockets, and
+// then pauses as many as it allows. The server's path is in PROGRAM, and a free port is in PORT.
 import exec
 import net
 import settings
@@ -56,6 +56,15 @@ fn Party.take_turn(edit self, turn: Int) {
   }
 }
 
+// Escapes make the longest line that can be heard, since each is replaced by three bytes.
+fn Party.talk(self, seat: Int) {
+  @clients[seat].add("say {"\u{1b}".repeat(252)}\n".bytes)
+  line = "{seat.zero_pad(16)} says: {"\u{fffd}".repeat(252)}\n"
+  for client in @clients {
+    if read_through(client, " says: ") != line { panic("someone didn't hear just what was said") }
+  }
+}
+
 // Starts a game alone, and hangs up. Returns the line that takes the seat back.
 fn start_and_hang_up(port: net.Port, room: Int) -> Text {
   client = net.connect("127.0.0.1", port)
@@ -96,7 +105,10 @@ fn main() {
   var parties = List<Party>()
   for room in 0..room_count { parties.push(start_game(port, room)) }
   for turn in 0..rounds * players {
-    for edit party in parties { party.take_turn(turn) }
+    for edit party in parties {
+      party.take_turn(turn)
+      party.talk(turn % players)
+    }
   }
 
   pause_too_many_games(port)
