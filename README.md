@@ -35,7 +35,7 @@ At the deal you're told a key. If you're cut off, or miss two turns in a row, a 
 There are no accounts and no encryption, and games are kept only in memory.
 
 ## What's proved
-The proofs cover one room and its game. They stop at the lobby, which is trusted to pass each client's own id to its own room, and to send each text to the client that it was written for. The rules of a move are proved in the game itself. That its room then keeps the move, and passes on all that it reports, is only tested.
+The proofs cover one room and its game. Apart from talking, they stop at the lobby, which is trusted to pass each client's own id to its own room, and to send each text to the client that it was written for. The rules of a move are proved in the game itself. That its room then keeps the move, and passes on all that it reports, is only tested.
 
 **The doorframes**
 - A mark always bumps the shortest mark taller than itself, and a chain ends only where there's nothing taller.
@@ -65,8 +65,14 @@ The proofs cover one room and its game. They stop at the lobby, which is trusted
 - While the game goes on, a player who is cut off can come back unless they've done so five times, and one who leaves for good can't. That a hang-up counts as the first, and `leave` and `quit` as the second, is only tested.
 - During a game, someone who never had a seat in it changes neither the game nor its keys by joining, leaving, moving or trying to start another. That the lobby keeps a paused game's room is only tested.
 
+**Talking**
+- Passing on what's said changes no room, game, or clock of a turn or a pause. That a `say` line does nothing else but break its speaker's silence is only tested.
+- Nobody outside the speaker's room is sent it, and a refused `say` is sent to nobody. It's refused just when it has no words or its speaker is in no room. That everyone in the room gets it, with its words as typed, is only tested.
+- What's heard begins with the speaker's own name, and has no byte below a space but a tab, so no line ending or escape. That other unsafe characters are replaced too is only tested.
+- What's said never closes anyone's outbox, and takes none of its room for news. An outbox that's open leaves a line out only if it would pass 64 KB. That a slow reader then stays connected and can play is only tested.
+
 **Secrets**
-- A room's screen, its news, the prompt and the reason for refusing a move are the same whatever is in the deck and in other people's hands, and whatever their keys are. A key is put into words only in the news.
+- A room's screen, its news, the prompt and the reason for refusing a move are the same whatever is in the deck and in other people's hands, and whatever their keys are. A key is put into words only in the news. Players can still `say` their own cards or key.
 - In a game with no bots, a move tells the others nothing about what its player holds or draws, beyond the card played. With bots that's only tested, and a bot's choice of card does say something about its hand, as a person's would.
 - Outside the game's own module, a hand is read only to draw it or for a bot to play it.
 
@@ -76,8 +82,8 @@ The proofs cover one room and its game. They stop at the lobby, which is trusted
 - That the shuffle is even, that keys are random and differ, and that bots play well.
 - Commands, the list of rooms, which room a client is in, and the limits on a connection.
 - Who is disconnected for silence, and when. Random players, watchers and sleepers are followed for 100 minutes, and each goodbye is checked against the rules.
-- The refusals of `back`, the clocks around a return, and the limit of 1,000 paused games. A random crowd comes and goes, and is checked against a model of the rules for seats, keys, places and clocks.
-- Players who act at once, race the clock, hang up, stop reading or flood a room.
+- The refusals of `back`, the clocks around a return, and the limit of 1,000 paused games. A random crowd comes, goes and talks, and is checked against a model of the rules for seats, keys, places and clocks.
+- Players who act or talk at once, race the clock, hang up, stop reading or flood a room.
 
 ## What's checked at run time
 That a client is in the room that it acts on and joins it only once, the lobby's lookups, and some indexes in the wording. If one failed during a command, that command would change nothing and its connection would end.
