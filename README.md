@@ -35,7 +35,7 @@ At the deal you're told a key. If you're cut off, or miss two turns in a row, a 
 There are no accounts and no encryption, and games are kept only in memory.
 
 ## What's proved
-The proofs cover one room and its game. Apart from talking, they stop at the lobby, which is trusted to pass each client's own id to its own room, and to send each text to the client that it was written for. The rules of a move are proved in the game itself. That its room then keeps the move, and passes on all that it reports, is only tested.
+The proofs cover one room and its game. Apart from talking, they don't cover the lobby, which connects clients to rooms. So it's only tested that a command reaches its sender's room as theirs, and that each reply goes to the right client. The rules of a move are proved in the game itself. That the room then keeps the move, and reports all of it, is only tested.
 
 **The doorframes**
 - A mark always bumps the shortest mark taller than itself, and a chain ends only where there's nothing taller.
@@ -54,27 +54,32 @@ The proofs cover one room and its game. Apart from talking, they stop at the lob
 - A client can make just the moves of the seat that it was dealt or has taken back, and none while it's away or once a bot has that seat. A bot plays nobody's cards unless they leave, are away or run out of time. That it plays just the one turn after a first miss is only tested.
 - A bot's move is always allowed, and its turn always ends.
 - While anyone is playing, a game waits only for someone who is playing and in the room. Otherwise it waits only for someone who can still come back.
-- Hurrying an overdue turn always gets it played, and giving up on a pause always ends the game. When a turn or a pause has run out, and that the lobby then acts on it, are only tested.
-- While a game is on, its room counts everyone who holds a seat and isn't away as playing. That the lobby then doesn't disconnect them for silence is only tested.
+- Once the server finds that a turn has run out, the turn gets played. Once it finds that a pause has run out, the game ends. That it finds them at the right time is only tested.
+- During a game, a room marks everyone who is playing as free to stay silent. That the lobby then doesn't disconnect them for silence is only tested.
 - A deal, a move, a member's leaving, a missed turn, a return and the end of a pause can't panic in the room or its game.
 
 **Coming back**
-- From outside a room, a key works exactly when it's that of a seat in the game that's on, which hasn't gone to a bot for good or been taken back five times. Who is in the room, and the limit on arrivals, make no difference, and the room never has more than four members.
-- A key gets just its own seat, and whichever client had that seat no longer does. No client plays two seats, and no seat is taken back more than five times. That the lobby closes the old connection is only tested.
+
+These rules go by the room's record of each seat's key, and of how often it has been taken back. It's only tested that a seat keeps the key that was told at the deal, and that the count stays right through the game. So the limit of five returns is proved only as far as that count is right.
+
+- From outside a room, a seat's key works exactly when its game is still on, and the seat hasn't gone to a bot for good or been taken back five times. Who is in the room, and the limit on arrivals, make no difference. The room never has more than four members.
+- A key gets just its own seat, and whichever client had that seat no longer does. No client plays two seats. That the lobby closes the old connection is only tested.
 - Without a key, a client can take back only the seat that it last had. That this works, and the check of a key that's typed in the room, are only tested.
-- While the game goes on, a player who is cut off can come back unless they've done so five times, and one who leaves for good can't. That a hang-up counts as the first, and `leave` and `quit` as the second, is only tested.
+- Someone who is cut off while playing keeps their seat, unless they've come back five times. Someone who gives it up while playing loses it for good. The same for a player who's already away is only tested, as is that `leave` and `quit` give up a seat and a hang-up doesn't.
 - During a game, someone who never had a seat in it changes neither the game nor its keys by joining, leaving, moving or trying to start another. That the lobby keeps a paused game's room is only tested.
 
 **Talking**
 - Passing on what's said changes no room, game, or clock of a turn or a pause. That a `say` line does nothing else but break its speaker's silence is only tested.
 - Nobody outside the speaker's room is sent it, and a refused `say` is sent to nobody. It's refused just when it has no words or its speaker is in no room. That everyone in the room gets it, with its words as typed, is only tested.
-- What's heard begins with the speaker's own name, and has no byte below a space but a tab, so no line ending or escape. That other unsafe characters are replaced too is only tested.
-- What's said never closes anyone's outbox, and takes none of its room for news. An outbox that's open leaves a line out only if it would pass 64 KB. That a slow reader then stays connected and can play is only tested.
+- What's heard begins with the speaker's own name, and has no line feed, carriage return or escape. That other unsafe characters are replaced too is only tested. A long line can still wrap on your screen, so that its second row looks like someone else's.
+- Talk doesn't count toward the 64 KB of waiting output at which a client is disconnected. A line of talk is left out for a listener who would have over 64 KB waiting with it.
+
+These don't protect a slow reader from a flood of talk. The game's news waits behind it, and a player who reads 2 KB a second can miss turns and be disconnected. REVIEWS.md has the case.
 
 **Secrets**
 - A room's screen, its news, the prompt and the reason for refusing a move are the same whatever is in the deck and in other people's hands, and whatever their keys are. A key is put into words only in the news. Players can still `say` their own cards or key.
-- In a game with no bots, a move tells the others nothing about what its player holds or draws, beyond the card played. With bots that's only tested, and a bot's choice of card does say something about its hand, as a person's would.
-- Outside the game's own module, a hand is read only to draw it or for a bot to play it.
+- In a game with no bots and nobody away, a player's move tells the others nothing about what they hold or draw, beyond the card played. Otherwise that's only tested, and a bot's choice of card does say something about its hand, as a person's would.
+- Apart from applying the rules, hands are read only to show a player their own, and to choose a bot's move.
 
 ## What's only tested
 - That no line which the lobby sends gives away a hidden card. Random games are replayed with the unseen cards moved around, and every byte is compared. Nothing checks how long a reply takes.
