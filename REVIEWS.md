@@ -30,3 +30,36 @@ These three slips were planted together in a scratch copy, and every claim was s
 - Each move resets its player's count of returns, so there's no limit of five.
 - A player who's already away loses the seat for good on being disconnected.
 - A missed turn swaps the seats' keys, so a key gets another player's hand.
+
+## 2027-01-09, a second look, at 764d8b6
+Two bugs were found. Both take a hostile or broken client, and neither is as bad as the one above, which is still open. Everything was tried on the built server, over loopback and in real time.
+
+### Bug: a flood of `rooms` costs players in other rooms their turns
+**Input.** One stranger opens 14,000 connections, and joins 4,000 of them each to a room of its own, with a random name of 16 letters. Ann and Bob start a game in den, which the stranger never enters. Each of the 14,000 then sends 50 lines of `rooms` at once, and one more for each answer. Ann plays 15 to 25 seconds later, and Bob sends a card that he holds 78 to 88 seconds after he sees his prompt.
+
+**The right answer.** Bob's card is played for that turn. NOTES.md gives him 90 seconds, and its rule 8 says "I get my full time for each turn".
+
+**What it did.** Every move took about ten seconds to be answered. Bob was told "bob is out of time, so a bot takes the turn", the bot played a card that he hadn't chosen, and his own was spent on his next turn. In two runs, with 4,000 and 4,500 rooms, that happened to 12 of 12 cards sent at 85 or 88 seconds, 8 of 18 sent at 78 to 82, and none of 18 sent by 75. With 8,000 connections, moves took four seconds, and 5 of 6 cards sent at 85 or 88 were lost.
+
+No turn was lost with 4,500 connections, or with `look` in place of `rooms`. With 14,000 rooms, moves took under 0.3 seconds, so the number of rooms that shows it may depend on the machine. An earlier ticket settled that "the speed of `rooms` needs no work", so the owner may choose to live with this.
+
+### Bug, minor: a client that has hung up can stay in its room for over 30 minutes
+**Input.** Ann and Bob join a room, and start no game. Bob sends 30,000 empty lines at once, and closes his connection a second later. Ann types `look` every ten minutes.
+
+**The right answer.** Bob is gone by 30:00 at the latest. NOTES.md says that outside a game, a client is disconnected after 30 minutes of silence.
+
+**What it did.** At 40:01, when the trial ended, `look` still listed Bob, and Ann hadn't been told that he'd left. With 3,000 empty lines each, a client that had only one connection open at a time took all 14,936 of the server's places, and the next was refused.
+
+### For the owner to decide
+- **Should a key be shown again, or a refusal mention it?** Ann plays alone in kitchen and closes her terminal, so her key is gone too. `look` never repeated it. While the game is paused, `join kitchen ann` gets "that name is taken in that room", and under another name `start` gets "a game is already on". Neither says why, or that it ends in ten minutes. If four hang up, their empty room "already has 4 players".
+- **Should a `say` that's too long end the connection?** It does, as the ticket's "usual limit" asks. But the limit is in bytes, so 85 Chinese characters are enough, and `help` doesn't give it. In a game, coming back costs one of the five returns.
+- The first review asks whether a room should be open to anyone. The ticket at b326f62 settled that it should, though that was before there was talk.
+
+### Tried, and found right
+- Silence around games, for up to 42 minutes: a deal at 29:30, a silent watcher of a 34-minute game who's dealt into the next, half a line from a watcher and from an away player, a sleeper through ten games in a row, and a first line typed over 36 minutes.
+- Four pauses of 9:50 in one game, a pause begun again by a return and a `quit`, and an eraser at 80 seconds, which gained no time.
+- `rooms` and the refusals of `join`, against a separate model, after each of 4,000 random joins, deals, leavings and hang-ups in 40 rooms.
+- 14,000 turns running out together, twice. All were played within two seconds, and just 1,000 games were paused.
+- 1,000 clients that ask for `rules` and never read. All were dropped within 90 seconds, and a game went on meanwhile.
+- 18,000 games played by bots. Each seat's share of the wins was within three points of even, and the server's memory stayed at 3 MB.
+- Color, joined emoji, Persian, telnet's opening bytes, a line of 1 MB, and bad `--listen` values. `quit` or `leave` just before a hang-up gives up the seat, except behind more lines than the burst allows, when it's kept as if cut off.
