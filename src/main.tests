@@ -1420,6 +1420,64 @@ test "a player who reads more slowly than the room talks can still play" with sc
   })
 }
 
+// A player on a socket of their own, who reads so much at a time, and thinks so long about a turn.
+type Regular {
+  socket: net.Conn,
+  read_size: Size,
+  thinking_time: Duration,
+  unread: List<u8> = [],
+  card: Int? = none,
+  plays_at: Duration? = none,
+  has_seen_the_end: Bool = false,
+}
+
+fn sit_down(lines: Str, read_size: Size, thinking_time: Duration) -> Regular {
+  socket = net.connect("127.0.0.1", 8090)
+  socket.add(lines.bytes)
+  wait(100ms)
+  Regular { socket, read_size, thinking_time }
+}
+
+fn Regular.read_and_play(edit self) {
+  expect Net.read_some(@socket, edit @unread, @read_size) is :ok(_)
+  end = @unread.find_last('\n').map(at => at + 1) else 0
+  for line in @unread[..end].utf8_lossy().lines() {
+    expect not line.contains("out of time") and line != "ann leaves the room."
+    @card = hand_in(line).first() else @card
+    if line.contains("Your turn") { @plays_at = time_now() + @thinking_time }
+    if line.starts_with("Game over") { @has_seen_the_end = true }
+  }
+
+  @unread.remove_range(0, end)
+  if @plays_at is some(time) and time_now() >= time and @card is some(card) {
+    @socket.add("{card}\n".bytes)
+    @plays_at = none
+  }
+}
+
+test "eight minutes of a stranger's talk cost a player who reads 2 KB a second no turn"
+    with scenarios {
+  set_time_limit(120s)
+  with_server(() => {
+    var ann = sit_down("join den ann\n", 200, 0s)
+    var bob = sit_down("join den bob\nstart\n", 1 << 20, 20s)
+    say = concat(["say ", List.filled(252, each(u8('x'), u8(0xff))), "\n"])
+    visit = concat(["join den eve\n", List.filled(47, say).join([]), "quit\n"])
+    for _ in 0..8 * 60 * 5 {
+      eve = net.connect("127.0.0.1", 8090)
+      eve.add(visit)
+      while eve.next() is not none {}
+      for _ in 0..2 {
+        wait(100ms)
+        ann.read_and_play()
+        bob.read_and_play()
+      }
+    }
+
+    expect ann.has_seen_the_end
+  })
+}
+
 test "help explains talking" with scenarios {
   with_server(() => { expect send("ann", "help\n").contains("\n  say WORDS ") })
 }
