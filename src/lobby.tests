@@ -406,6 +406,51 @@ test "whatever others do in a minute, it doesn't overflow a member's outbox" (se
 
 const longest_name = "d".repeat(command.max_name_size)
 
+// A longest `say`, in words of one size. An escape grows the most, since it's shown as three bytes.
+fn tirade(edit rng: random.Rng) -> Text {
+  letter = if rng.below(4) == 0 { "x" } else { "\u{1b}" }
+  word = letter.repeat(rng.choice([1, 10, 19, 252, 1 + rng.below(60)]) else 1)
+  "say {"{word} ".repeat(252).first_bytes(252)}"
+}
+
+// A heckler gets in by any key that they've been told, or else under any name.
+fn Lobby.heckling(self, id: ClientId, keys: [Text], edit rng: random.Rng) -> Text? {
+  match rng.below(20) {
+    _ if @clients.at(id).room is not none and rng.below(4) > 0 => tirade(edit rng)
+    0..=4 => "back den {try rng.choice(keys.last_items(3))}"
+    5..=14 => "join den {rng.below(6).zero_pad(command.max_name_size)}"
+    15 => "start"
+    else => "leave"
+  }
+}
+
+// Then she has over a minute of each turn left, and the server's sends never wait for her.
+test "whatever others say, someone who reads 2 KB a second is never 30 seconds behind" (seed: Int) {
+  set_time_limit(120s)
+  var state = Lobby {}, tx = Tx.for_test(), rng = random.new(seed), keys = List<Text>(), unread = 0
+  ann = state.connect(edit tx)
+  _ = state.type_line(ann, "join den ann")
+  var crowd = List.filled_by(1 + rng.below(5), _ => state.connect(edit tx))
+  hang_up_odds = rng.choice([10, 100, 10_000]) else 10
+  for _ in 0..180 {
+    for _ in 0..20 {
+      edit id = crowd[rng.below(crowd.size)]
+      if state.heckling(id, keys, edit rng) is some(line) { _ = state.refusal_of(id, line) }
+      outbox = state.take_outbox(id)
+      if outbox.text.cut_text("back den ").1 is some(rest) { keys.push(rest[..10]) }
+      if outbox.is_last or rng.below(hang_up_odds) == 0 {
+        state.disconnect(edit tx, id)
+        id = state.connect(edit tx)
+      }
+    }
+
+    unread += state.take_outbox(ann).text.size
+    expect unread < 30 * 2000
+    _ = tasks.sleep(1s)
+    unread = max(unread - 2000, 0)
+  }
+}
+
 // Each player is cut off and comes back as often as they may. The one to move opens the new
 // connection first, so that no bot takes the turn.
 fn Lobby.use_up_returns(edit self, edit players: [ClientId]) {
