@@ -1,8 +1,5 @@
 # Notes
 
-## Open question
-- Should talk have a limit of its own, or a way to mute someone? A stranger can fill everyone's screen, at up to about 65 KB a second by reconnecting. Nobody who keeps reading is disconnected for it. But on a link slower than that, news and moves wait behind the talk, and at 2 KB a second that can cost a turn. There's no such limit for now, since none was asked for.
-
 ## Rules that must always hold
 1. A mark always bumps the shortest mark taller than itself.
 2. No frame ever holds more marks than the frame before it.
@@ -18,6 +15,7 @@
 12. Nobody who's playing waits for someone who's away, and every game ends, however its players come and go.
 13. What I say is heard only in my room, and under my own name.
 14. Talking changes no card, score, seat or turn, and gains nobody time on a turn or a pause.
+15. No stranger's talk costs me a turn or my connection, if I read 2 KB a second.
 
 ## Other rules that a player would notice
 - The deck has each height from 21 to 80 once, and three erasers.
@@ -48,7 +46,9 @@
 - Bots finish a paused game ten minutes after the last person stopped playing, or once nobody is away. At most 1,000 games are paused at once, and bots finish any further one straight away. The room is told that a bot will finish the game for each player who was away.
 - A card that arrives just too late is played for its player's new turn if that has already begun, and is refused otherwise.
 - `say WORDS` tells everyone in the room "NAME says: WORDS", the speaker too, with no doorframes or prompt. Spaces at either end are dropped. Watchers and away players talk and listen like anyone else, and nothing is saved for those who come later.
-- `say` is refused outside a room, and otherwise if it has no words. It's still a command, so it ends a run of lines that aren't. It breaks the speaker's silence, and isn't a move.
+- Each of a room's four places allows ten `say`s at once, and regains one every three seconds, up to ten. While the room lasts, no leaving, `join` or `back` refills a place, and nobody else can use the place of someone who's in the room or away. That's for rule 15. There's no mute.
+- Someone who joins gets the place that was last held under their name, or else the first free one, with whatever is left of its allowance.
+- `say` is refused outside a room, then if it has no words, and then if its place has none left. A refused one uses up nothing. It's still a command, so it ends a run of lines that aren't. It breaks the speaker's silence, and isn't a move.
 - In what's said, a character that could move the cursor, start a new line or reverse the text is shown as U+FFFD, and so are bytes that aren't UTF-8. Tabs are kept. That's for rule 13.
 - Someone who has 64 KB of output waiting misses what's said until they catch up, and isn't told so. The others still hear it. That's for rule 7.
 - What's said isn't censored. Rules 7 and 10 don't stop a player from telling the room their own cards or key.

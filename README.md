@@ -28,7 +28,7 @@ Connect with a client such as `nc 127.0.0.1 7070`. To play against two bots, typ
 
 Friends join the same room before you start. Then use `play CARD` and `erase [FRAME]`. `rules` explains the game, `help` lists the commands, and `color on` paints each mark in its owner's color.
 
-`say WORDS` talks to everyone in your room, at any time, whether you're playing or watching.
+`say WORDS` talks to everyone in your room, at any time, whether you're playing or watching. You can say ten things at once, and then one every three seconds.
 
 At the deal you're told a key. If you're cut off, or miss two turns in a row, a bot plays for you until you type `back ROOM KEY` on a new connection, or just `back` in the room. You can do that five times in a game. While nobody is playing, the game pauses for up to ten minutes. At most 1,000 games are paused at once, and bots finish any more. There's no limit by address, since a household shares one, so one client can use up all 1,000.
 
@@ -69,12 +69,11 @@ These rules go by the room's record of each seat's key, and of how often it has 
 - During a game, someone who never had a seat in it changes neither the game nor its keys by joining, leaving, moving or trying to start another. That the lobby keeps a paused game's room is only tested.
 
 **Talking**
-- Passing on what's said changes no room, game, or clock of a turn or a pause. That a `say` line does nothing else but break its speaker's silence is only tested.
-- Nobody outside the speaker's room is sent it, and a refused `say` is sent to nobody. It's refused just when it has no words or its speaker is in no room. That everyone in the room gets it, with its words as typed, is only tested.
+- Passing on what's said changes no game, no clock of a turn or a pause, and nothing in any room but the allowance of the speaker's own place. That a `say` line does nothing else but break its speaker's silence is only tested.
+- Nobody outside the speaker's room is sent it, and a refused `say` is sent to nobody. It's refused just when it has no words, its speaker is in no room, or their place has no allowance left, and then it uses up nothing. That everyone in the room gets it, with its words as typed, is only tested.
+- Only talking changes what's left in a place, and a newcomer never gets the place of someone who's there or away. That each `say` uses up one of the ten, and that the lobby keeps a room's places while it lasts, are only tested.
 - What's heard begins with the speaker's own name, and has no line feed, carriage return or escape. That other unsafe characters are replaced too is only tested. A long line can still wrap on your screen, so that its second row looks like someone else's.
 - Talk doesn't count toward the 64 KB of waiting output at which a client is disconnected. A line of talk is left out for a listener who would have over 64 KB waiting with it.
-
-These don't protect a slow reader from a flood of talk. The game's news waits behind it, and a player who reads 2 KB a second can miss turns and be disconnected. REVIEWS.md has the case.
 
 **Secrets**
 - A room's screen, its news, the prompt and the reason for refusing a move are the same whatever is in the deck and in other people's hands, and whatever their keys are. A key is put into words only in the news. Players can still `say` their own cards or key.
@@ -88,16 +87,17 @@ These don't protect a slow reader from a flood of talk. The game's news waits be
 - Commands, the list of rooms, which room a client is in, and the limits on a connection.
 - Who is disconnected for silence, and when. Random players, watchers and sleepers are followed for 100 minutes, and each goodbye is checked against the rules.
 - The refusals of `back`, the clocks around a return, and the limit of 1,000 paused games. A random crowd comes, goes and talks, and is checked against a model of the rules for seats, keys, places and clocks.
+- That no flood of talk costs a turn to someone who reads 2 KB a second. Random crowds say all that they can, and that reader is never 30 seconds behind.
 - Players who act or talk at once, race the clock, hang up, stop reading or flood a room.
 
 ## What's checked at run time
-That a client is in the room that it acts on and joins it only once, the lobby's lookups, and some indexes in the wording. If one failed during a command, that command would change nothing and its connection would end.
+That a client is in the room that it acts on and joins it only once, that a room with space has a free place, the lobby's lookups, and some indexes in the wording. If one failed during a command, that command would change nothing and its connection would end.
 
 ## Where things are
 In src/, from the inside out:
 - **house** has the doorframes and their chains, with its lemmas in proofs/house.stet.
 - **cards** and **game** have hands, turns and scores, and **bot** chooses moves.
-- **sitting** seats people and bots at a game, **room** gathers them and keeps each seat's **key**, and **lobby** holds all the rooms and each client's **outbox** and **silence**.
+- **sitting** seats people and bots at a game, **room** gathers them and keeps each seat's **key** and what may be said from its **places**, and **lobby** holds all the rooms and each client's **outbox** and **silence**.
 - **command** reads what players type, and **board** and **view** write what they see.
 - **secrecy** proves that what they see gives away no hidden card or key.
 - **talk** handles one connection, and **main** starts the server.

@@ -141,7 +141,7 @@ fn Lobby.carry_out(edit self, edit tx: Tx, id: ClientId, request: Command) {
       events = @rooms.at_to_edit(room_name).make_move(id, move)
       @announce(edit tx, room_name, events)
     }
-    :say(words) => @say(edit tx, id, words)
+    :say(words) => @say(edit tx, id, words, Clock.monotonic())
     :look => @show_room(edit tx, id, @room_of(id))
     :color(ink) => {
       @clients.at_to_edit(id).ink = ink
@@ -220,11 +220,20 @@ fn Lobby.rejoin(edit self, edit tx: Tx, id: ClientId, pass: Pass) {
   @announce(edit tx, room_name, events)
 }
 
-// This isn't a change to the room, so it isn't announced, and no clock is touched.
-fn Lobby.say(edit self, edit tx: Tx, id: ClientId, words: Str) {
-  claim identical(self, Lobby { ..old self, clients: @clients })
-  claim if fails { identical(self, old self) }
-  claim fails == (words.is_empty() or (old self).clients.get(id)?.room is none)
+// This changes only an allowance, so it isn't announced, and no clock is touched.
+fn Lobby.say(edit self, edit tx: Tx, id: ClientId, words: Str, now: MonotonicTime) {
+  claim identical(self, Lobby { ..old self, clients: @clients, rooms: @rooms })
+  claim every name: Name {
+    @rooms.get(name) == (old self).rooms.get(name)
+      or (succeeds
+        and (old self).clients.get(id)?.room == name
+        and @rooms.get(name) is some(after)
+        and (old self).rooms.get(name) is some(before)
+        and after.has_only_talked(before, id))
+  }
+
+  claim if fails { identical(@clients, old @clients) }
+  claim succeeds == (not words.is_empty() and (old self).may_say(id, now))
 
   // Nobody outside the speaker's room hears it, and the name on it is the speaker's own.
   claim every other: ClientId {
@@ -240,14 +249,22 @@ fn Lobby.say(edit self, edit tx: Tx, id: ClientId, words: Str) {
   claim never uses Outbox.add
   claim never uses Outbox.close
 
-  here = @rooms.at(@room_of(id))
+  edit here = @rooms.at_to_edit(@room_of(id))
   if words.is_empty() { fail Refusal.nothing_to_say }
+  here.count_say(id, now)
 
   line = view.speech(here.name_of(id), words)
   for member in here.members {
     @clients.at_to_edit(member.client).outbox.add_speech(line)
     tx.wake_all(output_added.derive(member.client))
   }
+}
+
+// Says that the client is in a room, and its place there has a `say` left.
+spec fn Lobby.may_say(self, id: ClientId, now: MonotonicTime) -> Bool {
+  room_name = @clients.get(id)?.room else return false
+  here = @rooms.get(room_name) else return false
+  here.members.any(member => member.client == id and here.places.may_say(member.name, now))
 }
 
 // The members of the room that a client is in.

@@ -149,7 +149,12 @@ data ModelSeat {
   returns: Int = 0,
 }
 
+// `name` is whoever had it last. Each `say` takes three seconds to regain, and `owed` adds those
+// up.
+data ModelPlace { name: Text = "", owed: Duration = 0s }
+
 type Model {
+  places: List<ModelPlace> = [],
   present: List<(ClientId, Text)> = [],  // In the order of joining.
   seats: List<ModelSeat> = [],           // Of the people in the game that's on.
   keys_given: List<Text> = [],
@@ -167,6 +172,17 @@ fn Model.is_present(self, id: ClientId) -> Bool { @present.any(((other, _)) => o
 
 fn Model.places_taken(self) -> Int {
   @present.size + @seats.count(seat => seat.client is none and not seat.is_lost)
+}
+
+fn Model.join(edit self, id: ClientId, name: Str) {
+  if @places_taken() == 0 { @places = List.filled(4, ModelPlace {}) }
+  kept = @present.map(((_, other)) => other)
+    + @seats.filter(seat => not seat.is_lost).map(seat => seat.name)
+  at = @places.find_where(place => place.name == name)
+    else @places.find_where(place => not kept.has(place.name))
+    else panic("a fifth person got in")
+  @places[at].name = name
+  @present.push((id, name))
 }
 
 fn Model.part(edit self, id: ClientId, is_for_good: Bool) {
@@ -226,6 +242,8 @@ fn Model.deal(edit self, edit state: Lobby) {
 fn Model.pass_time(edit self, edit state: Lobby, time: Duration) {
   var tx = Tx.for_test()
   _ = tasks.sleep(time)
+  for edit place in @places { place.owed = max(place.owed - time, 0s) }
+
   now = Clock.monotonic()
   is_late = @turn_ends is some(end) and now >= end
   is_abandoned = @pause_ends is some(end) and now >= end
@@ -251,7 +269,7 @@ fn Model.act(edit self, edit state: Lobby, id: ClientId, edit rng: random.Rng) {
       name = "kid{rng.below(6)}"
       refusal = state.refusal_of(id, "join den {name}")
       expect (refusal == "that room already has 4 players") == (@places_taken() == 4)
-      if refusal is none { @present.push((id, name)) }
+      if refusal is none { @join(id, name) }
     }
     9..=10 => if state.refusal_of(id, "start {rng.below(2)}") is none {
       expect @seats.is_empty()
@@ -306,15 +324,24 @@ fn Model.check_output(self, played: game.Game?, id: ClientId, output: Str) {
   }
 }
 
-// Call this when every outbox is empty. The model doesn't change, so a clock that talking had
+// Returns the reason for a refusal.
+fn Model.say(edit self, name: Text?) -> Text? {
+  edit own = @places.first_where(place => place.name == name)
+    else return "you aren't in a room. Type join ROOM NAME"
+  if own.owed + 3s > 30s { return "you're talking too fast. Try again in a moment" }
+  own.owed += 3s
+  none
+}
+
+// Call this when every outbox is empty. The model's clocks don't change, so one that talking had
 // restarted would be found out later.
-fn Model.check_talk(self, edit state: Lobby, speaker: ClientId, ids: [ClientId]) {
+fn Model.check_talk(edit self, edit state: Lobby, speaker: ClientId, ids: [ClientId]) {
   name = @present.first_where(((id, _)) => id == speaker)?.1
-  expect state.refusal_of(speaker, "say Back soon")
-    == if name is none { some("you aren't in a room. Type join ROOM NAME") } else { none }
+  refusal = @say(name)
+  expect state.refusal_of(speaker, "say Back soon") == refusal
+  heard = if name is some(own) and refusal is none { "{own} says: Back soon\n" } else { "" }
   for id in ids {
-    expect state.take_outbox(id).text
-      == if name is some(own) and @is_present(id) { "{own} says: Back soon\n" } else { "" }
+    expect state.take_outbox(id).text == if @is_present(id) { heard } else { "" }
   }
 }
 
@@ -482,8 +509,11 @@ test "players who keep coming back don't overflow a member's outbox in a minute"
   _ = state.type_line(ann, "color on")
   _ = state.type_line(ann, "join {longest_name} ann")
 
-  // They may fill her outbox with talk first.
-  for _ in 0..each(0, 300) { _ = state.type_line(players[0], "say {"x".repeat(252)}") }
+  // Her outbox may be full of talk already.
+  for _ in 0..each(0, 300) {
+    state.clients.at_to_edit(ann).outbox.add_speech("x".repeat(275))
+  }
+
   while state.rooms.at(longest_name).latest?.game.turn() is some(seat) {
     if state.rooms.at(longest_name).latest?.game.turns_taken == 30 {
       state.use_up_returns(edit players)

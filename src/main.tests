@@ -1370,9 +1370,62 @@ test "when everyone talks at once, all hear every line, in the same order" with 
   })
 }
 
+const too_fast = "Sorry, you're talking too fast. Try again in a moment.\n"
+
+// The lines that say the numbers from 1 to this.
+fn count_to(last: Size) -> Text { List.filled_by(last, at => "say {at + 1}\n").join("") }
+
+fn ten_from(name: Str) -> Text { count_to(10).replace("say ", "{name} says: ") }
+
+test "ten things can be said at once, and then one every three seconds" with scenarios {
+  with_server(() => {
+    gather("den", ["ann", "bob"])
+    began = time_now()
+    expect send("ann", count_to(11)) == ten_from("ann") + too_fast
+    expect receive("bob") == ten_from("ann")
+    expect send("ann", "say\n") == "Sorry, there's nothing to say.\n"
+    expect is_heard("bob", "hi", ["ann"])
+
+    wait_until(began + 4s)
+    expect send("ann", "say a\nsay b\n") == "ann says: a\n{too_fast}"
+    wait_until(began + 1m)
+    expect send("ann", count_to(11)) == ten_from("ann") + too_fast
+    expect receive("bob") == "ann says: a\n" + ten_from("ann")
+  })
+}
+
+test "a newcomer gets what's left in a place, and the others keep their own" with scenarios {
+  with_server(() => {
+    gather("den", ["ann", "bob", "cy"])
+    gather("loft", ["di"])
+    began = time_now()
+    expect send("eve", "join den eve\n{count_to(10)}quit\n").contains(ten_from("eve"))
+    expect send("fay", "join den fay\nsay hi\n").ends_with(too_fast)
+    expect send("ann", count_to(10)).ends_with("fay joins the room.\n" + ten_from("ann"))
+    expect send("di", count_to(10)) == ten_from("di")
+
+    wait_until(began + 4s)
+    expect send("fay", "say hi\n") == ten_from("ann") + "fay says: hi\n"
+  })
+}
+
+test "someone who's cut off comes back to just the allowance that they left" with scenarios {
+  with_server(() => {
+    deal = their_game()
+    _ = send("ann", count_to(4))
+    if each(true, false) { hang_up("ann") }
+    for name in ["cy", "di"] {
+      expect send(name, "join den {name}\n{count_to(10)}").ends_with(ten_from(name))
+    }
+
+    reply = send("ann2", way_back_in(deal.ann) + count_to(7))
+    expect reply.ends_with("ann says: 6\n{too_fast}")
+  })
+}
+
 const longest_say = "say {"x".repeat(252)}\n"
 
-// A stranger says 12 KB from a new connection, which has a new burst of lines.
+// A stranger tries to say 12 KB from a new connection, which has a new burst of lines.
 fn heckle() {
   _ = send("pest", "join den pest\n" + longest_say.repeat(48))
   close("pest")
@@ -1384,11 +1437,13 @@ test "a stranger who floods the room with talk can't cost a player their seat" w
 
     // Bob's link stalls meanwhile, but for less than the minute that he's allowed.
     began = time_now()
+    var says = 0
     for _ in 0..30 {
       heckle()
-      expect receive("ann").count("pest says: ") == 48
+      says += receive("ann").count("pest says: ")
     }
 
+    expect says == 10 + (time_now() - began).seconds() / 3
     expect send("ann", "{anns[0]}\n").ends_with("Waiting for bob.\n")
     expect time_now() - began < 1m
     heard = receive("bob")

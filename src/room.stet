@@ -6,6 +6,7 @@ import ./command { Name }
 import ./game { Move }
 import ./house { Seat }
 import ./key { Key }
+import ./places { Places }
 import ./silence { Standing }
 import ./sitting { Player, Sitting, Status }
 
@@ -37,13 +38,15 @@ pub type Refusal =
   | away
   | already_seated
   | no_seat
+  | talking_too_fast
 
 pub type Room {
   pub readonly members: List<Member> = [],
   pub readonly latest: Sitting? = none,  // A game that's over stays here until the next is dealt.
-  keys: List<Key> = [],  // By seat, for each person who was dealt into `latest`.
-  turn_began: MonotonicTime? = none,  // This is none during a pause.
-  arrivals: Bucket? = none,  // This is none until someone joins.
+  keys: List<Key> = [],                  // By seat, for each person who was dealt into `latest`.
+  turn_began: MonotonicTime? = none,     // This is none during a pause.
+  arrivals: Bucket? = none,              // This is none until someone joins.
+  pub readonly places: Places = Places(),
   holders: ProofOnly<List<ClientId>> = proof_only([]),  // Who was last given each seat of `latest`.
 }
   // So there's always a place for someone who comes back.
@@ -57,6 +60,9 @@ pub type Room {
     has_no_impostor(current.players, @holders, @members)
   }
   claim if @latest is some(current) { current.waits_for_no_bot() }
+  claim every name: Name { not @is_staying(name) or @places.holders.has(name) }
+  // Nothing refills a place, and only joining changes whose it is.
+  claim every method except [join, count_say] { @places == old @places }
 
 pub fn Room.new() -> Room { Room {} }
 
@@ -105,6 +111,16 @@ fn is_absent(player: Player, members: [Member]) -> Bool {
   player.status is :away and not members.any(member => member.name == player.name)
 }
 
+// Everyone whose place isn't free: the members, and those who are away from a game that's on.
+fn Room.place_holders(self) -> List<Text> {
+  var names = @members.map(member => Text(member.name))
+  if @is_playing() and @latest is some(current) {
+    names.append(current.players.filter(player => player.status is :away).map(away => away.name))
+  }
+
+  names
+}
+
 // A player who has left keeps their name until the game ends, since a bot plays under it.
 fn Room.is_taken(self, name: Name) -> Bool {
   if @members.any(member => member.name == name) { return true }
@@ -118,12 +134,21 @@ pub fn Room.join(edit self, member: Member, now: MonotonicTime) -> List<Event> {
   claim @members == if succeeds { old @members + [member] } else { old @members }
   claim @latest == old @latest and @holders == old @holders and @keys == old @keys
 
+  // A newcomer refills no place, and doesn't get that of anyone who is here or may come back.
+  claim @places.allowances == old @places.allowances
+  claim every at, holder in old @places.holders {
+    if holder is some(name) and (old self).is_staying(name) {
+      @places.holders[at] == name and (fails or member.name != name)
+    }
+  }
+
   if not @has_space() { fail Refusal.room_full }
   if @is_taken(member.name) { fail Refusal.name_taken }
 
   var arrivals = @arrivals else Bucket.full(arrival_rate, now)
   if arrivals.try_take(arrival_rate, now) is :wait(_) { fail Refusal.room_busy }
   @arrivals = arrivals
+  @places.assign(member.name, @place_holders())
   @members.push(member)
   [:joined(member.name)]
 }
@@ -320,6 +345,15 @@ pub fn Room.make_move(edit self, client: ClientId, move: Move) -> List<Event> {
 
 fn in_game(events: [sitting.Event]) -> List<Event> { events.map(event => Event.in_game(event)) }
 
+// ## Talking
+
+pub fn Room.count_say(edit self, client: ClientId, now: MonotonicTime) {
+  claim @has_only_talked(old self, client)
+  claim if fails { self == old self }
+
+  if not @places.try_say(@name_of(client), now) { fail Refusal.talking_too_fast }
+}
+
 // ## The clock
 
 // Call this with the events of each change. Only a new turn or the end of a pause restarts the
@@ -408,6 +442,24 @@ spec fn Room.is_kept(self, seat: Int) -> Bool {
     and current.players.get(seat) is some(player)
     and player.status is not :bot
     and player.returns < 5
+}
+
+// Says that this person is in the room, or is away from its game and may come back.
+spec fn Room.is_staying(self, name: Name) -> Bool {
+  @members.any(member => member.name == name)
+    or (@is_playing()
+      and @latest is some(current)
+      and any player in current.players { player.name == name and player.status is :away })
+}
+
+// Says that nothing differs but what's left in this client's place.
+pub spec fn Room.has_only_talked(self, before: Room, client: ClientId) -> Bool {
+  self == Room { ..before, places: @places }
+    and @places.holders == before.places.holders
+    and every at, holder in @places.holders {
+      @places.allowances[at] == before.places.allowances[at]
+        or any member in @members { member.client == client and holder == member.name }
+    }
 }
 
 spec fn are_distinct(members: [Member]) -> Bool {

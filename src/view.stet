@@ -126,6 +126,7 @@ pub fn room_refusal(refusal: room.Refusal) -> Text {
     :away => "a bot has your seat. Type back"
     :already_seated => "you already have your seat"
     :no_seat => "there's no seat to go back to"
+    :talking_too_fast => "you're talking too fast. Try again in a moment"
   }
 }
 
