@@ -1,16 +1,19 @@
 // Plays and talks through many full games at once against the built server, over real sockets, and
-// then pauses as many as it allows. The server's path is in PROGRAM, and a free port is in PORT.
+// then pauses as many as it allows, and lists thousands of rooms. The server's path is in PROGRAM,
+// and a free port is in PORT.
 import exec
 import net
+import random
 import settings
 
 const room_count = 50
 const players = 4
 const rounds = 8
 const max_paused_games = 1000
+const lone_room_count = 4000
 
 // Reads up to the end of the first line that has `wanted` in it, or a little further.
-fn read_through(client: net.Conn, wanted: Str) -> Text {
+pub fn read_through(client: net.Conn, wanted: Str) -> Text {
   var text = ""
   while not (text.contains(wanted) and text.ends_with("\n")) {
     text.add((client.next() else panic("the server stopped answering")).utf8_lossy())
@@ -19,7 +22,7 @@ fn read_through(client: net.Conn, wanted: Str) -> Text {
   text
 }
 
-fn first_card(output: Str) -> Int {
+pub fn first_card(output: Str) -> Int {
   hand = output.cut_text("Your hand: ").1 else panic("no hand was shown")
   hand.cut(' ').0.to_int() else panic("the hand has no number")
 }
@@ -94,14 +97,51 @@ fn pause_too_many_games(port: net.Port) {
   }
 }
 
-fn main() {
+// Returns how long it takes to answer this line ten times for each client.
+fn time_flood(clients: [net.Conn], line: Str) -> Duration {
+  began = Clock.monotonic()
+  for client in clients { client.add("{line.repeat(10)}color off\n".bytes) }
+  for client in clients { _ = read_through(client, "Marks are now") }
+
+  Clock.monotonic() - began
+}
+
+// Returns the room's name, which is 16 random letters.
+pub fn join_own_room(client: net.Conn, edit rng: random.Rng) -> Text {
+  name = List.filled_by(16, _ => (10 + rng.below(26)).to_radix(36, 1)).join("")
+  client.add("join {name} eve\n".bytes)
+  _ = read_through(client, "Type start")
+  name
+}
+
+fn list_many_rooms(port: net.Port) {
+  var rng = random.new(1)
+  clients = List.filled_by(lone_room_count, _ => net.connect("127.0.0.1", port))
+  names = clients.map(client => join_own_room(client, edit rng))
+
+  clients[0].add("rooms\n".bytes)
+  listed = names.sorted()[..20].map(name => "In {name}: eve.\n").join("")
+  if read_through(clients[0], " more.") != "{listed}And {lone_room_count - 20} more.\n" {
+    panic("the wrong rooms were listed")
+  }
+
+  // The answer is ten times as long, and the machine may be busy.
+  (looking, listing) = (time_flood(clients, "look\n"), time_flood(clients, "rooms\n"))
+  if listing > looking * 10 + 2s { panic("rooms took {listing}, and look took {looking}") }
+}
+
+pub fn start_server() -> (exec.Child, net.Port) {
   program = Env.get("PROGRAM") else panic("PROGRAM isn't set")
   port = settings.port("PORT") else panic("PORT isn't set")
   command = exec.any_program(program, ["--listen", "127.0.0.1:{port}"])
   :started(server) = exec.start(command, exec.Start { output: :pipe, error: :inherit })
     else panic("the server didn't start")
   if Exec.stream(server, :output)?.next() is none { panic("the server didn't start") }
+  (server, port)
+}
 
+fn main() {
+  (server, port) = start_server()
   var parties = List<Party>()
   for room in 0..room_count { parties.push(start_game(port, room)) }
   for turn in 0..rounds * players {
@@ -112,6 +152,7 @@ fn main() {
   }
 
   pause_too_many_games(port)
+  list_many_rooms(port)
 
   if exec.stop(server, :term, 10s) is not :exited(0) { panic("the server didn't stop cleanly") }
 }
