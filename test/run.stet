@@ -5,6 +5,7 @@ import exec
 import net
 import random
 import settings
+import tasks
 
 const room_count = 50
 const players = 4
@@ -97,10 +98,24 @@ fn pause_too_many_games(port: net.Port) {
   }
 }
 
-// Returns how long it takes to answer this line ten times for each client.
-fn time_flood(clients: [net.Conn], line: Str) -> Duration {
+// Every command but `quit`. ROOM is the client's number, so rooms are made in order, at the top of
+// the list.
+const floods: List<Text> = [
+  "rooms\n".repeat(10),
+  "leave\njoin ROOM eve\nrooms\n".repeat(3),
+  "leave\nback ROOM 0123456789\njoin 0ROOM eve\n".repeat(3),
+  "say hi\nhelp\nrules\n".repeat(3),
+  "start\nplay 21\nerase\nback\nrooms\n".repeat(2),
+]
+
+// Returns how long it takes to answer these lines for each client.
+fn time_flood(clients: [net.Conn], lines: Str) -> Duration {
+  _ = tasks.sleep(1s)  // So that nobody is slowed for their earlier lines.
   began = Clock.monotonic()
-  for client in clients { client.add("{line.repeat(10)}color off\n".bytes) }
+  for at, client in clients {
+    client.add("{lines.replace("ROOM", at.zero_pad(15))}color off\n".bytes)
+  }
+
   for client in clients { _ = read_through(client, "Marks are now") }
 
   Clock.monotonic() - began
@@ -125,9 +140,13 @@ fn list_many_rooms(port: net.Port) {
     panic("the wrong rooms were listed")
   }
 
-  // The answer is ten times as long, and the machine may be busy.
-  (looking, listing) = (time_flood(clients, "look\n"), time_flood(clients, "rooms\n"))
-  if listing > looking * 10 + 2s { panic("rooms took {listing}, and look took {looking}") }
+  // Everyone waits while a line is run, so none may take much longer than `look`, however many
+  // rooms there are. Some answers are ten times as long, and the machine may be busy.
+  looking = time_flood(clients, "look\n".repeat(10))
+  for at, lines in floods {
+    taken = time_flood(clients, lines)
+    if taken > looking * 10 + 2s { panic("flood {at} took {taken}, and look took {looking}") }
+  }
 }
 
 pub fn start_server() -> (exec.Child, net.Port) {
