@@ -28,7 +28,7 @@
 - An eraser may start on any frame that has more marks than the next one. Anywhere else would break rule 2.
 - A player may use several erasers in one turn, but after the first has to name the frame.
 - Seats go in the order of joining, and then to bots. They're red, blue, green and yellow.
-- A room has four places, and ends once it has no members and no paused game. `rooms` lists the first 20 that have members and space, by name. It sorts them all on each call, which is fast enough.
+- A room has four places, and ends once it has no members and no paused game. `rooms` lists the first 20 that have members and space, by name, and says how many more there are. A flood of it is about as harmless as one of `look`. That's for rule 8.
 - A room is open to anyone. A stranger can take its free places, start a game, or come and go.
 - Any member may start a game unless one is on. Someone who's alone gets one bot by default.
 - Someone who joins during a game watches it, and is dealt into the next.

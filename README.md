@@ -35,7 +35,7 @@ At the deal you're told a key. If you're cut off, or miss two turns in a row, a 
 There are no accounts and no encryption, and games are kept only in memory.
 
 ## What's proved
-The proofs cover one room and its game. Apart from talking, they don't cover the lobby, which connects clients to rooms. So it's only tested that a command reaches its sender's room as theirs, and that each reply goes to the right client. The rules of a move are proved in the game itself. That the room then keeps the move, and reports all of it, is only tested.
+The proofs cover one room and its game, and the order of the list of rooms. Apart from talking, they don't cover the lobby, which connects clients to rooms. So it's only tested that a command reaches its sender's room as theirs, and that each reply goes to the right client. The rules of a move are proved in the game itself. That the room then keeps the move, and reports all of it, is only tested.
 
 **The doorframes**
 - A mark always bumps the shortest mark taller than itself, and a chain ends only where there's nothing taller.
@@ -75,6 +75,9 @@ These rules go by the room's record of each seat's key, and of how often it has 
 - What's heard begins with the speaker's own name, and has no line feed, carriage return or escape. That other unsafe characters are replaced too is only tested. A long line can still wrap on your screen, so that its second row looks like someone else's.
 - Talk doesn't count toward the 64 KB of waiting output at which a client is disconnected. A line of talk is left out for a listener who would have over 64 KB waiting with it.
 
+**The list of rooms**
+- The list holds just the names that were added and not removed, and gives their count and the first few in order. That the lobby keeps just the rooms with members and space in it is only tested.
+
 **Secrets**
 - A room's screen, its news, the prompt and the reason for refusing a move are the same whatever is in the deck and in other people's hands, and whatever their keys are. A key is put into words only in the news. Players can still `say` their own cards or key.
 - In a game with no bots and nobody away, a player's move tells the others nothing about what they hold or draw, beyond the card played. Otherwise that's only tested, and a bot's choice of card does say something about its hand, as a person's would.
@@ -84,7 +87,8 @@ These rules go by the room's record of each seat's key, and of how often it has 
 - That no line which the lobby sends gives away a hidden card. Random games are replayed with the unseen cards moved around, and every byte is compared. Nothing checks how long a reply takes.
 - That the traces, the drawing, the scores and the winner agree, by following random games from their text alone.
 - That the shuffle is even, that keys are random and differ, and that bots play well.
-- Commands, the list of rooms, which room a client is in, and the limits on a connection.
+- That no command takes much longer than `look` among 4,000 rooms, on the built server. slow/rooms_flood.stet also plays a turn during a flood from 14,000 connections.
+- Commands, which room a client is in, and the limits on a connection.
 - Who is disconnected for silence, and when. Random players, watchers and sleepers are followed for 100 minutes, and each goodbye is checked against the rules.
 - The refusals of `back`, the clocks around a return, and the limit of 1,000 paused games. A random crowd comes, goes and talks, and is checked against a model of the rules for seats, keys, places and clocks.
 - That no flood of talk costs a turn to someone who reads 2 KB a second. Random crowds say all that they can, and that reader is never 30 seconds behind.
@@ -97,7 +101,7 @@ That a client is in the room that it acts on and joins it only once, that a room
 In src/, from the inside out:
 - **house** has the doorframes and their chains, with its lemmas in proofs/house.stet.
 - **cards** and **game** have hands, turns and scores, and **bot** chooses moves.
-- **sitting** seats people and bots at a game, **room** gathers them and keeps each seat's **key** and what may be said from its **places**, and **lobby** holds all the rooms and each client's **outbox** and **silence**.
+- **sitting** seats people and bots at a game, **room** gathers them and keeps each seat's **key** and what may be said from its **places**, and **lobby** holds all the rooms, a **directory** of those with space, and each client's **outbox** and **silence**.
 - **command** reads what players type, and **board** and **view** write what they see.
 - **secrecy** proves that what they see gives away no hidden card or key.
 - **talk** handles one connection, and **main** starts the server.

@@ -5,6 +5,7 @@ import tasks
 import ./board { Ink }
 import ./cards
 import ./command { Command, Name, Pass }
+import ./directory { Directory }
 import ./game
 import ./outbox { Outbox }
 import ./room { ClientId, Event, Member, Parting, Room }
@@ -35,6 +36,7 @@ pub type Lobby {
   clients: Table<ClientId, Client> = Table(),
   rooms: Table<Name, Room> = Table(),
   paused_since: Table<Name, MonotonicTime> = Table(),
+  open_rooms: Directory = Directory(),  // Those that have members and space.
   last_id: ClientId = 0,
 }
 
@@ -161,12 +163,11 @@ fn Lobby.carry_out(edit self, edit tx: Tx, id: ClientId, request: Command) {
 fn Lobby.room_of(self, id: ClientId) -> Name { @clients.at(id).room else fail Refusal.not_in_room }
 
 fn Lobby.list_rooms(self) -> Text {
-  names =
-    @rooms.keys_where((_, listed) => not listed.members.is_empty() and listed.has_space()).sorted()
-  if names.is_empty() { return "No room has space. Type join ROOM NAME to make one." }
+  count = @open_rooms.size()
+  if count == 0 { return "No room has space. Type join ROOM NAME to make one." }
 
-  var lines = names.first_items(max_rooms_listed).map(name => view.summary(name, @rooms.at(name)))
-  if names.size > lines.size { lines.push("And {names.size - lines.size} more.") }
+  var lines = @open_rooms.first(max_rooms_listed).map(name => view.summary(name, @rooms.at(name)))
+  if count > lines.size { lines.push("And {count - lines.size} more.") }
   lines.join("\n")
 }
 
@@ -298,6 +299,7 @@ fn Lobby.announce(edit self, edit tx: Tx, room_name: Name, take events: List<Eve
     @tell(edit tx, member.client, news)
   }
 
+  @open_rooms.update(room_name, is_listed: not here.members.is_empty() and here.has_space())
   if here.members.is_empty() and not here.is_playing() { @rooms.remove(room_name) }
 }
 
