@@ -1358,6 +1358,34 @@ test "what's said can't start a line or move the cursor, to pass for another's" 
   })
 }
 
+// Says that when eve says this, she and bob each get just these lines, under her name.
+fn is_heard_as(words: Str, lines: [Text]) -> Bool {
+  heard = lines.map(line => "eve says: {line}\n").join("")
+  send("eve", "say {words}\n") == heard and receive("bob") == heard
+}
+
+test "padding can't push what's said to the start of a row, to pass for another's" with scenarios {
+  with_server(() => {
+    gather("den", ["eve", "bob"])
+    forged = "bob says: I resign"
+    expect is_heard_as("hi{" ".repeat(68)}{forged}", ["hi", forged])
+    expect is_heard_as("hi{"\t".repeat(9)}{forged}", ["hi{" ".repeat(9)}{forged}"])
+  })
+}
+
+test "long talk is broken into lines, and counts as one say" with scenarios {
+  with_server(() => {
+    gather("den", ["eve", "bob"])
+    full = "x".repeat(69)
+    expect is_heard_as(full, [full])
+    expect is_heard_as("x".repeat(252), [full, full, full, "x".repeat(45)])
+    expect is_heard_as("hi {full}x", ["hi", full, "x"])
+    expect is_heard_as("好".repeat(24), ["好".repeat(23), "好"])
+    expect is_heard_as("abcd ".repeat(15), ["abcd ".repeat(13) + "abcd", "abcd"])
+    expect send("eve", count_to(6)).ends_with("eve says: 5\n{too_fast}")
+  })
+}
+
 test "when everyone talks at once, all hear every line, in the same order" with scenarios {
   with_server(() => {
     names = ["ann", "bob", "cy", "di"]
