@@ -48,8 +48,7 @@ pub fn look(room_name: Name, shown: Room, viewer: Name, ink: Ink) -> Text {
 
 // With a carriage return, an escape or the like, the words could pass for someone else's.
 pub fn speech(speaker: Name, words: Str) -> Text {
-  claim result.starts_with("{speaker} says: ")
-  claim every byte in result.bytes { byte >= ' ' or byte == '\t' }
+  claim every line in result.bytes.parts('\n') { is_row_of(speaker, line) }
 
   var line = "{speaker} says: "
   for char in words.chars {
@@ -57,6 +56,12 @@ pub fn speech(speaker: Name, words: Str) -> Text {
   }
 
   line
+}
+
+// Says that a line begins with this name, and takes one row of an 80-column screen. Apart from
+// control characters, none takes more columns than bytes.
+spec fn is_row_of(speaker: Name, line: [u8]) -> Bool {
+  line.starts_with("{speaker} says: ") and line.size < 80 and every byte in line { byte >= ' ' }
 }
 
 // ## Events
