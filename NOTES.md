@@ -16,6 +16,7 @@
 13. What I say is heard only in my room, and under my own name.
 14. Talking changes no card, score, seat or turn, and gains nobody time on a turn or a pause.
 15. No stranger's talk costs me a turn or my connection, if I read 2 KB a second.
+16. On an 80-column screen, every row of talk begins with its speaker's name.
 
 ## Other rules that a player would notice
 - The deck has each height from 21 to 80 once, and three erasers.
@@ -49,7 +50,8 @@
 - Each of a room's four places allows ten `say`s at once, and regains one every three seconds, up to ten. While the room lasts, no leaving, `join` or `back` refills a place, and nobody else can use the place of someone who's in the room or away. That's for rule 15. There's no mute.
 - Someone who joins gets the place that was last held under their name, or else the first free one, with whatever is left of its allowance.
 - `say` is refused outside a room, then if it has no words, and then if its place has none left. A refused one uses up nothing. It's still a command, so it ends a run of lines that aren't. It breaks the speaker's silence, and isn't a move.
-- In what's said, a character that could move the cursor, start a new line or reverse the text is shown as U+FFFD, and so are bytes that aren't UTF-8. Tabs are kept. That's for rule 13.
+- In what's said, a character that could move the cursor, start a new line or reverse the text is shown as U+FFFD, and so are bytes that aren't UTF-8. A tab is shown as a space. That's for rule 13.
+- Long talk is broken into lines of at most 79 bytes as shown, each beginning "NAME says: ". Each takes as many whole words as fit, and the spaces at a break are dropped. A word too long for any line starts a new one, and is cut between characters (code points), as late as fits. It's still one `say`, and a listener gets all its lines together, or none. That's for rule 16.
 - Someone who has 64 KB of output waiting misses what's said until they catch up, and isn't told so. The others still hear it. That's for rule 7.
 - What's said isn't censored. Rules 7 and 10 don't stop a player from telling the room their own cards or key.
 - Names of players and rooms are 1 to 16 letters (a to z) or digits. Case is ignored everywhere but in what's said.

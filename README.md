@@ -28,7 +28,9 @@ Connect with a client such as `nc 127.0.0.1 7070`. To play against two bots, typ
 
 Friends join the same room before you start. Then use `play CARD` and `erase [FRAME]`. `rules` explains the game, `help` lists the commands, and `color on` paints each mark in its owner's color.
 
-`say WORDS` talks to everyone in your room, at any time, whether you're playing or watching. You can say ten things at once, and then one every three seconds.
+`say WORDS` talks to everyone in your room, at any time, whether you're playing or watching. You can say ten things at once, and then one every three seconds. Long talk is broken into lines that fit 80 columns, each under your name. A screen under 80 columns can still wrap them, so that a row looks like someone else's.
+
+A line of over 256 bytes ends your connection. That leaves 252 for what you say, which is fewer characters in many languages: 84 in Chinese.
 
 At the deal you're told a key. If you're cut off, or miss two turns in a row, a bot plays for you until you type `back ROOM KEY` on a new connection, or just `back` in the room. You can do that five times in a game. While nobody is playing, the game pauses for up to ten minutes. At most 1,000 games are paused at once, and bots finish any more. There's no limit by address, since a household shares one, so one client can use up all 1,000.
 
@@ -70,10 +72,10 @@ These rules go by the room's record of each seat's key, and of how often it has 
 
 **Talking**
 - Passing on what's said changes no game, no clock of a turn or a pause, and nothing in any room but the allowance of the speaker's own place. That a `say` line does nothing else but break its speaker's silence is only tested.
-- Nobody outside the speaker's room is sent it, and a refused `say` is sent to nobody. It's refused just when it has no words, its speaker is in no room, or their place has no allowance left, and then it uses up nothing. That everyone in the room gets it, with its words as typed, is only tested.
+- Nobody outside the speaker's room is sent it, and a refused `say` is sent to nobody. It's refused just when it has no words, its speaker is in no room, or their place has no allowance left, and then it uses up nothing. That everyone in the room gets it, with all its words, is only tested.
 - Only talking changes what's left in a place, and a newcomer never gets the place of someone who's there or away. That each `say` uses up one of the ten, and that the lobby keeps a room's places while it lasts, are only tested.
-- What's heard begins with the speaker's own name, and has no line feed, carriage return or escape. That other unsafe characters are replaced too is only tested. A long line can still wrap on your screen, so that its second row looks like someone else's.
-- Talk doesn't count toward the 64 KB of waiting output at which a client is disconnected. A line of talk is left out for a listener who would have over 64 KB waiting with it.
+- Every line that's heard begins with the speaker's own name, is at most 79 bytes, and has no tab, carriage return or escape. That other unsafe characters are replaced too, and where the lines break, are only tested.
+- Talk doesn't count toward the 64 KB of waiting output at which a client is disconnected. A `say` is left out whole for a listener who would have over 64 KB waiting with it.
 
 **The list of rooms**
 - The list holds just the names that were added and not removed, and gives their count and the first few in order. That the lobby keeps just the rooms with members and space in it is only tested.

@@ -246,7 +246,7 @@ fn Lobby.say(edit self, edit tx: Tx, id: ClientId, words: Str, now: MonotonicTim
     said == words and (old self).members_with(id).has(Member { client: id, name })
   }
 
-  claim before Outbox.add_speech(_, heard) { last view.speech returned heard }
+  claim before Outbox.add_speech(_, lines) { last view.speech returned lines }
   claim never uses Outbox.add
   claim never uses Outbox.close
 
@@ -254,9 +254,9 @@ fn Lobby.say(edit self, edit tx: Tx, id: ClientId, words: Str, now: MonotonicTim
   if words.is_empty() { fail Refusal.nothing_to_say }
   here.count_say(id, now)
 
-  line = view.speech(here.name_of(id), words)
+  heard = view.speech(here.name_of(id), words)
   for member in here.members {
-    @clients.at_to_edit(member.client).outbox.add_speech(line)
+    @clients.at_to_edit(member.client).outbox.add_speech(heard)
     tx.wake_all(output_added.derive(member.client))
   }
 }

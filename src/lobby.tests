@@ -442,6 +442,20 @@ fn Lobby.pestering(self, id: ClientId, edit rng: random.Rng) -> Text {
   }
 }
 
+test "a listener who's far behind gets all the lines of a say, or none" {
+  var state = Lobby {}, tx = Tx.for_test()
+  (ann, bob) = (state.connect(edit tx), state.connect(edit tx))
+  for id in [bob, ann] { _ = state.type_line(id, "join den kid{id}") }
+  _ = state.take_outbox(bob)
+
+  space_left = each(100, 295, 296)
+  waiting = "x".repeat((64 << 10) - space_left - 1)
+  state.tell(edit tx, bob, waiting)
+  said = state.type_line(ann, "say {"x".repeat(248)}")
+  expect said.lines().size == 4 and said.size == 296
+  expect state.take_outbox(bob).text == "{waiting}\n{if space_left == 296 { said } else { "" }}"
+}
+
 // The listener gives a client a minute to take its output. Nothing here slows the crowd down, since
 // it can always open more connections.
 test "whatever others do in a minute, it doesn't overflow a member's outbox" (seed: Int) {
@@ -479,7 +493,8 @@ test "whatever others do in a minute, it doesn't overflow a member's outbox" (se
 
 const longest_name = "d".repeat(command.max_name_size)
 
-// A longest `say`, in words of one size. An escape grows the most, since it's shown as three bytes.
+// A longest `say`, in words of one size. An escape grows the most, since it's shown as three bytes,
+// and words of 10 or 19 of them need the most lines.
 fn tirade(edit rng: random.Rng) -> Text {
   letter = if rng.below(4) == 0 { "x" } else { "\u{1b}" }
   word = letter.repeat(rng.choice([1, 10, 19, 252, 1 + rng.below(60)]) else 1)
@@ -487,9 +502,9 @@ fn tirade(edit rng: random.Rng) -> Text {
 }
 
 // A heckler gets in by any key that they've been told, or else under any name.
-fn Lobby.heckling(self, id: ClientId, keys: [Text], edit rng: random.Rng) -> Text? {
+fn Lobby.heckling(self, id: ClientId, keys: [Text], say: Str, edit rng: random.Rng) -> Text? {
   match rng.below(20) {
-    _ if @clients.at(id).room is not none and rng.below(4) > 0 => tirade(edit rng)
+    _ if @clients.at(id).room is not none and rng.below(4) > 0 => say
     0..=4 => "back den {try rng.choice(keys.last_items(3))}"
     5..=14 => "join den {rng.below(6).zero_pad(command.max_name_size)}"
     15 => "start"
@@ -504,11 +519,12 @@ test "whatever others say, someone who reads 2 KB a second is never 30 seconds b
   ann = state.connect(edit tx)
   _ = state.type_line(ann, "join den ann")
   var crowd = List.filled_by(1 + rng.below(5), _ => state.connect(edit tx))
+  say = tirade(edit rng)
   hang_up_odds = rng.choice([10, 100, 10_000]) else 10
   for _ in 0..180 {
     for _ in 0..20 {
       edit id = crowd[rng.below(crowd.size)]
-      if state.heckling(id, keys, edit rng) is some(line) { _ = state.refusal_of(id, line) }
+      if state.heckling(id, keys, say, edit rng) is some(line) { _ = state.refusal_of(id, line) }
       outbox = state.take_outbox(id)
       if outbox.text.cut_text("back den ").1 is some(rest) { keys.push(rest[..10]) }
       if outbox.is_last or rng.below(hang_up_odds) == 0 {

@@ -1335,7 +1335,8 @@ test "the longest say is heard whole, and breaks only the speaker's silence" wit
     began = time_now()
     gather("den", ["bob", "ann"])
     wait_until(began + 20m)
-    expect is_heard("ann", "x".repeat(252), ["bob"])
+    heard = [69, 69, 69, 45].map(size => "ann says: {"x".repeat(size)}\n").join("")
+    expect send("ann", longest_say) == heard and receive("bob") == heard
     expect is_dropped_at("bob", began + 30m)
     expect is_dropped_at("ann", began + 50m)
   })
@@ -1465,13 +1466,13 @@ test "a stranger who floods the room with talk can't cost a player their seat" w
 
     // Bob's link stalls meanwhile, but for less than the minute that he's allowed.
     began = time_now()
-    var says = 0
+    var lines = 0
     for _ in 0..30 {
       heckle()
-      says += receive("ann").count("pest says: ")
+      lines += receive("ann").count("pest says: ")
     }
 
-    expect says == 10 + (time_now() - began).seconds() / 3
+    expect lines == 4 * (10 + (time_now() - began).seconds() / 3)
     expect send("ann", "{anns[0]}\n").ends_with("Waiting for bob.\n")
     expect time_now() - began < 1m
     heard = receive("bob")

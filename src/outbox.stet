@@ -24,19 +24,19 @@ pub fn Outbox.add(edit self, message: Str) {
   @text.add("{message}\n")
 }
 
-// Others can talk faster than a client reads, and that mustn't get it disconnected. So a line that
-// doesn't fit is left out, and one that does takes no room from other messages.
-pub fn Outbox.add_speech(edit self, line: Str) {
+// Others can talk faster than a client reads, and that mustn't get it disconnected. So a `say` that
+// doesn't fit is left out whole, and one that does takes no room from other messages.
+pub fn Outbox.add_speech(edit self, lines: Str) {
   claim @is_last == old @is_last and @news_size() == (old self).news_size()
-  claim if old @is_last or old @text.size + line.size >= 64 << 10 {
+  claim if old @is_last or old @text.size + lines.size >= 64 << 10 {
     self == old self
   } else {
-    @text == "{old @text}{line}\n"
+    @text == "{old @text}{lines}\n"
   }
 
-  if @is_last or @text.size + line.size >= max_size { return }
-  @text.add("{line}\n")
-  @speech_size += line.size + 1
+  if @is_last or @text.size + lines.size >= max_size { return }
+  @text.add("{lines}\n")
+  @speech_size += lines.size + 1
 }
 
 pub fn Outbox.close(edit self, goodbye: Str) {

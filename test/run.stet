@@ -60,12 +60,12 @@ fn Party.take_turn(edit self, turn: Int) {
   }
 }
 
-// Escapes make the longest line that can be heard, since each is replaced by three bytes.
+// Escapes make the longest word that can be heard, since each is replaced by three bytes.
 fn Party.talk(self, seat: Int) {
   @clients[seat].add("say {"\u{1b}".repeat(252)}\n".bytes)
-  line = "{seat.zero_pad(16)} says: {"\u{fffd}".repeat(252)}\n"
+  lines = "{seat.zero_pad(16)} says: {"\u{fffd}".repeat(18)}\n".repeat(14)
   for client in @clients {
-    if read_through(client, " says: ") != line { panic("someone didn't hear just what was said") }
+    if read_through(client, lines) != lines { panic("someone didn't hear just what was said") }
   }
 }
 
