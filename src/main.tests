@@ -206,6 +206,21 @@ test "a client that floods a room is slowed, and loses no lines" with scenarios 
   })
 }
 
+test "someone who hangs up behind 30,000 empty lines is gone within a minute" with scenarios {
+  with_server(() => {
+    gather("den", ["ann", "bob"])
+    expect send("ann", "\n".repeat(99) + "look\n") == ""
+    wait(20s)
+    expect receive("ann").starts_with("In den: ann, bob.\n")
+
+    hundred = each("\n".repeat(100), " \n".repeat(100), "\n".repeat(99) + "look\n")
+    _ = write_bytes("bob", hundred.repeat(300), 1s)
+    close("bob")
+    wait(1m)
+    expect send("ann", "look\n").starts_with("bob leaves the room.\nIn den: ann.\n")
+  })
+}
+
 // ## Games
 
 // The numbers in the last hand that some output shows.
