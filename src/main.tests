@@ -221,6 +221,47 @@ test "someone who hangs up behind 30,000 empty lines is gone within a minute" wi
   })
 }
 
+// Each command, and lines that are refused, mistaken or empty.
+const any_lines: List<Text> = [
+  "",
+  " ",
+  "\t\r",
+  "\u{b}",
+  "hlep",
+  "rooms",
+  "join den bob",
+  "back",
+  "leave",
+  "start",
+  "play 40",
+  "erase",
+  "say",
+  "say hi",
+  "look",
+  "color on",
+  "rules",
+  "help",
+]
+
+test "whatever someone sent first, they're gone within a minute of hanging up" (seed: Int)
+    with scenarios {
+  set_time_limit(120s)
+  with_server(() => {
+    var rng = random.new(seed), lines = ""
+    for _ in 0..1 + rng.below(4) {
+      kinds = if rng.below(2) == 0 { 3 } else { any_lines.size }
+      lines.add("{any_lines[rng.below(kinds)]}\n".repeat(rng.choice([1, 9, 90, 99, 700]) else 1))
+    }
+
+    gather("den", ["ann", "bob"])
+    _ = write_bytes("bob", lines.repeat(1 + 30_000 / lines.size), 0s)
+    wait(1s * rng.below(20))
+    close("bob")
+    wait(1m)
+    expect send("cy", "rooms\n").contains("In den: ann.")
+  })
+}
+
 // ## Games
 
 // The numbers in the last hand that some output shows.
