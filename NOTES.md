@@ -60,4 +60,5 @@
 - Outside a game, a client is disconnected after 30 minutes of silence. Anything that it types restarts them, even part of a line, and being sent news doesn't.
 - While a game is on, nobody is disconnected for silence who is playing in it, or who joined during it and is watching. When it ends, their 30 minutes start afresh.
 - Someone who is away, or has lost the seat by missing turns, gets no fresh start from that game. They're disconnected 30 minutes after their last whole line, or after their last fresh start if that's later. If that time is already up, they get the news of that turn and then the goodbye. An away player's key still works after that. If they leave and join again under another name, they're a watcher like any other.
-- In a game or not, a connection ends after a line of over 256 bytes, ten lines in a row that can't be read as commands, a minute in which it takes none of the output that's being sent, or once 64 KB of output is waiting for it, not counting what's said.
+- Someone who closes their connection is gone within a minute, whatever they sent first. One who closes only its sending side, and still takes its replies, has all its lines run.
+- In a game or not, a connection ends after a line of over 256 bytes, ten lines in a row that can't be read as commands, 100 in a row that are empty or only spaces, a minute in which it takes none of the output that's being sent, or once 64 KB of output is waiting for it, not counting what's said.

@@ -30,7 +30,7 @@ Friends join the same room before you start. Then use `play CARD` and `erase [FR
 
 `say WORDS` talks to everyone in your room, at any time, whether you're playing or watching. You can say ten things at once, and then one every three seconds. Long talk is broken into lines that fit 80 columns, each under your name. A screen under 80 columns can still wrap them, so that a row looks like someone else's.
 
-A line of over 256 bytes ends your connection. That leaves 252 for what you say, which is fewer characters in many languages: 84 in Chinese.
+A line of over 256 bytes ends your connection. That leaves 252 for what you say, which is fewer characters in many languages: 84 in Chinese. A hundred empty lines in a row end it too.
 
 At the deal you're told a key. If you're cut off, or miss two turns in a row, a bot plays for you until you type `back ROOM KEY` on a new connection, or just `back` in the room. You can do that five times in a game. While nobody is playing, the game pauses for up to ten minutes. At most 1,000 games are paused at once, and bots finish any more. There's no limit by address, since a household shares one, so one client can use up all 1,000.
 
@@ -94,6 +94,7 @@ These rules go by the room's record of each seat's key, and of how often it has 
 - Who is disconnected for silence, and when. Random players, watchers and sleepers are followed for 100 minutes, and each goodbye is checked against the rules.
 - The refusals of `back`, the clocks around a return, and the limit of 1,000 paused games. A random crowd comes, goes and talks, and is checked against a model of the rules for seats, keys, places and clocks.
 - That no flood of talk costs a turn to someone who reads 2 KB a second. Random crowds say all that they can, and that reader is never 30 seconds behind.
+- That someone who hangs up is gone within a minute, behind random runs of any kind of line.
 - Players who act or talk at once, race the clock, hang up, stop reading or flood a room.
 
 ## What's checked at run time

@@ -42,6 +42,22 @@ test "typos are forgiven, but not ten in a row" with scenarios {
   })
 }
 
+test "empty lines are harmless, but not a hundred in a row" with scenarios {
+  with_server(() => {
+    _ = receive("ann")
+    for line in ["hlep\n", "help\n"] {
+      _ = send("ann", "\n".repeat(99) + line)
+      wait(20s)
+      expect not write_bytes("ann", "", 1s).is_closed()
+    }
+
+    _ = send("ann", "\n".repeat(99))
+    wait(20s)
+    reply = write_bytes("ann", " \r\n", 1s)
+    expect reply.bytes() == "That's too many empty lines. Goodbye.\n" and reply.is_closed()
+  })
+}
+
 test "a line that's too long ends the connection" with scenarios {
   with_server(() => {
     _ = receive("ann")

@@ -15,6 +15,10 @@ const max_line_size = 256
 // People make typos, but this many in a row means that the client speaks some other protocol.
 const max_unknown_lines = 10
 
+// A hang-up waits behind the client's lines, and until then only a failed reply shows it. Every
+// other line is answered, so this keeps the replies at most ten seconds apart.
+const max_empty_lines = 100
+
 // Far faster than anyone types. A new connection gets a new burst, so what protects the others in a
 // room from a flood is the room's own limit on arrivals.
 const line_rate = BucketLimit { n: 10, per: 1s, burst: 50 }
@@ -40,18 +44,26 @@ pub fn handle_connection(edit connection: listener.Connection) {
   claim never uses listener.Connection.send except [next_line]
 
   session = Session { id: shared_state.change(Shared, (state, tx) => state.connect(edit tx)) }
-  var unknown_lines = 0, allowance = Bucket.full(line_rate, Clock.monotonic())
+  var unknown_lines = 0, empty_lines = 0, allowance = Bucket.full(line_rate, Clock.monotonic())
   var is_first = true
   while next_line(edit connection, session.id, is_first) is some(line) {
     is_first = false
     shared_state.change(Shared, (state, _) => state.hear_line(session.id))
     slow_down(edit connection, edit allowance)
-    if line.trim().is_empty() { continue }
+    if line.trim().is_empty() {
+      empty_lines += 1
+      if empty_lines == max_empty_lines {
+        dismiss(session.id, "That's too many empty lines. Goodbye.")
+      }
+
+      continue
+    }
+
+    empty_lines = 0
     request = command.parse(line) catch mistake {
       unknown_lines += 1
       if unknown_lines == max_unknown_lines {
-        goodbye = "That's too many lines that aren't commands. Goodbye."
-        shared_state.change(Shared, (state, tx) => state.dismiss(edit tx, session.id, goodbye))
+        dismiss(session.id, "That's too many lines that aren't commands. Goodbye.")
       } else {
         refuse(session.id, view.mistake(mistake))
       }
@@ -71,6 +83,10 @@ pub fn handle_connection(edit connection: listener.Connection) {
 
 fn refuse(id: ClientId, reason: Str) {
   shared_state.change(Shared, (state, tx) => state.tell(edit tx, id, view.sorry(reason)))
+}
+
+fn dismiss(id: ClientId, goodbye: Str) {
+  shared_state.change(Shared, (state, tx) => state.dismiss(edit tx, id, goodbye))
 }
 
 // Waits until the client may have another line run.
