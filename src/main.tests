@@ -1021,6 +1021,26 @@ test "a bot plays at once for someone who's away, and leaves them the rest of th
   })
 }
 
+const has_seat = "Sorry, that name has a seat there. Type back ROOM KEY, or join another room.\n"
+
+test "someone who joins under a seat's name is told how to take it back" with scenarios {
+  with_server(() => {
+    gather("hall", ["ann", "bob", "cy", "di"])
+    expect connect_and_send("ed", "join hall ann\n") == "Sorry, that room already has 4 players.\n"
+    way_back = way_back_in(send("ann", "start\n"))
+    expect send("ed", "join hall ann\n") == has_seat
+    expect send("bob", "join hall ann\n")
+      .ends_with("Sorry, you're already in a room. Type leave first.\n")
+
+    _ = send("di", "leave\n")
+    expect send("ed", "join hall di\n") == "Sorry, that name is taken in that room.\n"
+    for name in ["ann", "bob", "cy"] { hang_up(name) }
+    expect send("ed", "join hall ann\n") == has_seat
+    reply = send("ed", way_back)
+    expect reply.starts_with("ann is back.\n") and reply.contains("Your hand: ")
+  })
+}
+
 test "a place is kept for someone who's away, until the game ends" with scenarios {
   with_server(() => {
     deal = their_game()
