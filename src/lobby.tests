@@ -314,7 +314,11 @@ fn Model.act(edit self, edit state: Lobby, id: ClientId, edit rng: random.Rng) {
     1..=8 if not @is_present(id) => {
       name = "kid{rng.below(6)}"
       refusal = state.refusal_of(id, "join den {name}")
-      expect (refusal == "that room already has 4 players") == (@places_taken() == 4)
+      has_seat = @seats.any(seat => seat.name == name and not seat.is_lost and seat.returns < 5)
+      expect (refusal == "that name has a seat there. Type back ROOM KEY, or join another room")
+        == has_seat
+      expect (refusal == "that room already has 4 players")
+        == (@places_taken() == 4 and not has_seat)
       if refusal is none { @join(id, name) }
     }
     9..=10 => if state.refusal_of(id, "start {rng.below(2)}") is none {

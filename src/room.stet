@@ -32,6 +32,7 @@ pub type Refusal =
   | room_full
   | room_busy
   | name_taken
+  | name_has_seat
   | game_in_progress
   | wrong_player_count
   | not_playing
@@ -133,6 +134,11 @@ pub fn Room.join(edit self, member: Member, now: MonotonicTime) -> List<Event> {
 
   claim @members == if succeeds { old @members + [member] } else { old @members }
   claim @latest == old @latest and @holders == old @holders and @keys == old @keys
+
+  // Whoever could take a seat back is told so, whatever else is in the way, and nobody else is.
+  claim (fails :name_has_seat) == any seat: Seat {
+    @is_kept(seat) and @latest?.players.get(seat)?.name == member.name
+  }
 
   // A newcomer refills no place, and doesn't get that of anyone who is here or may come back.
   claim @places.allowances == old @places.allowances

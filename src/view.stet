@@ -157,6 +157,7 @@ pub fn room_refusal(refusal: room.Refusal) -> Text {
     :room_full => "that room already has {game.max_players} players"
     :room_busy => "too many people are coming and going in that room. Try again in a moment"
     :name_taken => "that name is taken in that room"
+    :name_has_seat => "that name has a seat there. Type back ROOM KEY, or join another room"
     :game_in_progress => "a game is already on"
     :wrong_player_count => "a game has {game.min_players} to {game.max_players} players, with bots"
     :not_playing => "you aren't in a game"
