@@ -37,6 +37,7 @@
 - After 90 seconds, a bot takes the turn. After two missed turns in a row, the player is away. Playing any card in between, even an eraser, starts that count again.
 - At the deal, each person is told a key of ten letters and digits, for that seat in that game. It isn't shown again.
 - A player is also away once their connection ends other than by `quit`, even if the server ended it. A bot plays for them, and their place is kept until the game ends. If they're still in the room, they see what a watcher sees, and their moves are refused.
+- While a game is on, paused or not, joining under the name of a seat that can still be taken back gets "Sorry, that name has a seat there. Type back ROOM KEY, or join another room." That's so even if the room is full or busy, or the old connection looks open. Someone already in a room is told that first.
 - `back ROOM KEY` takes a seat back from outside any room, with no missed turns, and makes its player the latest to join. It works while the old connection is open, which is then closed, and none of its remaining lines are run. The limit on arrivals doesn't apply.
 - An away player who's still in the room types `back`, with their own room and key or with neither, and keeps their place in the order. Any other seat's key is a wrong key for them.
 - A seat can be taken back five times in a game, counting moves from a connection that's still open. After that its key is refused, and a player who would be away loses the seat for good.

@@ -65,6 +65,7 @@ The proofs cover one room and its game, and the order of the list of rooms. Apar
 These rules go by the room's record of each seat's key, and of how often it has been taken back. It's only tested that a seat keeps the key that was told at the deal, and that the count stays right through the game. So the limit of five returns is proved only as far as that count is right.
 
 - From outside a room, a seat's key works exactly when its game is still on, and the seat hasn't gone to a bot for good or been taken back five times. Who is in the room, and the limit on arrivals, make no difference. The room never has more than four members.
+- A room refuses a `join` as having a seat there exactly when that name's seat can still be taken back, even if the room is full. The wording, and that someone already in a room is told that first, are only tested.
 - A key gets just its own seat, and whichever client had that seat no longer does. No client plays two seats. That the lobby closes the old connection is only tested.
 - Without a key, a client can take back only the seat that it last had. That this works, and the check of a key that's typed in the room, are only tested.
 - Someone who is cut off while playing keeps their seat, unless they've come back five times. Someone who gives it up while playing loses it for good. The same for a player who's already away is only tested, as is that `leave` and `quit` give up a seat and a hang-up doesn't.

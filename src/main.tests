@@ -1045,7 +1045,7 @@ test "a place is kept for someone who's away, until the game ends" with scenario
   with_server(() => {
     deal = their_game()
     hang_up("ann")
-    expect send("cy", "join den ann\n").ends_with("Sorry, that name is taken in that room.\n")
+    expect send("cy", "join den ann\n").ends_with(has_seat)
     gather("den", ["cy", "di"])
     expect connect_and_send("ed", "join den ed\n") == "Sorry, that room already has 4 players.\n"
     expect send("ed", "rooms\n").starts_with("No room has space.")

@@ -122,6 +122,12 @@ fn Room.place_holders(self) -> List<Text> {
   names
 }
 
+fn Room.has_seat_for(self, name: Name) -> Bool {
+  @is_playing()
+    and @latest is some(current)
+    and current.players.any(player => player.name == name and player.may_return())
+}
+
 // A player who has left keeps their name until the game ends, since a bot plays under it.
 fn Room.is_taken(self, name: Name) -> Bool {
   if @members.any(member => member.name == name) { return true }
@@ -148,6 +154,7 @@ pub fn Room.join(edit self, member: Member, now: MonotonicTime) -> List<Event> {
     }
   }
 
+  if @has_seat_for(member.name) { fail Refusal.name_has_seat }
   if not @has_space() { fail Refusal.room_full }
   if @is_taken(member.name) { fail Refusal.name_taken }
 
