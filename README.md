@@ -74,7 +74,7 @@ These rules go by the room's record of each seat's key, and of how often it has 
 **Talking**
 - Passing on what's said changes no game, no clock of a turn or a pause, and nothing in any room but the allowance of the speaker's own place. That a `say` line does nothing else but break its speaker's silence is only tested.
 - Nobody outside the speaker's room is sent it, and a refused `say` is sent to nobody. It's refused just when it has no words, its speaker is in no room, or their place has no allowance left, and then it uses up nothing. That everyone in the room gets it, with all its words, is only tested.
-- Only talking changes what's left in a place, and a newcomer never gets the place of someone who's there or away. That each `say` uses up one of the ten, and that the lobby keeps a room's places while it lasts, are only tested.
+- No leaving, `join` or `back` changes what's left in a place, and a newcomer never gets the place of someone who's there or away. That each `say` uses up one of the ten, and that the lobby keeps a room's places while it lasts, are only tested.
 - Every line that's heard begins with the speaker's own name, is at most 79 bytes, and has no tab, carriage return or escape. That other unsafe characters are replaced too, and where the lines break, are only tested.
 - Talk doesn't count toward the 64 KB of waiting output at which a client is disconnected. A `say` is left out whole for a listener who would have over 64 KB waiting with it.
 

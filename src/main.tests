@@ -1574,7 +1574,7 @@ test "a stranger who floods the room with talk can't cost a player their seat" w
   })
 }
 
-test "a player who reads more slowly than the room talks can still play" with scenarios {
+test "a player who reads a piece at a time can play while a stranger heckles" with scenarios {
   with_server(() => {
     // He has a socket of his own, since write_bytes reads all that there is.
     bob = net.connect("127.0.0.1", 8090)

@@ -7,9 +7,9 @@ import ./game
 // At this rate, three others can't say as much as a player who reads 2 KB a second takes in.
 const talk_rate = BucketLimit { n: 1, per: 3s, burst: 10 }
 
+// By place: who had it last, and what it has left, which is none until something is said from it.
 pub type Places {
-  pub readonly holders: [Name?; game.max_players] = [none; game.max_players],  // Who had each last.
-  // None if unused.
+  pub readonly holders: [Name?; game.max_players] = [none; game.max_players],
   pub readonly allowances: [Bucket?; game.max_players] = [none; game.max_players],
 }
 

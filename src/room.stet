@@ -62,7 +62,7 @@ pub type Room {
   }
   claim if @latest is some(current) { current.waits_for_no_bot() }
   claim every name: Name { not @is_staying(name) or @places.holders.has(name) }
-  // Nothing refills a place, and only joining changes whose it is.
+  // No leaving, return or deal refills a place, or changes whose it is.
   claim every method except [join, count_say] { @places == old @places }
 
 pub fn Room.new() -> Room { Room {} }
@@ -113,7 +113,7 @@ fn is_absent(player: Player, members: [Member]) -> Bool {
 }
 
 // Everyone whose place isn't free: the members, and those who are away from a game that's on.
-fn Room.place_holders(self) -> List<Text> {
+fn Room.names_staying(self) -> List<Text> {
   var names = @members.map(member => Text(member.name))
   if @is_playing() and @latest is some(current) {
     names.append(current.players.filter(player => player.status is :away).map(away => away.name))
@@ -161,7 +161,7 @@ pub fn Room.join(edit self, member: Member, now: MonotonicTime) -> List<Event> {
   var arrivals = @arrivals else Bucket.full(arrival_rate, now)
   if arrivals.try_take(arrival_rate, now) is :wait(_) { fail Refusal.room_busy }
   @arrivals = arrivals
-  @places.assign(member.name, @place_holders())
+  @places.assign(member.name, @names_staying())
   @members.push(member)
   [:joined(member.name)]
 }
@@ -360,6 +360,7 @@ fn in_game(events: [sitting.Event]) -> List<Event> { events.map(event => Event.i
 
 // ## Talking
 
+// Uses up one `say` from this member's place.
 pub fn Room.count_say(edit self, client: ClientId, now: MonotonicTime) {
   claim @has_only_talked(old self, client)
   claim if fails { self == old self }
