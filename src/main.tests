@@ -42,6 +42,24 @@ test "typos are forgiven, but not ten in a row" with scenarios {
   })
 }
 
+test "bad names and numbers count as typos, and only a command starts the count again"
+    with scenarios {
+  with_server(() => {
+    nine = ["hlep", "join den a.b", "play ten"].map(line => "{line}\n\n".repeat(3)).join("")
+    refusals = "Sorry, that isn't a command. Type help for the list.\n".repeat(3)
+      + "Sorry, a name is 1 to 16 letters (a to z) or digits.\n".repeat(3)
+      + "Sorry, that isn't a number you can use there.\n".repeat(3)
+    expect connect_and_send("ann", nine) == refusals
+    last = write_bytes("ann", "hlep\n", 1s)
+    expect last.bytes() == "That's too many lines that aren't commands. Goodbye.\n"
+    expect last.is_closed()
+
+    expect connect_and_send("bob", "{nine}look\n{nine}")
+      == "{refusals}Sorry, you aren't in a room. Type join ROOM NAME.\n{refusals}"
+    expect not write_bytes("bob", "", 1s).is_closed()
+  })
+}
+
 test "empty lines are harmless, but not a hundred in a row" with scenarios {
   with_server(() => {
     _ = receive("ann")
@@ -124,6 +142,16 @@ test "on a full server, only a client that has typed nothing gives up its place"
 
     wait(10s)
     expect receive("di") == "The server is full. Goodbye.\n"
+  })
+}
+
+test "a server that can't start says why on standard error, and leaves a running one alone"
+    with scenarios {
+  with_server(() => {
+    (arguments, exit_code) = each(("", 2), ("--listen nonsense", 2), ("--listen 127.0.0.1:8090", 1))
+    ended = scenarios.run_command(arguments)
+    expect ended.exit_code == exit_code and ended.stdout == "" and ended.stderr.contains("listen")
+    expect connect_and_send("ann", "help\n").starts_with("Commands:\n")
   })
 }
 
@@ -237,6 +265,22 @@ test "someone who hangs up behind 30,000 empty lines is gone within a minute" wi
   })
 }
 
+test "a client that closes only its sending side has all its lines run" with scenarios {
+  with_server(() => {
+    gather("den", ["bob"])
+    began = time_now()
+    ann = net.connect("127.0.0.1", 8090)
+    ann.add("join den ann\n{"look\n".repeat(69)}say bye\n".bytes)
+    Net.shutdown(ann)
+
+    var heard = ""
+    while ann.next() is some(bytes) { heard.add(bytes.utf8_lossy()) }
+    expect heard.count("In den: bob, ann.\n") == 70 and heard.ends_with("\nann says: bye\n")
+    expect 2s <= time_now() - began < 2500ms
+    expect receive("bob") == "ann joins the room.\nann says: bye\nann leaves the room.\n"
+  })
+}
+
 // Each command, and lines that are refused, mistaken or empty.
 const any_lines: List<Text> = [
   "",
@@ -332,6 +376,47 @@ test "one player finishes a game against bots, and starts another" with scenario
   })
 }
 
+test "a command that's wrong before or after a game is told why" with scenarios {
+  with_server(() => {
+    expect connect_and_send("ann", "join den zoë\n")
+      == "Sorry, a name is 1 to 16 letters (a to z) or digits.\n"
+    gather("den", ["ann"])
+    for line in ["play ten\n", "erase 0\n"] {
+      expect send("ann", line) == "Sorry, that isn't a number you can use there.\n"
+    }
+
+    expect send("ann", "play 40\n") == "Sorry, you aren't in a game.\n"
+    for line in ["start 0\n", "start 4\n"] {
+      expect send("ann", line) == "Sorry, a game has 2 to 4 players, with bots.\n"
+    }
+
+    _ = send("ann", "start\n")
+    for _ in 0..12 { _ = take_turn("ann") }
+    for line in ["play 40\n", "erase\n"] {
+      expect send("ann", line) == "Sorry, the game is over. Type start to play again.\n"
+    }
+  })
+}
+
+test "an eraser is refused on bare doorframes, whether or not it's held" with scenarios {
+  with_server(() => {
+    wants_eraser = each(false, true)
+    while send("ann", "join den ann\nstart\n").contains(" eraser\n") != wants_eraser {
+      _ = send("ann", "leave\n")
+    }
+
+    if wants_eraser {
+      expect send("ann", "erase\n") == "Sorry, there's no last chain to undo. Type erase FRAME.\n"
+      expect send("ann", "erase 1\n")
+        == "Sorry, an eraser has to start on a frame with more marks than the next.\n"
+    } else {
+      for line in ["erase\n", "erase 1\n"] {
+        expect send("ann", line) == "Sorry, you don't hold an eraser.\n"
+      }
+    }
+  })
+}
+
 test "when everyone types start at once, one game is dealt" with scenarios {
   with_server(() => {
     names = ["ann", "bob", "cy"]
@@ -405,6 +490,30 @@ test "marks are in their owner's color, for those who ask" with scenarios {
     expect output.count("\u{1b}[91m{anns[0]}r\u{1b}[0m") == 2  // In the trace, and on the frame.
     expect not receive("bob").contains("\u{1b}")
     expect not send("ann", "color off\nlook\n").contains("\u{1b}")
+  })
+}
+
+test "the four seats are red, blue, green and yellow" with scenarios {
+  with_server(() => {
+    gather("den", ["ann", "bob", "cy", "di"])
+    expect send("ann", "color on\n") == "Marks are now colored.\n"
+    _ = send("ann", "start\n")
+    for (name, code, letter) in [
+      ("ann", 91, "r"),
+      ("bob", 94, "b"),
+      ("cy", 32, "g"),
+      ("di", 33, "y"),
+    ] {
+      card = hand_in(send(name, "look\n"))[0]
+      reply = send(name, "{card}\n")
+      seen_by_ann = if name == "ann" { reply } else { receive("ann") }
+      expect seen_by_ann.contains("frame 1: \u{1b}[{code}m{card}{letter}\u{1b}[0m ")
+
+      seen_by_bob = if name == "bob" { reply } else { receive("bob") }
+      expect seen_by_bob.contains("frame 1: {card}{letter} ") and not seen_by_bob.contains("\u{1b}")
+    }
+
+    expect send("ann", "color off\n") == "Marks are now plain.\n"
   })
 }
 
@@ -1097,6 +1206,22 @@ test "a seat can be taken back five times, and is then lost" with scenarios {
   })
 }
 
+test "a seat that has been taken back five times can still be played, but its key is spent"
+    with scenarios {
+  with_server(() => {
+    deal = their_game()
+    for returns in 1..=5 {
+      expect connect_and_send("ed", "join den ann\n") == has_seat
+      expect connect_and_send("ann{returns}", way_back_in(deal.ann)).starts_with("ann is back.\n")
+    }
+
+    expect send("ed", "join den ann\n") == "Sorry, that name is taken in that room.\n"
+    expect send("ed", way_back_in(deal.ann)) == no_seat
+    card = hand_in(deal.ann)[0]
+    expect send("ann5", "{card}\n").starts_with("ann plays {card} ")
+  })
+}
+
 // Ann misses two turns, and stays in the room. It's then bob's turn in round 3.
 fn doze_off() -> Deal {
   deal = their_game()
@@ -1527,6 +1652,20 @@ test "a newcomer gets what's left in a place, and the others keep their own" wit
 
     wait_until(began + 4s)
     expect send("fay", "say hi\n") == ten_from("ann") + "fay says: hi\n"
+  })
+}
+
+test "a name gets the place that it had last, and a new name the first that's free" with scenarios {
+  with_server(() => {
+    gather("den", ["ann", "eve", "fay"])
+    began = time_now()
+    expect send("fay", "{count_to(10)}leave\n") == "{ten_from("fay")}You leave the room.\n"
+    _ = send("eve", "leave\n")
+    expect send("fay", "join den fay\nsay hi\n").ends_with(too_fast)
+    expect time_now() - began < 2s
+
+    expect send("fay", "leave\njoin den gus\n{count_to(10)}").ends_with(ten_from("gus"))
+    expect receive("ann").ends_with("gus joins the room.\n" + ten_from("gus"))
   })
 }
 
