@@ -24,7 +24,7 @@ pub const output_added: tasks.Notify = tasks.Notify.new()
 
 pub shared port Shared = SharedState<Lobby>
 
-type Refusal = not_in_room | already_in_room | nothing_to_say
+type Refusal = not_in_room | nothing_to_say
 
 pub data Refused { reason: Text }
 
@@ -114,7 +114,6 @@ pub fn Lobby.run(edit self, edit tx: Tx, id: ClientId, request: Command) fails R
   @carry_out(edit tx, id, request) catch refusal {
     reason = match refusal {
       Refusal(:not_in_room) => "you aren't in a room. Type join ROOM NAME"
-      Refusal(:already_in_room) => "you're already in a room. Type leave first"
       Refusal(:nothing_to_say) => "there's nothing to say"
       room.Refusal(why) => view.room_refusal(why)
       game.Refusal(why) => view.game_refusal(why)
@@ -172,7 +171,7 @@ fn Lobby.list_rooms(self) -> Text {
 }
 
 fn Lobby.join(edit self, edit tx: Tx, member: Member, room_name: Name) {
-  if @clients.at(member.client).room is not none { fail Refusal.already_in_room }
+  if @clients.at(member.client).room is not none { fail room.Refusal.already_in_room }
 
   // allow(slow-guard): a room has at most four members.
   events = @rooms.get_or_insert(room_name, Room()).join(member, Clock.monotonic())
@@ -191,18 +190,7 @@ fn Lobby.come_back(edit self, edit tx: Tx, id: ClientId, pass: Pass?) {
   room_name =
     @clients.at(id).room else return @rejoin(edit tx, id, pass else fail room.Refusal.no_seat)
 
-  edit here = @rooms.at_to_edit(room_name)
-  if pass is some(given) {
-    name = here.name_of(id)
-    is_own = given.room == room_name and here.is_own_key(name, given.key)
-    match here.status_of(name) {
-      some(:playing) => fail room.Refusal.already_seated
-      some(:away) => if not is_own { fail room.Refusal.no_seat }
-      some(:bot) | none => fail Refusal.already_in_room
-    }
-  }
-
-  events = here.sit_back_down(id)
+  events = @rooms.at_to_edit(room_name).sit_back_down(id, pass, room_name)
   @announce(edit tx, room_name, events)
 }
 
@@ -290,8 +278,8 @@ fn Lobby.announce(edit self, edit tx: Tx, room_name: Name, take events: List<Eve
   has_game_ended = not here.is_playing() and events.any(event => event is :in_game(_))
   for member in here.members {
     edit client = @clients.at_to_edit(member.client)
-    if has_game_ended {
-      start = if here.has_lost_seat(member.name) { client.silence.last_line } else { now }
+    if has_game_ended and here.latest is some(ended) {
+      start = if ended.has_bot_for(member.name) { client.silence.last_line } else { now }
       client.silence = silence.since(start)
     }
 

@@ -2,13 +2,13 @@
 // about.
 import rate_limit { Bucket, BucketLimit }
 import ./cards { Deck }
-import ./command { Name }
+import ./command { Name, Pass }
 import ./game { Move }
 import ./house { Seat }
 import ./key { Key }
 import ./places { Places }
 import ./silence { Standing }
-import ./sitting { Player, Sitting, Status }
+import ./sitting { Player, Sitting }
 
 pub const turn_time: Duration = 90s
 pub const pause_time: Duration = 10m
@@ -37,6 +37,7 @@ pub type Refusal =
   | wrong_player_count
   | not_playing
   | away
+  | already_in_room
   | already_seated
   | no_seat
   | talking_too_fast
@@ -69,6 +70,12 @@ pub fn Room.new() -> Room { Room {} }
 
 pub fn Room.is_playing(self) -> Bool { @latest is some(current) and not current.game.is_over() }
 
+// The game that's on, paused or not. A name stands for a seat only in this one, since a newcomer
+// may take a player's name once their game is over.
+fn Room.current_game(self) -> read Sitting? {
+  if @is_playing() { @latest } else { none }
+}
+
 pub fn Room.is_paused(self) -> Bool { @latest is some(current) and current.is_paused() }
 
 pub fn Room.name_of(self, client: ClientId) -> Name {
@@ -83,16 +90,6 @@ pub fn Room.key_of(self, name: Name) -> Key? {
   claim result == if @latest?.seat_of(name) is some(seat) { @key_at(seat) } else { none }
 
   @keys[try @latest?.seat_of(name)]
-}
-
-pub fn Room.is_own_key(self, name: Name, given: Key?) -> Bool {
-  @latest?.seat_kept_for(name) is some(seat) and @keys[seat] == given
-}
-
-// Returns none unless a game is on, and a seat in it was dealt to this name.
-pub fn Room.status_of(self, name: Name) -> Status? {
-  if not @is_playing() { return none }
-  @latest?.players.first_where(player => player.name == name)?.status
 }
 
 // ## Coming and going
@@ -122,18 +119,6 @@ fn Room.names_staying(self) -> List<Text> {
   names
 }
 
-fn Room.has_seat_for(self, name: Name) -> Bool {
-  @is_playing()
-    and @latest is some(current)
-    and current.players.any(player => player.name == name and player.may_return())
-}
-
-// A player who has left keeps their name until the game ends, since a bot plays under it.
-fn Room.is_taken(self, name: Name) -> Bool {
-  if @members.any(member => member.name == name) { return true }
-  @is_playing() and @latest is some(current) and current.players.any(player => player.name == name)
-}
-
 // Someone who joins during a game watches it.
 pub fn Room.join(edit self, member: Member, now: MonotonicTime) -> List<Event> {
   require @members.all(other => other.client != member.client)
@@ -154,9 +139,14 @@ pub fn Room.join(edit self, member: Member, now: MonotonicTime) -> List<Event> {
     }
   }
 
-  if @has_seat_for(member.name) { fail Refusal.name_has_seat }
+  namesake = @current_game()?.player_named(member.name)
+  if namesake is some(player) and player.may_return() { fail Refusal.name_has_seat }
   if not @has_space() { fail Refusal.room_full }
-  if @is_taken(member.name) { fail Refusal.name_taken }
+
+  // A player who has left keeps their name until the game ends, since a bot plays under it.
+  if namesake is not none or @members.any(other => other.name == member.name) {
+    fail Refusal.name_taken
+  }
 
   var arrivals = @arrivals else Bucket.full(arrival_rate, now)
   if arrivals.try_take(arrival_rate, now) is :wait(_) { fail Refusal.room_busy }
@@ -221,8 +211,14 @@ pub fn Room.leave(edit self, client: ClientId, how: Parting) -> List<Event> {
 
 // ## Coming back
 
-// Gives a member who's away their seat back.
-pub fn Room.sit_back_down(edit self, client: ClientId) -> List<Event> {
+// Gives a member who's away their seat back. They need no pass, but one that they give has to be
+// their own.
+pub fn Room.sit_back_down(
+  edit self,
+  client: ClientId,
+  pass: Pass?,
+  room_name: Name,
+) -> List<Event> {
   claim never panics except [Room.name_of]
   claim before Sitting.take_turn_by_bot(current, seat) { not current.players[seat].is_playing() }
   claim if fails { self == old self }
@@ -236,10 +232,14 @@ pub fn Room.sit_back_down(edit self, client: ClientId) -> List<Event> {
   }
 
   name = @name_of(client)
-  edit current = @latest else fail Refusal.no_seat
-  seat = current.seat_kept_for(name) else fail Refusal.no_seat
-  if current.game.is_over() { fail Refusal.no_seat }
+  seat = @current_game()?.seat_kept_for(name)
+    else fail if pass is none { Refusal.no_seat } else { Refusal.already_in_room }
+  edit current = @latest else panic("a game is on")
   if current.players[seat].is_playing() { fail Refusal.already_seated }
+  if pass is some(given) and (given.room != room_name or given.key != @keys[seat]) {
+    fail Refusal.no_seat
+  }
+
   [Event.came_back(name)] + in_game(current.take_back(seat))
 }
 
@@ -350,7 +350,7 @@ pub fn Room.make_move(edit self, client: ClientId, move: Move) -> List<Event> {
   }
 
   name = @name_of(client)
-  if @status_of(name) == :away { fail Refusal.away }
+  if @current_game()?.player_named(name)?.status == :away { fail Refusal.away }
   edit current = @latest else fail Refusal.not_playing
   seat = current.seat_of(name) else fail Refusal.not_playing
   in_game(current.make_move(seat, move))
@@ -417,23 +417,14 @@ pub fn Room.stop_waiting(edit self) -> List<Event> {
 
 // ## Silence
 
-// Someone who's away counts as having lost the seat. This goes by the member's name, so it only
-// holds during a game and at the moment that it ends. After that, a newcomer may take the name of a
-// player who left.
-pub fn Room.has_lost_seat(self, name: Name) -> Bool {
-  @latest is some(current)
-    and current.players.any(player => player.name == name)
-    and current.seat_of(name) is none
-}
-
 pub fn Room.standing(self, client: ClientId) -> Standing {
   claim (result is :no_game) == not @is_playing()
   claim every seat: Seat {
     if @is_playing() and @has_seat(client, seat) { result is :playing_or_watching }
   }
 
-  if not @is_playing() { return :no_game }
-  if @has_lost_seat(@name_of(client)) { :lost_seat } else { :playing_or_watching }
+  current = @current_game() else return :no_game
+  if current.has_bot_for(@name_of(client)) { :lost_seat } else { :playing_or_watching }
 }
 
 // ## The rules, as the claims state them

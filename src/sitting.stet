@@ -57,6 +57,16 @@ pub fn Sitting.seat_kept_for(self, name: Str) -> Seat? {
   @players.find_where(player => player.name == name and player.status is not :bot)
 }
 
+// Whoever was dealt in under this name, even if they've since left.
+pub fn Sitting.player_named(self, name: Str) -> read Player? {
+  @players.first_where(player => player.name == name)
+}
+
+// Says that this person was dealt in, and is now away or has lost the seat for good.
+pub fn Sitting.has_bot_for(self, name: Str) -> Bool {
+  @player_named(name) is some(player) and not player.is_playing()
+}
+
 pub fn Sitting.is_paused(self) -> Bool {
   not @game.is_over() and not @players.any(player => player.is_playing())
 }

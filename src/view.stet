@@ -162,6 +162,7 @@ pub fn room_refusal(refusal: room.Refusal) -> Text {
     :wrong_player_count => "a game has {game.min_players} to {game.max_players} players, with bots"
     :not_playing => "you aren't in a game"
     :away => "a bot has your seat. Type back"
+    :already_in_room => "you're already in a room. Type leave first"
     :already_seated => "you already have your seat"
     :no_seat => "there's no seat to go back to"
     :talking_too_fast => "you're talking too fast. Try again in a moment"
