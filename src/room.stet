@@ -94,29 +94,24 @@ pub fn Room.key_of(self, name: Name) -> Key? {
 
 // ## Coming and going
 
-pub fn Room.has_space(self) -> Bool {
-  @members.size + places_kept(@latest, @members) < game.max_players
-}
+pub fn Room.has_space(self) -> Bool { @names_with_places().size < game.max_players }
 
-// Counts those who are away from a game that's on, and aren't in the room.
-fn places_kept(latest: Sitting?, members: [Member]) -> Size {
-  current = latest else return 0
-  if current.game.is_over() { return 0 }
-  current.players.count(player => is_absent(player, members))
+// Everyone who has a place: the members, and those who are away from the game and out of the room.
+fn Room.names_with_places(self) -> List<Text> {
+  claim result.size == @members.size + places_kept(@latest, @members)
+  claim every name: Name { not @is_staying(name) or result.has(name) }
+
+  var names = @members.map(member => Text(member.name))
+  if @current_game() is some(current) {
+    absent = current.players.filter(player => is_absent(player, @members))
+    names.append(absent.map(player => player.name))
+  }
+
+  names
 }
 
 fn is_absent(player: Player, members: [Member]) -> Bool {
   player.status is :away and not members.any(member => member.name == player.name)
-}
-
-// Everyone whose place isn't free: the members, and those who are away from a game that's on.
-fn Room.names_staying(self) -> List<Text> {
-  var names = @members.map(member => Text(member.name))
-  if @is_playing() and @latest is some(current) {
-    names.append(current.players.filter(player => player.status is :away).map(away => away.name))
-  }
-
-  names
 }
 
 // Someone who joins during a game watches it.
@@ -151,7 +146,7 @@ pub fn Room.join(edit self, member: Member, now: MonotonicTime) -> List<Event> {
   var arrivals = @arrivals else Bucket.full(arrival_rate, now)
   if arrivals.try_take(arrival_rate, now) is :wait(_) { fail Refusal.room_busy }
   @arrivals = arrivals
-  @places.assign(member.name, @names_staying())
+  @places.assign(member.name, @names_with_places())
   @members.push(member)
   [:joined(member.name)]
 }
@@ -447,6 +442,13 @@ spec fn Room.is_kept(self, seat: Int) -> Bool {
     and current.players.get(seat) is some(player)
     and player.status is not :bot
     and player.returns < 5
+}
+
+// Counts those who are away from a game that's on, and aren't in the room.
+spec fn places_kept(latest: Sitting?, members: [Member]) -> Size {
+  current = latest else return 0
+  if current.game.is_over() { return 0 }
+  current.players.count(player => is_absent(player, members))
 }
 
 // Says that this person is in the room, or is away from its game and may come back.
