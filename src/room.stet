@@ -49,17 +49,18 @@ pub type Room {
   turn_began: MonotonicTime? = none,     // This is none during a pause.
   arrivals: Bucket? = none,              // This is none until someone joins.
   pub readonly places: Places = Places(),
-  holders: ProofOnly<List<ClientId>> = proof_only([]),  // Who was last given each seat of `latest`.
+  // Who was last given each seat of `latest`.
+  seat_clients: ProofOnly<List<ClientId>> = proof_only([]),
 }
   // So there's always a place for someone who comes back.
   claim @members.size + places_kept(@latest, @members) <= game.max_players
   claim are_distinct(@members)
-  claim @keys.size == @holders.size
-  claim if @latest is some(current) { are_people_first(current.players, @holders.size) }
+  claim @keys.size == @seat_clients.size
+  claim if @latest is some(current) { are_people_first(current.players, @seat_clients.size) }
   // Whoever is playing a seat is in the room, under the same name.
-  claim if @latest is some(current) { are_present(current.players, @holders, @members) }
+  claim if @latest is some(current) { are_present(current.players, @seat_clients, @members) }
   claim if @latest is some(current) and not current.game.is_over() {
-    has_no_impostor(current.players, @holders, @members)
+    has_no_impostor(current.players, @seat_clients, @members)
   }
   claim if @latest is some(current) { current.waits_for_no_bot() }
   claim every name: Name { not @is_staying(name) or @places.holders.has(name) }
@@ -119,7 +120,7 @@ pub fn Room.join(edit self, member: Member, now: MonotonicTime) -> List<Event> {
   require @members.all(other => other.client != member.client)
 
   claim @members == if succeeds { old @members + [member] } else { old @members }
-  claim @latest == old @latest and @holders == old @holders and @keys == old @keys
+  claim @latest == old @latest and @seat_clients == old @seat_clients and @keys == old @keys
 
   // Whoever could take a seat back is told so, whatever else is in the way, and nobody else is.
   claim (fails :name_has_seat) == any seat: Seat {
@@ -156,7 +157,7 @@ pub fn Room.leave(edit self, client: ClientId, how: Parting) -> List<Event> {
   claim never panics except [Room.name_of]
   claim @members == (old @members).filter(member => member.client != client)
   claim before Sitting.take_turn_by_bot(current, seat) { not current.players[seat].is_playing() }
-  claim @holders == old @holders and @keys == old @keys
+  claim @seat_clients == old @seat_clients and @keys == old @keys
   claim every other: ClientId {
     every seat: Seat {
       @has_seat(other, seat) == (other != client and (old self).has_seat(other, seat))
@@ -165,10 +166,12 @@ pub fn Room.leave(edit self, client: ClientId, how: Parting) -> List<Event> {
 
   // Nobody's going costs another their way back, unless the game ends. Only a player's can do that.
   claim every seat: Seat {
-    if @is_playing() and @holders.get(seat) != client { @is_kept(seat) == (old self).is_kept(seat) }
+    if @is_playing() and @seat_clients.get(seat) != client {
+      @is_kept(seat) == (old self).is_kept(seat)
+    }
   }
 
-  claim if (old self).is_playing() and not @holders.has(client) { @latest == old @latest }
+  claim if (old self).is_playing() and not @seat_clients.has(client) { @latest == old @latest }
 
   // A player's own way back is closed just by leaving for good.
   claim every seat: Seat {
@@ -219,7 +222,7 @@ pub fn Room.sit_back_down(
   claim if fails { self == old self }
 
   // Without a key, a client can only have the seat that was last given to it.
-  claim @holders == old @holders and @keys == old @keys and @members == old @members
+  claim @seat_clients == old @seat_clients and @keys == old @keys and @members == old @members
   claim every other: ClientId {
     every seat: Seat {
       other == client or @has_seat(other, seat) == (old self).has_seat(other, seat)
@@ -272,7 +275,7 @@ pub fn Room.rejoin(edit self, client: ClientId, given: Key?) -> (ClientId?, List
   replaced = @members.first_where(member => member.name == name)?.client
   @members.retain(member => member.name != name)
   @members.push(Member { client, name })
-  @holders = proof_only(@holders.with_item_at(seat, client))
+  @seat_clients = proof_only(@seat_clients.with_item_at(seat, client))
   prove @members.size <= old @members.size + Int(replaced is none)
   prove places_kept(@latest, @members) + Int(replaced is none)
       <= places_kept(old @latest, old @members) by {
@@ -311,7 +314,7 @@ pub fn Room.start(edit self, bots: Size?, take deck: Deck) -> List<Event> {
   (dealt, events) = sitting.deal(players, deck)
   @latest = dealt
   @keys = @members.map(_ => key.draw())
-  @holders = proof_only(@members.map(member => member.client))
+  @seat_clients = proof_only(@members.map(member => member.client))
   in_game(events)
 }
 
@@ -430,7 +433,7 @@ pub spec fn Room.has_seat(self, client: ClientId, seat: Int) -> Bool {
   @latest is some(current)
     and current.players.get(seat) is some(player)
     and player.is_playing()
-    and @holders.get(seat) == client
+    and @seat_clients.get(seat) == client
 }
 
 pub spec fn Room.key_at(self, seat: Int) -> Key? { @keys.get(seat) }
@@ -477,10 +480,10 @@ spec fn are_distinct(members: [Member]) -> Bool {
   }
 }
 
-spec fn are_present(players: [Player], holders: [ClientId], members: [Member]) -> Bool {
+spec fn are_present(players: [Player], clients: [ClientId], members: [Member]) -> Bool {
   every seat, player in players {
     not player.is_playing() or any member in members {
-      holders.get(seat) == member.client and member.name == player.name
+      clients.get(seat) == member.client and member.name == player.name
     }
   }
 }
@@ -498,10 +501,10 @@ spec fn are_people_first(players: [Player], people: Int) -> Bool {
 }
 
 // A member who has a player's name is that player, even while they're away.
-spec fn has_no_impostor(players: [Player], holders: [ClientId], members: [Member]) -> Bool {
+spec fn has_no_impostor(players: [Player], clients: [ClientId], members: [Member]) -> Bool {
   every seat, player in players {
     player.status is :bot or every member in members {
-      member.name != player.name or holders.get(seat) == member.client
+      member.name != player.name or clients.get(seat) == member.client
     }
   }
 }
