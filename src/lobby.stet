@@ -135,12 +135,12 @@ fn Lobby.carry_out(edit self, edit tx: Tx, id: ClientId, request: Command) {
     :start(bots) => {
       room_name = @room_of(id)
       events = @rooms.at_to_edit(room_name).start(bots, cards.shuffled_deck())
-      @announce(edit tx, room_name, events)
+      @finish_change(edit tx, room_name, events)
     }
     :move(move) => {
       room_name = @room_of(id)
       events = @rooms.at_to_edit(room_name).make_move(id, move)
-      @announce(edit tx, room_name, events)
+      @finish_change(edit tx, room_name, events)
     }
     :say(words) => @say(edit tx, id, words, Clock.monotonic())
     :look => @show_room(edit tx, id, @room_of(id))
@@ -176,14 +176,14 @@ fn Lobby.join(edit self, edit tx: Tx, member: Member, room_name: Name) {
   // allow(slow-guard): a room has at most four members.
   events = @rooms.get_or_insert(room_name, Room()).join(member, Clock.monotonic())
   @clients.at_to_edit(member.client).room = room_name
-  @announce(edit tx, room_name, events)
+  @finish_change(edit tx, room_name, events)
   @show_room(edit tx, member.client, room_name)
 }
 
 fn Lobby.leave(edit self, edit tx: Tx, id: ClientId, room_name: Name, how: Parting) {
   events = @rooms.at_to_edit(room_name).leave(id, how)
   @clients.at_to_edit(id).room = none
-  @announce(edit tx, room_name, events)
+  @finish_change(edit tx, room_name, events)
 }
 
 fn Lobby.come_back(edit self, edit tx: Tx, id: ClientId, pass: Pass?) {
@@ -191,7 +191,7 @@ fn Lobby.come_back(edit self, edit tx: Tx, id: ClientId, pass: Pass?) {
     @clients.at(id).room else return @rejoin(edit tx, id, pass else fail room.Refusal.no_seat)
 
   events = @rooms.at_to_edit(room_name).sit_back_down(id, pass, room_name)
-  @announce(edit tx, room_name, events)
+  @finish_change(edit tx, room_name, events)
 }
 
 fn Lobby.rejoin(edit self, edit tx: Tx, id: ClientId, pass: Pass) {
@@ -206,7 +206,7 @@ fn Lobby.rejoin(edit self, edit tx: Tx, id: ClientId, pass: Pass) {
   }
 
   @clients.at_to_edit(id).room = room_name
-  @announce(edit tx, room_name, events)
+  @finish_change(edit tx, room_name, events)
 }
 
 // This changes only an allowance, so it isn't announced, and no clock is touched.
@@ -267,43 +267,75 @@ fn Lobby.show_room(edit self, edit tx: Tx, id: ClientId, room_name: Name) {
   @tell(edit tx, id, view.look(room_name, here, here.name_of(id), @clients.at(id).ink))
 }
 
-// Call this after each change to a room. It tells everyone there what has just happened. A new
-// turn's time starts now, and so does a new pause's, and the silence of those who have seen a game
-// out.
-fn Lobby.announce(edit self, edit tx: Tx, room_name: Name, take events: List<Event>) {
-  now = Clock.monotonic()
-  events.append(@track_pause(room_name, now))
-  @rooms.at_to_edit(room_name).keep_time(events, now)
-  here = copy @rooms.at(room_name)
-  has_game_ended = not here.is_playing() and events.any(event => event is :in_game(_))
-  for member in here.members {
-    edit client = @clients.at_to_edit(member.client)
-    if has_game_ended and here.latest is some(ended) {
-      start = if ended.has_bot_for(member.name) { client.silence.last_line } else { now }
-      client.silence = silence.since(start)
-    }
+// ## What follows a change to a room
 
-    news = view.news(room_name, here, member.name, events, client.ink)
-    @tell(edit tx, member.client, news)
+// Call this with the events of each change to a room, other than talk.
+fn Lobby.finish_change(edit self, edit tx: Tx, room_name: Name, take events: List<Event>) {
+  now = Clock.monotonic()
+  if @is_one_pause_too_many(room_name) {
+    events.append(@rooms.at_to_edit(room_name).stop_waiting())
   }
 
-  @open_rooms.update(room_name, is_listed: not here.members.is_empty() and here.has_space())
-  if here.members.is_empty() and not here.is_playing() { @rooms.remove(room_name) }
+  @update_pause_clock(room_name, now)
+  @rooms.at_to_edit(room_name).update_turn_clock(events, now)
+  @restart_silences_if_game_ended(room_name, events, now)
+  @announce(edit tx, room_name, events)
+  @update_directory(room_name)
+  @remove_if_deserted(room_name)
 }
 
-// If too many games are paused already, bots finish this one. Returns the events of that.
-fn Lobby.track_pause(edit self, room_name: Name, now: MonotonicTime) -> List<Event> {
+fn Lobby.is_one_pause_too_many(self, room_name: Name) -> Bool {
+  @paused_since.size() >= max_paused_games
+    and @rooms.at(room_name).is_paused()
+    and not @paused_since.has(room_name)
+}
+
+fn Lobby.update_pause_clock(edit self, room_name: Name, now: MonotonicTime) {
   if not @rooms.at(room_name).is_paused() {
     @paused_since.remove(room_name)
   } else if not @paused_since.has(room_name) {
-    if @paused_since.size() >= max_paused_games {
-      return @rooms.at_to_edit(room_name).stop_waiting()
-    }
-
     @paused_since.put(room_name, now)
   }
+}
 
-  []
+// Those who saw the game out get a fresh start. Anyone whom a bot replaced in it goes on counting
+// from their last whole line.
+fn Lobby.restart_silences_if_game_ended(
+  edit self,
+  room_name: Name,
+  events: [Event],
+  now: MonotonicTime,
+) {
+  if not events.any(event => event is :in_game(_)) { return }
+  here = @rooms.at(room_name)
+  latest = here.latest else panic("the room has a game")
+  if not latest.game.is_over() { return }
+
+  for member in here.members {
+    edit client = @clients.at_to_edit(member.client)
+    start = if latest.has_bot_for(member.name) { client.silence.last_line } else { now }
+    client.silence = silence.since(start)
+  }
+}
+
+// Tells everyone in the room what has just happened.
+fn Lobby.announce(edit self, edit tx: Tx, room_name: Name, events: [Event]) {
+  here = @rooms.at(room_name)
+  for member in here.members {
+    edit client = @clients.at_to_edit(member.client)
+    client.outbox.add(view.news(room_name, here, member.name, events, client.ink))
+    tx.wake_all(output_added.derive(member.client))
+  }
+}
+
+fn Lobby.update_directory(edit self, room_name: Name) {
+  here = @rooms.at(room_name)
+  @open_rooms.update(room_name, is_listed: not here.members.is_empty() and here.has_space())
+}
+
+fn Lobby.remove_if_deserted(edit self, room_name: Name) {
+  here = @rooms.at(room_name)
+  if here.members.is_empty() and not here.is_playing() { @rooms.remove(room_name) }
 }
 
 // ## Slow players
@@ -340,7 +372,7 @@ fn Lobby.hurry(edit self, edit tx: Tx, room_name: Name, now: MonotonicTime) {
   events = if has_run_out { slow.stop_waiting() } else { slow.hurry(now) }
   if events.is_empty() { return }
   members = copy slow.members
-  @announce(edit tx, room_name, events)
+  @finish_change(edit tx, room_name, events)
 
   // This can't wait for the connection of whoever has lost the seat, or a new game might come
   // first.

@@ -693,7 +693,7 @@ fn lobby_dealt(take deck: Deck, people: Size, bots: Size) -> Lobby {
   for id in 1..=people { _ = state.type_line(id, "join den kid{id}") }
 
   events = state.rooms.at_to_edit("den").start(bots, deck)
-  state.announce(edit tx, "den", events)
+  state.finish_change(edit tx, "den", events)
   state
 }
 

@@ -135,7 +135,7 @@ test "the traces, the drawing, the scores and the winner all tell the same game"
   _ = den.join(Member { client: 0, name: "ann" }, Clock.monotonic())
   var events = den.start(1 + rng.below(3), seeded_deck(seed))
   loop {
-    den.keep_time(events, Clock.monotonic())
+    den.update_turn_clock(events, Clock.monotonic())
     for line in news("den", den, "ann", events, :plain).lines() { follower.read_line(line) }
     if not den.is_playing() { break }
     events = next_events(edit den, edit rng)

@@ -6,7 +6,7 @@ pub const pause_time: Duration = 10m
 
 // Call this with the events of each change. Only a new turn or the end of a pause restarts the
 // clock, so nobody can gain time by erasing, or by having others come and go.
-pub fn Room.keep_time(edit self, events: [Event], now: MonotonicTime) {
+pub fn Room.update_turn_clock(edit self, events: [Event], now: MonotonicTime) {
   claim self == Room { ..old self, turn_began: @turn_began }
 
   if @is_paused() {
