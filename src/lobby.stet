@@ -127,7 +127,10 @@ fn Lobby.carry_out(edit self, edit tx: Tx, id: ClientId, request: Command) {
   match request {
     :rooms => @tell(edit tx, id, @list_rooms())
     :join(room_name, name) => @join(edit tx, Member { client: id, name }, room_name)
-    :back(pass) => @come_back(edit tx, id, pass)
+    :back(pass) => match @clients.at(id).room {
+      some(room_name) => @return_in_room(edit tx, id, room_name, pass)
+      none => @return_from_outside(edit tx, id, pass)
+    }
     :leave => {
       @leave(edit tx, id, @room_of(id), :for_good)
       @tell(edit tx, id, "You leave the room.")
@@ -186,20 +189,18 @@ fn Lobby.leave(edit self, edit tx: Tx, id: ClientId, room_name: Name, how: Parti
   @finish_change(edit tx, room_name, events)
 }
 
-fn Lobby.come_back(edit self, edit tx: Tx, id: ClientId, pass: Pass?) {
-  room_name =
-    @clients.at(id).room else return @rejoin(edit tx, id, pass else fail room.Refusal.no_seat)
-
-  events = @rooms.at_to_edit(room_name).sit_back_down(id, pass, room_name)
+fn Lobby.return_in_room(edit self, edit tx: Tx, id: ClientId, room_name: Name, pass: Pass?) {
+  events = @rooms.at_to_edit(room_name).return_in_room(id, pass, room_name)
   @finish_change(edit tx, room_name, events)
 }
 
-fn Lobby.rejoin(edit self, edit tx: Tx, id: ClientId, pass: Pass) {
-  room_name = pass.room else fail room.Refusal.no_seat
+// With no such room to ask, the refusal is the one that a wrong key gets.
+fn Lobby.return_from_outside(edit self, edit tx: Tx, id: ClientId, pass: Pass?) {
+  room_name = pass?.room else fail room.Refusal.no_seat
   edit there = @rooms.get_to_edit(room_name) else fail room.Refusal.no_seat
 
   // allow(slow-guard): a room has at most four members.
-  (replaced, events) = there.rejoin(id, pass.key)
+  (replaced, events) = there.return_from_outside(id, pass?.key)
   if replaced is some(old_id) {
     @clients.at_to_edit(old_id).room = none
     @dismiss(edit tx, old_id, "You've come back on another connection. Goodbye.")

@@ -145,8 +145,9 @@ pub fn Sitting.hand_over(edit self, seat: Seat) -> List<Event> {
   [Event.handed_over(seat)] + @move_bots()
 }
 
-// Gives a person their seat as it now stands.
-pub fn Sitting.take_back(edit self, seat: Seat) -> List<Event> {
+// Gives a person their seat as it now stands. A return of either kind, in the room or from outside
+// it, ends here and is counted.
+pub fn Sitting.restore_seat(edit self, seat: Seat) -> List<Event> {
   proved require seat < @players.size and @players[seat].may_return()
 
   claim never panics

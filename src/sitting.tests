@@ -49,14 +49,14 @@ test "an eraser shows that its player is back, even if they miss the rest of tha
 test "someone who takes their seat back has no missed turns" {
   var sitting = sitting_after([50])
   _ = sitting.time_out()
-  _ = sitting.take_back(1)
+  _ = sitting.restore_seat(1)
   expect not sitting.time_out().has(:went_away(1))
 }
 
 test "after five returns, two missed turns lose the seat for good" {
   var sitting = sitting_after([50])
   returns = each(4, 5)
-  for _ in 0..returns { _ = sitting.take_back(1) }
+  for _ in 0..returns { _ = sitting.restore_seat(1) }
   _ = sitting.time_out()
   expect sitting.time_out()[1]
     == if returns == 4 { Event.went_away(1) } else { Event.handed_over(1) }

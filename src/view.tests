@@ -116,7 +116,7 @@ fn Follower.check_winners(edit self, line: Str) {
 // Ann plays at random, and often tries an eraser. Sometimes she leaves the turn to a bot.
 fn next_events(edit den: Room, edit rng: random.Rng) -> List<Event> {
   if den.is_paused() {
-    return if rng.below(2) == 0 { den.sit_back_down(0, none, "den") } else { den.stop_waiting() }
+    return if rng.below(2) == 0 { den.return_in_room(0, none, "den") } else { den.stop_waiting() }
   }
 
   hand = (den.latest else panic("a game was dealt")).game.hand(0).numbers

@@ -3,7 +3,7 @@ part of room
 
 // Gives a member who's away their seat back. They need no pass, but one that they give has to be
 // their own.
-pub fn Room.sit_back_down(
+pub fn Room.return_in_room(
   edit self,
   client: ClientId,
   pass: Pass?,
@@ -30,12 +30,16 @@ pub fn Room.sit_back_down(
     fail Refusal.no_seat
   }
 
-  [Event.came_back(name)] + in_game(current.take_back(seat))
+  [Event.came_back(name)] + in_game(current.restore_seat(seat))
 }
 
 // Gives the seat that has this key to a new connection. If the old one is still in the room, it's
 // put out, and returned.
-pub fn Room.rejoin(edit self, client: ClientId, given: Key?) -> (ClientId?, List<Event>) {
+pub fn Room.return_from_outside(
+  edit self,
+  client: ClientId,
+  given: Key?,
+) -> (ClientId?, List<Event>) {
   require @members.all(other => other.client != client)
 
   claim never panics
@@ -63,7 +67,7 @@ pub fn Room.rejoin(edit self, client: ClientId, given: Key?) -> (ClientId?, List
 
   // allow(slow-guard): a name has at most 16 bytes.
   name = Name(copy current.players[seat].name)
-  events = [Event.came_back(name)] + in_game(current.take_back(seat))
+  events = [Event.came_back(name)] + in_game(current.restore_seat(seat))
   replaced = @members.first_where(member => member.name == name)?.client
   @members.retain(member => member.name != name)
   @members.push(Member { client, name })
