@@ -339,16 +339,19 @@ fn Lobby.remove_if_deserted(edit self, room_name: Name) {
   if here.members.is_empty() and not here.is_playing() { @rooms.remove(room_name) }
 }
 
-// ## Slow players
+// ## Deadlines
 
-// Runs until it's canceled.
-pub fn hurry_slow_players() {
+// Looks for turns and pauses that have run out, once a second until it's canceled.
+pub fn watch_deadlines() {
   while tasks.sleep(1s) is :woke {
     now = Clock.monotonic()
     for room_name in shared_state.read(Shared, state => state.overdue_rooms(now)) {
       // Isolated, so that a bug in one game can't end the server.
       tasks.isolated(
-        () => shared_state.change(Shared, (state, tx) => state.hurry(edit tx, room_name, now))
+        () => shared_state.change(
+          Shared,
+          (state, tx) => state.enforce_deadlines(edit tx, room_name, now),
+        )
       ) catch why {
         Log.line("couldn't play an overdue turn: {why}")
       }
@@ -366,13 +369,14 @@ fn Lobby.has_pause_run_out(self, room_name: Name, now: MonotonicTime) -> Bool {
   @paused_since.get(room_name) is some(since) and now - since >= room.pause_time
 }
 
-fn Lobby.hurry(edit self, edit tx: Tx, room_name: Name, now: MonotonicTime) {
+// Ends a pause or plays a turn that has run out, and then drops any member whose silence has.
+fn Lobby.enforce_deadlines(edit self, edit tx: Tx, room_name: Name, now: MonotonicTime) {
   // The player may have moved, left or come back since the room was found to be overdue.
   has_run_out = @has_pause_run_out(room_name, now)
-  edit slow = @rooms.get_to_edit(room_name) else return
-  events = if has_run_out { slow.stop_waiting() } else { slow.hurry(now) }
+  edit overdue = @rooms.get_to_edit(room_name) else return
+  events = if has_run_out { overdue.stop_waiting() } else { overdue.play_overdue_turn(now) }
   if events.is_empty() { return }
-  members = copy slow.members
+  members = copy overdue.members
   @finish_change(edit tx, room_name, events)
 
   // This can't wait for the connection of whoever has lost the seat, or a new game might come

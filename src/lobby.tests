@@ -65,7 +65,7 @@ test "a silent player is out of the room as soon as the seat is lost, before any
   _ = state.type_line(bob, "join den bob")
   for _ in 0..2 {
     _ = tasks.sleep(90s)
-    state.hurry(edit tx, "den", Clock.monotonic())
+    state.enforce_deadlines(edit tx, "den", Clock.monotonic())
   }
 
   expect state.type_line(bob, "start").contains("A new game begins: bob (red), gran-bot (blue).")
@@ -113,7 +113,7 @@ test "however rooms fill, empty and pause, the first 20 with members and space a
 
     if rng.below(20) == 0 {
       later = Clock.monotonic() + room.pause_time
-      for name in state.overdue_rooms(later) { state.hurry(edit tx, name, later) }
+      for name in state.overdue_rooms(later) { state.enforce_deadlines(edit tx, name, later) }
     }
 
     expect state.type_line(asker, "rooms") == state.slow_list()
@@ -152,7 +152,7 @@ test "whatever a crowd types, nothing panics and nobody is shown another's hand"
         state.disconnect(edit tx, ids[at])
         ids[at] = state.connect(edit tx)
       }
-      1..=4 => state.hurry(edit tx, "room0", Clock.monotonic() + room.turn_time)
+      1..=4 => state.enforce_deadlines(edit tx, "room0", Clock.monotonic() + room.turn_time)
       else => state.run(edit tx, ids[at], command.parse(random_line(edit rng))) catch Refused(_) {}
     }
 
@@ -176,7 +176,7 @@ test "whatever a crowd types, nothing panics and nobody is shown another's hand"
 
   for id in ids { state.disconnect(edit tx, id) }
   later = Clock.monotonic() + room.pause_time
-  for name in state.overdue_rooms(later) { state.hurry(edit tx, name, later) }
+  for name in state.overdue_rooms(later) { state.enforce_deadlines(edit tx, name, later) }
   expect state.clients.is_empty() and state.rooms.is_empty() and state.paused_since.is_empty()
 }
 
@@ -301,7 +301,7 @@ fn Model.pass_time(edit self, edit state: Lobby, time: Duration) {
     if slow.misses == 2 { slow.stop() }
   }
 
-  state.hurry(edit tx, "den", now)
+  state.enforce_deadlines(edit tx, "den", now)
   if is_abandoned { expect state.game_on() is none }
 }
 
@@ -704,7 +704,7 @@ fn Lobby.take_step(edit self, step: Step) -> Record {
       was_refused = true
       @tell(edit tx, id, refused.reason)
     }
-    :out_of_time => @hurry(edit tx, "den", Clock.monotonic() + room.turn_time)
+    :out_of_time => @enforce_deadlines(edit tx, "den", Clock.monotonic() + room.turn_time)
   }
 
   Record { step, was_refused, sent: List.filled_by(client_count, at => @take_masked(at + 1)) }

@@ -36,7 +36,7 @@ fn main() {
       port => Console.line("listening on {address.line_with_port(port)}"),
       connection => talk.handle_connection(edit connection),
       talk.send_goodbye,
-      background: lobby.hurry_slow_players,
+      background: lobby.watch_deadlines,
     )
     if not has_listened { tasks.quit(1) }
   }

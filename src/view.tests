@@ -121,7 +121,7 @@ fn next_events(edit den: Room, edit rng: random.Rng) -> List<Event> {
 
   hand = (den.latest else panic("a game was dealt")).game.hand(0).numbers
   move: game.Move = match rng.below(40) {
-    0 => return den.hurry(Clock.monotonic() + room.turn_time)
+    0 => return den.play_overdue_turn(Clock.monotonic() + room.turn_time)
     1..=5 => :erase(none)
     6..=15 => :erase(rng.below(5))
     else => :play(hand[rng.below(hand.size)])

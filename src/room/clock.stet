@@ -21,7 +21,7 @@ pub fn Room.is_overdue(self, now: MonotonicTime) -> Bool {
 }
 
 // Returns no events unless the turn is overdue.
-pub fn Room.hurry(edit self, now: MonotonicTime) -> List<Event> {
+pub fn Room.play_overdue_turn(edit self, now: MonotonicTime) -> List<Event> {
   claim never panics
   claim if (old self).is_overdue(now) {
     old @latest is some(before)

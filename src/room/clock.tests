@@ -9,6 +9,6 @@ test "only a new turn restarts the clock" {
   room.update_turn_clock(room.make_move(1, :erase(none)), began + 20s)
   room.update_turn_clock(room.leave(2, :for_good), began + 30s)
   room.update_turn_clock(room.join(Member { client: 3, name: "di" }, began + 40s), began + 40s)
-  expect room.hurry(began + 100s - 1ms).is_empty()
-  expect room.hurry(began + 100s).has(:in_game(:out_of_time(1)))
+  expect room.play_overdue_turn(began + 100s - 1ms).is_empty()
+  expect room.play_overdue_turn(began + 100s).has(:in_game(:out_of_time(1)))
 }
