@@ -6,7 +6,8 @@ import exec
 import net
 import random
 import tasks
-import ../test/run { first_card, join_own_room, read_through, start_server }
+import ../test/run { join_own_room, read_through, start_server }
+import ../test/transcript { hand_in }
 
 const connection_count = 14_000
 const room_count = 4000
@@ -22,12 +23,12 @@ fn keep_asking(client: net.Conn) {
 }
 
 fn play_slowly(ann: net.Conn, bob: net.Conn) {
-  card = first_card(read_through(ann, "Your turn"))
+  card = hand_in(read_through(ann, "Your turn"))[0]
   _ = tasks.sleep(20s)
   played_at = Clock.monotonic()
   ann.add("{card}\n".bytes)
 
-  reply = first_card(read_through(bob, "Your turn"))
+  reply = hand_in(read_through(bob, "Your turn"))[0]
   delay = Clock.monotonic() - played_at
   if delay > 2s { panic("a move took {delay}") }
   _ = tasks.sleep(85s)

@@ -6,6 +6,7 @@ import ./cards { Card, Deck }
 import ./helpers { seeded_deck }
 import ./talk
 import ./sitting
+import /test/transcript { hands_in, key_in, ways_back_in }
 
 fn Lobby.type_line(edit self, id: ClientId, line: Str) -> Text {
   var tx = Tx.for_test()
@@ -32,7 +33,7 @@ fn Lobby.pause_game_in(edit self, room_name: Str) -> Text {
   _ = @type_line(id, "join {room_name} ann")
   dealt = @type_line(id, "start")
   @disconnect(edit tx, id)
-  "{dealt.lines()[1].last_bytes(10)}"
+  key_in(dealt)
 }
 
 test "a thousand games can be paused, and bots finish any more" {
@@ -105,7 +106,7 @@ test "however rooms fill, empty and pause, the first 20 with members and space a
 
     _ = state.refusal_of(id, line)
     outbox = state.take_outbox(id)
-    if outbox.text.cut_text("and type: ").1 is some(rest) { ways_back.push(rest.cut('\n').0) }
+    ways_back.append(ways_back_in(outbox.text))
     if outbox.is_last or rng.below(8) == 0 {
       state.disconnect(edit tx, id)
       id = state.connect(edit tx)
@@ -165,10 +166,7 @@ test "whatever a crowd types, nothing panics and nobody is shown another's hand"
     for id in ids {
       output = state.take_outbox(id).text
       endings_seen += output.count("Game over")
-      for line in output.lines() {
-        shown = line.strip_prefix("Your hand:") else continue
-        expect state.own_hand(id) == shown.words().filter_map(word => word.to_int())
-      }
+      for shown in hands_in(output) { expect state.own_hand(id) == shown }
     }
   }
 
@@ -277,7 +275,7 @@ fn Lobby.game_on(self) -> game.Game? {
 fn Model.deal(edit self, edit state: Lobby) {
   @seats.clear()
   for (id, name) in @present {
-    key = "{state.take_outbox(id).text.lines()[1].last_bytes(10)}"
+    key = key_in(state.take_outbox(id).text.lines()[1])
     expect not @keys_given.has(key)
     @keys_given.push(key)
     @seats.push(ModelSeat { name, key, client: id })
@@ -366,11 +364,10 @@ fn Model.settle(edit self, played: game.Game?, has_turn_changed: Bool) {
 
 fn Model.check_output(self, played: game.Game?, id: ClientId, output: Str) {
   expect not @keys_given.any(key => output.contains(key))
-  for line in output.lines() {
-    shown = line.strip_prefix("Your hand:") else continue
+  for shown in hands_in(output) {
     seat = @seats.find_where(seat => seat.client == id and seat.is_playing())
       else panic("a hand was shown to someone with no seat")
-    expect played?.hand(seat).numbers.sorted() == shown.words().filter_map(word => word.to_int())
+    expect played?.hand(seat).numbers.sorted() == shown
   }
 }
 
@@ -506,10 +503,10 @@ fn tirade(edit rng: random.Rng) -> Text {
 }
 
 // A heckler gets in by any key that they've been told, or else under any name.
-fn Lobby.heckling(self, id: ClientId, keys: [Text], say: Str, edit rng: random.Rng) -> Text? {
+fn Lobby.heckling(self, id: ClientId, ways_back: [Text], say: Str, edit rng: random.Rng) -> Text? {
   match rng.below(20) {
     _ if @clients.at(id).room is not none and rng.below(4) > 0 => say
-    0..=4 => "back den {try rng.choice(keys.last_items(3))}"
+    0..=4 => try rng.choice(ways_back.last_items(3))
     5..=14 => "join den {rng.below(6).zero_pad(command.max_name_size)}"
     15 => "start"
     else => "leave"
@@ -519,7 +516,8 @@ fn Lobby.heckling(self, id: ClientId, keys: [Text], say: Str, edit rng: random.R
 // Then she has over a minute of each turn left, and the server's sends never wait for her.
 test "whatever others say, someone who reads 2 KB a second is never 30 seconds behind" (seed: Int) {
   set_time_limit(120s)
-  var state = Lobby {}, tx = Tx.for_test(), rng = random.new(seed), keys = List<Text>(), unread = 0
+  var state = Lobby {}, tx = Tx.for_test(), rng = random.new(seed)
+  var ways_back = List<Text>(), unread = 0
   ann = state.connect(edit tx)
   _ = state.type_line(ann, "join den ann")
   var crowd = List.filled_by(1 + rng.below(5), _ => state.connect(edit tx))
@@ -528,9 +526,12 @@ test "whatever others say, someone who reads 2 KB a second is never 30 seconds b
   for _ in 0..180 {
     for _ in 0..20 {
       edit id = crowd[rng.below(crowd.size)]
-      if state.heckling(id, keys, say, edit rng) is some(line) { _ = state.refusal_of(id, line) }
+      if state.heckling(id, ways_back, say, edit rng) is some(line) {
+        _ = state.refusal_of(id, line)
+      }
+
       outbox = state.take_outbox(id)
-      if outbox.text.cut_text("back den ").1 is some(rest) { keys.push(rest[..10]) }
+      ways_back.append(ways_back_in(outbox.text))
       if outbox.is_last or rng.below(hang_up_odds) == 0 {
         state.disconnect(edit tx, id)
         id = state.connect(edit tx)

@@ -4,6 +4,7 @@ import random
 import tasks
 import server/listener
 import server/scenarios { checkpoint, close, send_sigterm, wait, write_bytes }
+import /test/transcript { hand_in, key_in, way_back_in, ways_back_in }
 
 fn with_server(scenario: fn()) {
   scenarios.run(main, settings: ["--listen", "127.0.0.1:8090"], scenario)
@@ -323,12 +324,6 @@ test "whatever someone sent first, they're gone within a minute of hanging up" (
 }
 
 // ## Games
-
-// The numbers in the last hand that some output shows.
-fn hand_in(output: Str) -> List<Int> {
-  line = output.lines().last_where(line => line.starts_with("Your hand:")) else return []
-  line.words().filter_map(word => word.to_int())
-}
 
 // The start of each play's trace, as in "ann plays 30".
 fn plays_in(output: Str) -> List<Text> {
@@ -957,30 +952,24 @@ test "someone who never types again is dropped, however fast new games follow" w
 
 // ## Coming back
 
-const key_line = "If you're cut off, connect again and type: "
-
-// What the latest deal in some output said to type, such as "back den 0123456789".
-fn way_back_in(output: Str) -> Text {
-  told = output.lines().filter_map(line => line.strip_prefix(key_line))
-  "{told.last() else panic("no key was given")}\n"
-}
-
 test "each deal tells each person a new key, and tells nobody else" with scenarios {
   with_server(() => {
     gather("den", ["ann", "bob"])
     told = [send("ann", "start 1\n"), receive("bob")]
     for output in told {
-      expect output.starts_with("A new game begins: ") and output.count(key_line) == 1
-      expect output.lines()[1].strip_prefix("{key_line}back den ")?.size == 10
+      expect output.starts_with("A new game begins: ") and ways_back_in(output).size == 1
+      key = key_in(output)
+      expect output.lines()[1] == "If you're cut off, connect again and type: back den {key}"
+      expect key.size == 10
     }
 
-    keys = told.map(output => "{way_back_in(output).trim().last_bytes(10)}")
+    keys = told.map(output => key_in(output))
     expect not told[0].contains(keys[1]) and not told[1].contains(keys[0])
 
     var seen = send("cy", "join den cy\nlook\nrooms\n")
     for name in ["ann", "bob"] { _ = send(name, "leave\n") }
     seen += send("cy", "start\n")
-    expect seen.count(key_line) == 1 and not keys.any(old_key => seen.contains(old_key))
+    expect ways_back_in(seen).size == 1 and not keys.any(old_key => seen.contains(old_key))
   })
 }
 

@@ -6,6 +6,7 @@ import net
 import random
 import settings
 import tasks
+import ./transcript { hand_in, way_back_in }
 
 const room_count = 50
 const players = 4
@@ -21,11 +22,6 @@ pub fn read_through(client: net.Conn, wanted: Str) -> Text {
   }
 
   text
-}
-
-pub fn first_card(output: Str) -> Int {
-  hand = output.cut_text("Your hand: ").1 else panic("no hand was shown")
-  hand.cut(' ').0.to_int() else panic("the hand has no number")
 }
 
 // A room's connections, and what each was last shown, by seat.
@@ -50,7 +46,7 @@ fn start_game(port: net.Port, room: Int) -> Party {
 
 fn Party.take_turn(edit self, turn: Int) {
   seat = (turn + turn / players) % players
-  card = first_card(@screens[seat])
+  card = hand_in(@screens[seat])[0]
   @clients[seat].add("play {card}\n".bytes)
 
   last_line = if turn + 1 == rounds * players { "Game over: " } else { " of {rounds}. " }
@@ -73,8 +69,7 @@ fn Party.talk(self, seat: Int) {
 fn start_and_hang_up(port: net.Port, room: Int) -> Text {
   client = net.connect("127.0.0.1", port)
   client.add("join p{room.zero_pad(15)} ann\nstart 3\n".bytes)
-  told = read_through(client, "Your turn").cut_text("and type: ").1 else panic("no key was given")
-  "{told.cut('\n').0}\n"
+  way_back_in(read_through(client, "Your turn"))
 }
 
 fn comes_back(port: net.Port, line: Str) -> Bool {
