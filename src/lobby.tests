@@ -1,9 +1,9 @@
 import net
 import random
-import server/listener
 import server/scenarios { wait, write_bytes }
 import ./cards { Card, Deck }
 import ./helpers { seeded_deck }
+import ./main { with_rigged_server }
 import ./talk
 import ./sitting
 import /test/transcript { hands_in, key_in, ways_back_in }
@@ -609,6 +609,7 @@ test "players who keep coming back don't overflow a member's outbox in a minute"
 // Together, these are more than the simulated network's 64 KB and an outbox's.
 fn notices() -> List<Text> { List.filled_by(100, at => "{at}".pad_end(2000)) }
 
+// No client can fill another's outbox so fast, so the server does it itself.
 fn send_bob_notices(delay: Duration, count: Size) {
   _ = tasks.sleep(delay)
   bob = shared_state.read(Shared, state => state.rooms.at("den").members[1].client)
@@ -618,26 +619,11 @@ fn send_bob_notices(delay: Duration, count: Size) {
   }
 }
 
-// No client can fill another's outbox so fast, so this server does it itself.
-fn flooding_server(delay: Duration, count: Size) -> u8 {
-  with Shared = new() {
-    _ = listener.serve(
-      "127.0.0.1",
-      8090,
-      talk.options,
-      _ => {},
-      connection => talk.handle_connection(edit connection),
-      talk.send_goodbye,
-      background: () => send_bob_notices(delay, count),
-    )
-  }
-
-  0
-}
-
-test "a client that falls too far behind is cut off, with no gap before that" with scenarios {
-  scenarios.run(
-    () => flooding_server(10s, notices().size),
+test "a client that falls too far behind is cut off, with no gap before that"
+    with scenarios, Shared = new() {
+  with_rigged_server(
+    talk.options,
+    () => send_bob_notices(10s, notices().size),
     () => {
       for name in ["ann", "bob"] { _ = write_bytes(name, "join den {name}\n", 1s) }
       wait(30s)
@@ -651,10 +637,12 @@ test "a client that falls too far behind is cut off, with no gap before that" wi
   )
 }
 
-test "a line that's typed in time counts, even if output holds up its reading" with scenarios {
+test "a line that's typed in time counts, even if output holds up its reading"
+    with scenarios, Shared = new() {
   // Bob's connection is still sending these when his half hour is up.
-  scenarios.run(
-    () => flooding_server(29m + 30s, 45),
+  with_rigged_server(
+    talk.options,
+    () => send_bob_notices(29m + 30s, 45),
     () => {
       _ = write_bytes("ann", "join den ann\n", 1s)
 

@@ -10,6 +10,22 @@ fn with_server(scenario: fn()) {
   scenarios.run(main, settings: ["--listen", "127.0.0.1:8090"], scenario)
 }
 
+// Serves as main does, but with other options and other background work. The test provides Shared.
+pub fn with_rigged_server(options: listener.Options, background: concurrent fn(), scenario: fn()) {
+  scenarios.run(() => {
+    has_listened = listener.serve(
+      "127.0.0.1",
+      8090,
+      options,
+      _ => {},
+      connection => talk.handle_connection(edit connection),
+      talk.send_goodbye,
+      background,
+    )
+    if has_listened { 0 } else { 1 }
+  }, scenario)
+}
+
 // Sends text on the named connection, which stays open, and returns what arrives within a second.
 fn send(connection: Str, text: Str) -> Text {
   write_bytes(connection, text, 1s).bytes().utf8_lossy()
@@ -102,7 +118,7 @@ test "a client is dropped after half an hour of silence" with scenarios {
     wait(29m)
     expect receive("ann") == ""
     wait(1m)
-    expect receive("ann") == "You've been silent for too long. Goodbye.\n"
+    expect receive("ann") == silent_goodbye
   })
 }
 
@@ -114,36 +130,26 @@ test "outside a game, anything that's typed breaks the silence" with scenarios {
     wait(29m + 55s)
     expect receive("ann") == ""
     wait(4s)
-    expect receive("ann") == "You've been silent for too long. Goodbye.\n"
+    expect receive("ann") == silent_goodbye
   })
 }
 
-fn server_for_two() -> u8 {
-  with Shared = lobby.new() {
-    _ = listener.serve(
-      "127.0.0.1",
-      8090,
-      listener.Options { ..talk.options, max_connections: 2 },
-      _ => {},
-      connection => talk.handle_connection(edit connection),
-      talk.send_goodbye,
-    )
-  }
+test "on a full server, only a client that has typed nothing gives up its place"
+    with scenarios, Shared = lobby.new() {
+  with_rigged_server(
+    listener.Options { ..talk.options, max_connections: 2 },
+    () => {},
+    () => {
+      _ = send("ann", "help\n")
+      _ = receive("bob")
+      wait(10s)
+      expect send("cy", "help\n").contains("Commands:\n")
+      expect write_bytes("bob", "", 1s).is_closed()
 
-  0
-}
-
-test "on a full server, only a client that has typed nothing gives up its place" with scenarios {
-  scenarios.run(server_for_two, () => {
-    _ = send("ann", "help\n")
-    _ = receive("bob")
-    wait(10s)
-    expect send("cy", "help\n").contains("Commands:\n")
-    expect write_bytes("bob", "", 1s).is_closed()
-
-    wait(10s)
-    expect receive("di") == "The server is full. Goodbye.\n"
-  })
+      wait(10s)
+      expect receive("di") == "The server is full. Goodbye.\n"
+    },
+  )
 }
 
 test "a server that can't start says why on standard error, and leaves a running one alone"
@@ -159,10 +165,10 @@ test "a server that can't start says why on standard error, and leaves a running
 test "a shutdown says goodbye, and doesn't wait for an idle client" with scenarios {
   with_server(() => {
     _ = send("ann", "help\n")
-    since = checkpoint()
+    (since, began) = (checkpoint(), time_now())
     send_sigterm()
     expect since.exit_codes() == [0]
-    expect checkpoint().at - since.at < 1000
+    expect time_now() - began < 1s
     expect receive("ann") == "The server is shutting down. Goodbye.\n"
   })
 }
@@ -170,10 +176,10 @@ test "a shutdown says goodbye, and doesn't wait for an idle client" with scenari
 test "a shutdown says goodbye to a client that's partway through a line" with scenarios {
   with_server(() => {
     _ = send("ann", "join den ann\nlo")
-    since = checkpoint()
+    (since, began) = (checkpoint(), time_now())
     send_sigterm()
     expect since.exit_codes() == [0]
-    expect checkpoint().at - since.at < 4000
+    expect time_now() - began < 4s
     expect receive("ann") == "The server is shutting down. Goodbye.\n"
   })
 }
@@ -229,25 +235,23 @@ test "a silent client is dropped after half an hour, however much it's sent" wit
     }
 
     wait(3m)
-    expect receive("ann") == "You've been silent for too long. Goodbye.\n"
+    expect receive("ann") == silent_goodbye
   })
 }
 
 test "a client that floods a room is slowed, and loses no lines" with scenarios {
   with_server(() => {
     gather("den", ["ann"])
-    began = checkpoint().at
+    began = time_now()
     pestering = "join den pest\nleave\n".repeat(75)
     expected = "pest joins the room.\npest leaves the room.\n".repeat(75)
     _ = send("pest", pestering)
     var heard = ""
-    while heard.size < expected.size and checkpoint().at - began < 12_000 {
-      heard += receive("ann")
-    }
+    while heard.size < expected.size and time_now() - began < 12s { heard += receive("ann") }
 
     // The first 50 lines run at once, and the other 100 at ten a second.
     expect heard == expected
-    expect checkpoint().at - began >= 10_000
+    expect time_now() - began >= 10s
   })
 }
 
@@ -333,15 +337,9 @@ fn plays_in(output: Str) -> List<Text> {
   })
 }
 
-// Starts a game in which it's ann's turn, and then bob's. Returns their hands.
-fn start_game() -> (List<Int>, List<Int>) {
-  gather("den", ["ann", "bob"])
-  (hand_in(send("ann", "start\n")), hand_in(receive("bob")))
-}
-
 test "a play is traced for the whole room, and for nobody else" with scenarios {
   with_server(() => {
-    (anns, bobs) = start_game()
+    (anns, bobs) = start_game().hands()
     gather("den", ["cy"])
     gather("attic", ["di"])
     expect anns.size == 5 and bobs.size == 5 and not anns.any(card => bobs.has(card))
@@ -461,16 +459,14 @@ test "a game goes on when the player to move hangs up" with scenarios {
     _ = start_game()
     close("ann")
     output = receive("bob")
-    expect output.starts_with(
-      "ann leaves the room.\nA bot will play for ann until they're back.\nann plays "
-    )
+    expect output.starts_with("{ann_goes_away}ann plays ")
     expect output.contains("Your turn")
   })
 }
 
 test "a half-typed line survives what the others do meanwhile" with scenarios {
   with_server(() => {
-    (anns, bobs) = start_game()
+    (anns, bobs) = start_game().hands()
     expect send("bob", "pla") == ""
     _ = send("ann", "{anns[0]}\n")
     expect receive("bob").contains("Your turn")
@@ -480,7 +476,7 @@ test "a half-typed line survives what the others do meanwhile" with scenarios {
 
 test "marks are in their owner's color, for those who ask" with scenarios {
   with_server(() => {
-    (anns, _) = start_game()
+    (anns, _) = start_game().hands()
     output = send("ann", "color on\n{anns[0]}\n")
     expect output.count("\u{1b}[91m{anns[0]}r\u{1b}[0m") == 2  // In the trace, and on the frame.
     expect not receive("bob").contains("\u{1b}")
@@ -545,7 +541,7 @@ test "a player who stops reading holds nobody up, and is away after a minute" wi
 
 test "a player who reads again in time has missed nothing, and keeps the seat" with scenarios {
   with_server(() => {
-    (anns, bobs) = start_game()
+    (anns, bobs) = start_game().hands()
     stop_reading("bob")
     expect send("ann", "{anns[0]}\n").ends_with("Waiting for bob.\n")
     wait(30s)
@@ -562,17 +558,17 @@ test "a player who reads again in time has missed nothing, and keeps the seat" w
 
 test "a stranger who keeps reconnecting can't cost a player their seat" with scenarios {
   with_server(() => {
-    (anns, bobs) = start_game()
+    (anns, bobs) = start_game().hands()
 
     // Bob's link stalls meanwhile, but for less than the minute that he's allowed.
-    began = checkpoint().at
+    began = time_now()
     for _ in 0..100 {
       _ = send("pest", "join den 0123456789abcdef\nleave\n".repeat(25))
       close("pest")
       _ = receive("ann")
     }
 
-    expect checkpoint().at - began < 60_000
+    expect time_now() - began < 1m
     expect not write_bytes("bob", "", 1s).is_closed()
     expect send("ann", "{anns[0]}\n").ends_with("Waiting for bob.\n")
     expect receive("bob").contains("Your turn")
@@ -584,7 +580,7 @@ test "a stranger who keeps reconnecting can't cost a player their seat" with sce
 
 test "a bot plays a turn after 90 seconds, whatever else is typed meanwhile" with scenarios {
   with_server(() => {
-    (anns, _) = start_game()
+    (anns, _) = start_game().hands()
     wait(60s)
     _ = send("ann", "{anns[0]}\n")
     wait(85s)
@@ -601,7 +597,7 @@ test "a bot plays a turn after 90 seconds, whatever else is typed meanwhile" wit
 
 test "a play that races the clock takes the turn once, or is refused" with scenarios {
   with_server(() => {
-    (anns, _) = start_game()
+    (anns, _) = start_game().hands()
     wait(89s + Duration.from_ms(each(0..20) * 100))
     reply = simulate(only: [], () => send("ann", "{anns[0]}\n"))
     wait(5s)
@@ -617,7 +613,7 @@ test "a play that races the clock takes the turn once, or is refused" with scena
 test "a card that's too late is played for its player's new turn, if that has begun"
     with scenarios {
   with_server(() => {
-    (anns, _) = start_game()
+    (anns, _) = start_game().hands()
     _ = send("ann", "{anns[0]}\n")
     wait(92s)
 
@@ -979,7 +975,10 @@ const replaced_goodbye = "You've come back on another connection. Goodbye.\n"
 // When ann started a game with bob, and what each was told.
 data Deal { began: Duration, ann: Text, bob: Text }
 
-fn their_game() -> Deal {
+fn Deal.hands(self) -> (List<Int>, List<Int>) { (hand_in(@ann), hand_in(@bob)) }
+
+// Starts a game in the den, in which it's ann's turn, and then bob's.
+fn start_game() -> Deal {
   gather("den", ["ann", "bob"])
   began = time_now()
   Deal { began, ann: send("ann", "start\n"), bob: receive("bob") }
@@ -993,7 +992,7 @@ fn connect_and_send(connection: Str, text: Str) -> Text {
 
 test "a key works while the old connection is open, and the turn's clock runs on" with scenarios {
   with_server(() => {
-    deal = their_game()
+    deal = start_game()
     wait_until(deal.began + 1m)
     reply = connect_and_send("ann2", way_back_in(deal.ann))
     expect reply == "ann is back.\n" + send("ann2", "look\n")
@@ -1014,7 +1013,7 @@ test "a key works while the old connection is open, and the turn's clock runs on
 
 test "a refusal to come back doesn't say what was wrong" with scenarios {
   with_server(() => {
-    deal = their_game()
+    deal = start_game()
     gather("attic", ["cy"])
     _ = send("cy", "start\n")
     way_back = way_back_in(deal.ann)
@@ -1042,7 +1041,7 @@ test "a refusal to come back doesn't say what was wrong" with scenarios {
 
 test "a line that was waiting on the old connection isn't run" with scenarios {
   with_server(() => {
-    deal = their_game()
+    deal = start_game()
     _ = receive("ann2")
 
     // The blank lines use up the burst, so the key is used while the last line waits.
@@ -1057,7 +1056,7 @@ test "a line that was waiting on the old connection isn't run" with scenarios {
 test "of seven who give one key at once, five get the seat in turn, and one keeps it"
     with scenarios {
   with_server(() => {
-    deal = their_game()
+    deal = start_game()
     names = List.filled_by(7, at => "ann{at}")
     replies = simulate(only: [], () => tasks.map(names, name => send(name, way_back_in(deal.ann))))
     expect replies.count(reply => reply.ends_with(no_seat)) == 2
@@ -1081,7 +1080,7 @@ const ann_goes_away = "ann leaves the room.\nA bot will play for ann until they'
 
 test "someone who hangs up comes back to their hand and their score" with scenarios {
   with_server(() => {
-    deal = their_game()
+    deal = start_game()
     gather("den", ["cy"])
     hand = hand_in(take_turn("ann"))
     for name in ["bob", "cy"] { _ = receive(name) }
@@ -1099,7 +1098,7 @@ test "someone who hangs up comes back to their hand and their score" with scenar
 test "a bot plays at once for someone who's away, and leaves them the rest of their cards"
     with scenarios {
   with_server(() => {
-    deal = their_game()
+    deal = start_game()
     hand = hand_in(take_turn("ann"))
     hang_up("ann")
     _ = take_turn("bob")
@@ -1141,7 +1140,7 @@ test "someone who joins under a seat's name is told how to take it back" with sc
 
 test "a place is kept for someone who's away, until the game ends" with scenarios {
   with_server(() => {
-    deal = their_game()
+    deal = start_game()
     hang_up("ann")
     expect send("cy", "join den ann\n").ends_with(has_seat)
     gather("den", ["cy", "di"])
@@ -1161,7 +1160,7 @@ test "a place is kept for someone who's away, until the game ends" with scenario
 
 test "the limit on arrivals doesn't refuse a return" with scenarios {
   with_server(() => {
-    deal = their_game()
+    deal = start_game()
     hang_up("ann")
     for name in ["cy", "di", "ann"] { _ = receive(name) }
 
@@ -1177,7 +1176,7 @@ test "the limit on arrivals doesn't refuse a return" with scenarios {
 
 test "a seat can be taken back five times, and is then lost" with scenarios {
   with_server(() => {
-    deal = their_game()
+    deal = start_game()
     _ = take_turn("ann")
     for returns in 0..5 {
       _ = receive("bob")
@@ -1198,7 +1197,7 @@ test "a seat can be taken back five times, and is then lost" with scenarios {
 test "a seat that has been taken back five times can still be played, but its key is spent"
     with scenarios {
   with_server(() => {
-    deal = their_game()
+    deal = start_game()
     for returns in 1..=5 {
       expect connect_and_send("ed", "join den ann\n") == has_seat
       expect connect_and_send("ann{returns}", way_back_in(deal.ann)).starts_with("ann is back.\n")
@@ -1213,7 +1212,7 @@ test "a seat that has been taken back five times can still be played, but its ke
 
 // Ann misses two turns, and stays in the room. It's then bob's turn in round 3.
 fn doze_off() -> Deal {
-  deal = their_game()
+  deal = start_game()
   wait(92s)
   for _ in 0..2 { _ = take_turn("bob") }
   wait(92s)
@@ -1350,7 +1349,7 @@ test "a game pauses once the second missed turn has been played" with scenarios 
 
 // Ann and bob both hang up, and she's back at two minutes.
 fn resume_without_bob() -> Deal {
-  deal = their_game()
+  deal = start_game()
   hang_up("ann")
   hang_up("bob")
   expect send("cy", "join den cy\n").ends_with("Round 1 of 12. Paused until a player is back.\n")
@@ -1468,15 +1467,16 @@ test "a say that's refused isn't heard, and is still a command" with scenarios {
   })
 }
 
-// Says that the speaker and these others each get just this one line.
-fn is_heard(speaker: Str, words: Str, others: [Str]) -> Bool {
-  line = "{speaker} says: {words}\n"
-  send(speaker, "say {words}\n") == line and others.all(name => receive(name) == line)
+// Says that the speaker and these others each get just these lines, under the speaker's name. By
+// default, that's the words on one line.
+fn is_heard(speaker: Str, words: Str, others: [Str], lines: [Text]? = none) -> Bool {
+  heard = (lines else [words]).map(line => "{speaker} says: {line}\n").join("")
+  send(speaker, "say {words}\n") == heard and others.all(name => receive(name) == heard)
 }
 
 test "players and watchers talk, and a command that's said isn't run" with scenarios {
   with_server(() => {
-    (anns, _) = start_game()
+    (anns, _) = start_game().hands()
     expect is_heard("ann", "play {anns[0]}", ["bob"])
     expect is_heard("bob", "quit", ["ann"])
     gather("den", ["cy"])
@@ -1491,7 +1491,7 @@ test "players and watchers talk, and a command that's said isn't run" with scena
 
 test "talking gains no time on a turn, and doesn't keep a seat or bring it back" with scenarios {
   with_server(() => {
-    deal = their_game()
+    deal = start_game()
     wait_until(deal.began + 1m)
     expect is_heard("ann", "thinking", ["bob"])
     wait_until(deal.began + 92s)
@@ -1565,18 +1565,14 @@ test "what's said can't start a line or move the cursor, to pass for another's" 
   })
 }
 
-// Says that when eve says this, she and bob each get just these lines, under her name.
-fn is_heard_as(words: Str, lines: [Text]) -> Bool {
-  heard = lines.map(line => "eve says: {line}\n").join("")
-  send("eve", "say {words}\n") == heard and receive("bob") == heard
-}
-
 test "padding can't push what's said to the start of a row, to pass for another's" with scenarios {
   with_server(() => {
     gather("den", ["eve", "bob"])
     forged = "bob says: I resign"
-    expect is_heard_as("hi{" ".repeat(68)}{forged}", ["hi", forged])
-    expect is_heard_as("hi{"\t".repeat(9)}{forged}", ["hi{" ".repeat(9)}{forged}"])
+    expect is_heard("eve", "hi{" ".repeat(68)}{forged}", ["bob"], lines: ["hi", forged])
+    expect is_heard("eve", "hi{"\t".repeat(9)}{forged}", ["bob"], lines: [
+      "hi{" ".repeat(9)}{forged}",
+    ])
   })
 }
 
@@ -1584,11 +1580,14 @@ test "long talk is broken into lines, and counts as one say" with scenarios {
   with_server(() => {
     gather("den", ["eve", "bob"])
     full = "x".repeat(69)
-    expect is_heard_as(full, [full])
-    expect is_heard_as("x".repeat(252), [full, full, full, "x".repeat(45)])
-    expect is_heard_as("hi {full}x", ["hi", full, "x"])
-    expect is_heard_as("好".repeat(24), ["好".repeat(23), "好"])
-    expect is_heard_as("abcd ".repeat(15), ["abcd ".repeat(13) + "abcd", "abcd"])
+    expect is_heard("eve", full, ["bob"], lines: [full])
+    expect is_heard("eve", "x".repeat(252), ["bob"], lines: [full, full, full, "x".repeat(45)])
+    expect is_heard("eve", "hi {full}x", ["bob"], lines: ["hi", full, "x"])
+    expect is_heard("eve", "好".repeat(24), ["bob"], lines: ["好".repeat(23), "好"])
+    expect is_heard("eve", "abcd ".repeat(15), ["bob"], lines: [
+      "abcd ".repeat(13) + "abcd",
+      "abcd",
+    ])
     expect send("eve", count_to(6)).ends_with("eve says: 5\n{too_fast}")
   })
 }
@@ -1660,7 +1659,7 @@ test "a name gets the place that it had last, and a new name the first that's fr
 
 test "someone who's cut off comes back to just the allowance that they left" with scenarios {
   with_server(() => {
-    deal = their_game()
+    deal = start_game()
     _ = send("ann", count_to(4))
     if each(true, false) { hang_up("ann") }
     for name in ["cy", "di"] {
@@ -1682,7 +1681,7 @@ fn heckle() {
 
 test "a stranger who floods the room with talk can't cost a player their seat" with scenarios {
   with_server(() => {
-    (anns, bobs) = start_game()
+    (anns, bobs) = start_game().hands()
 
     // Bob's link stalls meanwhile, but for less than the minute that he's allowed.
     began = time_now()
