@@ -4,6 +4,11 @@ import random
 import tasks
 import server/listener
 import server/scenarios { checkpoint, close, send_sigterm, wait, write_bytes }
+import ./scenes/helpers {
+  Deal, ann_goes_away, connect_and_send, doze_off, gather, hang_up, is_dropped_at, is_heard,
+  longest_say, no_seat, plays_in, receive, send, silent_goodbye, start_after, start_alone,
+  start_game, take_turn, time_now, wait_until,
+}
 import /test/transcript { hand_in, key_in, way_back_in, ways_back_in }
 
 fn with_server(scenario: fn()) {
@@ -25,13 +30,6 @@ pub fn with_rigged_server(options: listener.Options, background: concurrent fn()
     if has_listened { 0 } else { 1 }
   }, scenario)
 }
-
-// Sends text on the named connection, which stays open, and returns what arrives within a second.
-fn send(connection: Str, text: Str) -> Text {
-  write_bytes(connection, text, 1s).bytes().utf8_lossy()
-}
-
-fn receive(connection: Str) -> Text { send(connection, "") }
 
 // ## Connections
 
@@ -186,12 +184,6 @@ test "a shutdown says goodbye to a client that's partway through a line" with sc
 
 // ## Rooms
 
-// Each client is named after its connection. What they've been told so far is dropped.
-fn gather(room: Str, names: [Str]) {
-  for name in names { _ = send(name, "join {room} {name}\n") }
-  for name in names { _ = receive(name) }
-}
-
 test "a room hears who comes and goes, and ends with its last member" with scenarios {
   with_server(() => {
     gather("den", ["ann"])
@@ -328,14 +320,6 @@ test "whatever someone sent first, they're gone within a minute of hanging up" (
 }
 
 // ## Games
-
-// The start of each play's trace, as in "ann plays 30".
-fn plays_in(output: Str) -> List<Text> {
-  output.lines().filter_map(line => match line.cut_text(" and scores ") {
-    (play, some(_)) => some("{play}")
-    else => none
-  })
-}
 
 test "a play is traced for the whole room, and for nobody else" with scenarios {
   with_server(() => {
@@ -637,43 +621,6 @@ test "a game ends even if everyone goes silent" with scenarios {
 
 // ## Waiting for a turn
 
-const silent_goodbye = "You've been silent for too long. Goodbye.\n"
-
-fn time_now() -> Duration { Duration.from_ms(checkpoint().at) }
-
-// The wait is in short steps, so that the server's clock doesn't jump.
-fn wait_until(time: Duration) {
-  while time_now() < time { wait(min(time - time_now(), 5m)) }
-}
-
-// Plays the client's shortest card. Returns all that it has been sent, up to the end of that move.
-fn take_turn(name: Str) -> Text {
-  heard = send(name, "look\n")
-  heard + send(name, "{hand_in(heard)[0]}\n")
-}
-
-// Says that the client is still connected just before this time, and has had the goodbye and been
-// disconnected two seconds after it.
-fn is_dropped_at(name: Str, time: Duration) -> Bool {
-  wait_until(time - 2s)
-  if write_bytes(name, "", 1s).is_closed() { return false }
-  wait_until(time + 2s)
-  reply = write_bytes(name, "", 1s)
-  reply.is_closed() and reply.bytes().ends_with(silent_goodbye)
-}
-
-// Ann and bob join, and she types nothing while he waits until `time` to start the game. Returns
-// when they joined.
-fn start_after(time: Duration) -> Duration {
-  began = time_now()
-  gather("den", ["ann", "bob"])
-  wait_until(began + 15m)
-  _ = send("bob", "look\n")
-  wait_until(began + time)
-  _ = send("bob", "start\n")
-  began
-}
-
 test "someone who waited long for a game has the full time for their turn" with scenarios {
   with_server(() => {
     began = start_after(29m + 30s)
@@ -969,26 +916,7 @@ test "each deal tells each person a new key, and tells nobody else" with scenari
   })
 }
 
-const no_seat = "Sorry, there's no seat to go back to.\n"
 const replaced_goodbye = "You've come back on another connection. Goodbye.\n"
-
-// When ann started a game with bob, and what each was told.
-data Deal { began: Duration, ann: Text, bob: Text }
-
-fn Deal.hands(self) -> (List<Int>, List<Int>) { (hand_in(@ann), hand_in(@bob)) }
-
-// Starts a game in the den, in which it's ann's turn, and then bob's.
-fn start_game() -> Deal {
-  gather("den", ["ann", "bob"])
-  began = time_now()
-  Deal { began, ann: send("ann", "start\n"), bob: receive("bob") }
-}
-
-// Opens a connection, and returns the reply to its first line.
-fn connect_and_send(connection: Str, text: Str) -> Text {
-  _ = receive(connection)
-  send(connection, text)
-}
 
 test "a key works while the old connection is open, and the turn's clock runs on" with scenarios {
   with_server(() => {
@@ -1069,14 +997,6 @@ test "of seven who give one key at once, five get the seat in turn, and one keep
     expect seated.size == 1 and send(seated[0], "{card}\n").starts_with("ann plays {card} ")
   })
 }
-
-// Returns once the server has noticed.
-fn hang_up(connection: Str) {
-  close(connection)
-  wait(100ms)
-}
-
-const ann_goes_away = "ann leaves the room.\nA bot will play for ann until they're back.\n"
 
 test "someone who hangs up comes back to their hand and their score" with scenarios {
   with_server(() => {
@@ -1210,19 +1130,6 @@ test "a seat that has been taken back five times can still be played, but its ke
   })
 }
 
-// Ann misses two turns, and stays in the room. It's then bob's turn in round 3.
-fn doze_off() -> Deal {
-  deal = start_game()
-  wait(92s)
-  for _ in 0..2 { _ = take_turn("bob") }
-  wait(92s)
-  for name in ["ann", "bob"] {
-    expect receive(name).contains("takes the turn.\nA bot will play for ann until they're back.\n")
-  }
-
-  deal
-}
-
 test "someone who's away in the room comes back by their own key, or by none" with scenarios {
   with_server(() => {
     deal = doze_off()
@@ -1281,12 +1188,6 @@ test "help and rules explain coming back" with scenarios {
 }
 
 // ## Pausing
-
-// Ann joins the loft alone, and types this. Returns when she did, and the reply.
-fn start_alone(line: Str) -> (Duration, Text) {
-  gather("loft", ["ann"])
-  (time_now(), send("ann", line))
-}
 
 test "someone who plays alone has ten minutes to come back, and then a full turn" with scenarios {
   with_server(() => {
@@ -1465,13 +1366,6 @@ test "a say that's refused isn't heard, and is still a command" with scenarios {
     expect send("di", "sayhello\n") == "Sorry, that isn't a command. Type help for the list.\n"
     expect receive("ann") == "di joins the room.\n"
   })
-}
-
-// Says that the speaker and these others each get just these lines, under the speaker's name. By
-// default, that's the words on one line.
-fn is_heard(speaker: Str, words: Str, others: [Str], lines: [Text]? = none) -> Bool {
-  heard = (lines else [words]).map(line => "{speaker} says: {line}\n").join("")
-  send(speaker, "say {words}\n") == heard and others.all(name => receive(name) == heard)
 }
 
 test "players and watchers talk, and a command that's said isn't run" with scenarios {
@@ -1670,8 +1564,6 @@ test "someone who's cut off comes back to just the allowance that they left" wit
     expect reply.ends_with("ann says: 6\n{too_fast}")
   })
 }
-
-const longest_say = "say {"x".repeat(252)}\n"
 
 // A stranger tries to say 12 KB from a new connection, which has a new burst of lines.
 fn heckle() {
