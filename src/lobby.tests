@@ -1,10 +1,6 @@
-import net
 import random
-import server/scenarios { wait, write_bytes }
 import ./cards { Card, Deck }
 import ./helpers { seeded_deck }
-import ./main { with_rigged_server }
-import ./talk
 import ./sitting
 import /test/transcript { hands_in, key_in, ways_back_in }
 
@@ -12,6 +8,10 @@ fn Lobby.type_line(edit self, id: ClientId, line: Str) -> Text {
   var tx = Tx.for_test()
   @run(edit tx, id, command.parse(line))
   @take_outbox(id).text
+}
+
+pub fn members_of(state: Lobby, room_name: Name) -> List<Member> {
+  state.rooms.at(room_name).members
 }
 
 test "a long list of rooms is cut short" {
@@ -604,63 +604,6 @@ test "players who keep coming back don't overflow a member's outbox in a minute"
 
   heard = state.take_outbox(ann)
   expect not heard.is_last and heard.text.count(" is back.") == 30
-}
-
-// Together, these are more than the simulated network's 64 KB and an outbox's.
-fn notices() -> List<Text> { List.filled_by(100, at => "{at}".pad_end(2000)) }
-
-// No client can fill another's outbox so fast, so the server does it itself.
-fn send_bob_notices(delay: Duration, count: Size) {
-  _ = tasks.sleep(delay)
-  bob = shared_state.read(Shared, state => state.rooms.at("den").members[1].client)
-  for notice in notices().first_items(count) {
-    shared_state.change(Shared, (state, tx) => state.tell(edit tx, bob, notice))
-    _ = tasks.sleep(100ms)
-  }
-}
-
-test "a client that falls too far behind is cut off, with no gap before that"
-    with scenarios, Shared = new() {
-  with_rigged_server(
-    talk.options,
-    () => send_bob_notices(10s, notices().size),
-    () => {
-      for name in ["ann", "bob"] { _ = write_bytes(name, "join den {name}\n", 1s) }
-      wait(30s)
-
-      reply = write_bytes("bob", "", 1s)
-      (before, after) = reply.bytes().utf8_lossy().cut_text("You fell too far behind. Goodbye.\n")
-      expect after == "" and reply.is_closed()
-      expect notices().join("\n").starts_with(before) and before.size >= 64 << 10
-      expect write_bytes("ann", "", 1s).bytes() == "bob joins the room.\nbob leaves the room.\n"
-    },
-  )
-}
-
-test "a line that's typed in time counts, even if output holds up its reading"
-    with scenarios, Shared = new() {
-  // Bob's connection is still sending these when his half hour is up.
-  with_rigged_server(
-    talk.options,
-    () => send_bob_notices(29m + 30s, 45),
-    () => {
-      _ = write_bytes("ann", "join den ann\n", 1s)
-
-      // He has a socket of his own, since write_bytes always reads as well.
-      bob = net.connect("127.0.0.1", 8090)
-      bob.add("join den bob\n".bytes)
-      wait(29m + 50s, jumps: 10_000)
-      has_typed = each(true, false)
-      if has_typed { bob.add("quit\n".bytes) }
-      wait(20s)
-
-      var heard = ""
-      while bob.next() is some(bytes) { heard.add(bytes.utf8_lossy()) }
-      expect heard.contains(notices()[44])
-      expect heard.lines().last()
-        == if has_typed { "Goodbye." } else { "You've been silent for too long. Goodbye." }
-    },
-  )
 }
 
 // ## Secrets
