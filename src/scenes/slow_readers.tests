@@ -139,13 +139,15 @@ test "a stranger who keeps reconnecting can't cost a player their seat" with sce
   })
 }
 
-// A stranger tries to say 12 KB from a new connection, which has a new burst of lines.
+// A stranger tries to say 12 KB from a new connection, which has a new burst of lines. The place's
+// allowance refuses most of it, so this can't fill an outbox. The lobby's tests cover a full one.
 fn heckle() {
   _ = send("pest", "join den pest\n" + longest_say.repeat(48))
   close("pest")
 }
 
-test "a stranger who floods the room with talk can't cost a player their seat" with scenarios {
+test "a heckler's new connections share one allowance, and a stalled player misses no news"
+    with scenarios {
   with_server(() => {
     (anns, bobs) = start_game().hands()
 
@@ -157,6 +159,7 @@ test "a stranger who floods the room with talk can't cost a player their seat" w
       lines += receive("ann").count("pest says: ")
     }
 
+    // That's ten at once and one in three seconds, and each takes four lines.
     expect lines == 4 * (10 + (time_now() - began).seconds() / 3)
     expect send("ann", "{anns[0]}\n").ends_with("Waiting for bob.\n")
     expect time_now() - began < 1m
@@ -167,7 +170,9 @@ test "a stranger who floods the room with talk can't cost a player their seat" w
   })
 }
 
-test "a player who reads a piece at a time can play while a stranger heckles" with scenarios {
+// Bob's connection is woken for news or talk all along, and that mustn't keep it from his own line.
+test "a card is played even while a heckler keeps its player's connection busy with output"
+    with scenarios {
   with_server(() => {
     // He has a socket of his own, since write_bytes reads all that there is.
     bob = net.connect("127.0.0.1", 8090)
