@@ -1,5 +1,7 @@
 // The state that all connections share, and what each command does to it. A change runs on a draft,
 // so one that's refused or panics leaves the state as it was.
+part lobby/rooms, lobby/deadlines
+
 import shared_state { SharedState, Table, Tx, Visitor }
 import tasks
 import ./board { Ink }
@@ -16,7 +18,6 @@ const welcome = """
   Marks on the Doorframe
   Type join ROOM NAME to play, rules to learn how, or help for the commands.
   """
-const max_rooms_listed = 20
 const max_paused_games = 1000
 
 // Derive a client's own Notify from this one, by its id.
@@ -79,31 +80,6 @@ pub fn Lobby.dismiss(edit self, edit tx: Tx, id: ClientId, goodbye: Str) {
   tx.wake_all(output_added.derive(id))
 }
 
-// ## Silence
-
-pub fn Lobby.hear_line(edit self, id: ClientId) {
-  @clients.at_to_edit(id).silence = silence.since(Clock.monotonic())
-}
-
-// Call this for any input, even part of a line.
-pub fn Lobby.hear_input(edit self, id: ClientId) {
-  @clients.at_to_edit(id).silence.last_input = Clock.monotonic()
-}
-
-// A connection sleeps for this long, so a change that shortens it has to send the client something.
-pub fn Lobby.time_left(self, id: ClientId, now: MonotonicTime) -> Duration {
-  client = @clients.at(id)
-  standing = client.room.map(name => @rooms.at(name).standing(id)) else Standing.no_game
-  client.silence.time_left(standing, now)
-}
-
-// The client leaves its room at once, so that it can't be dealt into a game on its way out.
-pub fn Lobby.dismiss_if_silent(edit self, edit tx: Tx, id: ClientId, now: MonotonicTime) {
-  if @time_left(id, now) > 0s { return }
-  if @clients.at(id).room is some(room_name) { @leave(edit tx, id, room_name, :cut_off) }
-  @dismiss(edit tx, id, "{silence.reason} Goodbye.")
-}
-
 // ## Commands
 
 // Fails with the reason to give the client, if the command is refused.
@@ -161,33 +137,6 @@ fn Lobby.carry_out(edit self, edit tx: Tx, id: ClientId, request: Command) {
 }
 
 // ## Rooms
-
-fn Lobby.room_of(self, id: ClientId) -> Name { @clients.at(id).room else fail Refusal.not_in_room }
-
-fn Lobby.list_rooms(self) -> Text {
-  count = @open_rooms.size()
-  if count == 0 { return "No room has space. Type join ROOM NAME to make one." }
-
-  var lines = @open_rooms.first(max_rooms_listed).map(name => view.summary(name, @rooms.at(name)))
-  if count > lines.size { lines.push("And {count - lines.size} more.") }
-  lines.join("\n")
-}
-
-fn Lobby.join(edit self, edit tx: Tx, member: Member, room_name: Name) {
-  if @clients.at(member.client).room is not none { fail room.Refusal.already_in_room }
-
-  // allow(slow-guard): a room has at most four members.
-  events = @rooms.get_or_insert(room_name, Room()).join(member, Clock.monotonic())
-  @clients.at_to_edit(member.client).room = room_name
-  @finish_change(edit tx, room_name, events)
-  @show_room(edit tx, member.client, room_name)
-}
-
-fn Lobby.leave(edit self, edit tx: Tx, id: ClientId, room_name: Name, how: Parting) {
-  events = @rooms.at_to_edit(room_name).leave(id, how)
-  @clients.at_to_edit(id).room = none
-  @finish_change(edit tx, room_name, events)
-}
 
 fn Lobby.return_in_room(edit self, edit tx: Tx, id: ClientId, room_name: Name, pass: Pass?) {
   events = @rooms.at_to_edit(room_name).return_in_room(id, pass, room_name)
@@ -263,11 +212,6 @@ spec fn Lobby.members_with(self, id: ClientId) -> [Member] {
   @rooms.get(room_name)?.members else []
 }
 
-fn Lobby.show_room(edit self, edit tx: Tx, id: ClientId, room_name: Name) {
-  here = @rooms.at(room_name)
-  @tell(edit tx, id, view.look(room_name, here, here.name_of(id), @clients.at(id).ink))
-}
-
 // ## What follows a change to a room
 
 // Call this with the events of each change to a room, other than talk.
@@ -337,49 +281,4 @@ fn Lobby.update_directory(edit self, room_name: Name) {
 fn Lobby.remove_if_deserted(edit self, room_name: Name) {
   here = @rooms.at(room_name)
   if here.members.is_empty() and not here.is_playing() { @rooms.remove(room_name) }
-}
-
-// ## Deadlines
-
-// Looks for turns and pauses that have run out, once a second until it's canceled.
-pub fn watch_deadlines() {
-  while tasks.sleep(1s) is :woke {
-    now = Clock.monotonic()
-    for room_name in shared_state.read(Shared, state => state.overdue_rooms(now)) {
-      // Isolated, so that a bug in one game can't end the server.
-      tasks.isolated(
-        () => shared_state.change(
-          Shared,
-          (state, tx) => state.enforce_deadlines(edit tx, room_name, now),
-        )
-      ) catch why {
-        Log.line("couldn't play an overdue turn: {why}")
-      }
-    }
-  }
-}
-
-// Those where a turn or a pause has run out.
-fn Lobby.overdue_rooms(self, now: MonotonicTime) -> List<Name> {
-  @rooms.keys_where((_, each) => each.is_overdue(now))
-    + @paused_since.keys_where((name, _) => @has_pause_run_out(name, now))
-}
-
-fn Lobby.has_pause_run_out(self, room_name: Name, now: MonotonicTime) -> Bool {
-  @paused_since.get(room_name) is some(since) and now - since >= room.pause_time
-}
-
-// Ends a pause or plays a turn that has run out, and then drops any member whose silence has.
-fn Lobby.enforce_deadlines(edit self, edit tx: Tx, room_name: Name, now: MonotonicTime) {
-  // The player may have moved, left or come back since the room was found to be overdue.
-  has_run_out = @has_pause_run_out(room_name, now)
-  edit overdue = @rooms.get_to_edit(room_name) else return
-  events = if has_run_out { overdue.stop_waiting() } else { overdue.play_overdue_turn(now) }
-  if events.is_empty() { return }
-  members = copy overdue.members
-  @finish_change(edit tx, room_name, events)
-
-  // This can't wait for the connection of whoever has lost the seat, or a new game might come
-  // first.
-  for member in members { @dismiss_if_silent(edit tx, member.client, now) }
 }

@@ -4,121 +4,37 @@ import ./helpers { seeded_deck }
 import ./sitting
 import /test/transcript { hands_in, key_in, ways_back_in }
 
+// ## Helpers, which the tests of the parts in lobby/ share
+
+// Returns all that the client has been sent.
 fn Lobby.type_line(edit self, id: ClientId, line: Str) -> Text {
   var tx = Tx.for_test()
   @run(edit tx, id, command.parse(line))
   @take_outbox(id).text
 }
 
+// Runs the line, and returns the reason if it's refused.
+fn Lobby.refusal_of(edit self, id: ClientId, line: Str) -> Text? {
+  var tx = Tx.for_test()
+  @run(edit tx, id, command.parse(line) catch _ { panic("that's a command") }) catch refused {
+    return refused.reason
+  }
+
+  none
+}
+
+// For scenes, which can't see inside the lobby.
 pub fn members_of(state: Lobby, room_name: Name) -> List<Member> {
   state.rooms.at(room_name).members
 }
 
-test "a long list of rooms is cut short" {
-  var state = Lobby {}, tx = Tx.for_test()
-  for number in 10..33 {
-    id = state.connect(edit tx)
-    _ = state.type_line(id, "join room{number} ann")
-  }
-
-  lines = state.type_line(1, "rooms").lines().map(line => "{line}")
-  expect lines.size == 21
-  expect lines[0] == "In room10: ann." and lines[20] == "And 3 more."
-}
-
-// Someone starts a game alone, and hangs up. Returns their key.
-fn Lobby.pause_game_in(edit self, room_name: Str) -> Text {
-  var tx = Tx.for_test()
-  id = @connect(edit tx)
-  _ = @type_line(id, "join {room_name} ann")
-  dealt = @type_line(id, "start")
-  @disconnect(edit tx, id)
-  key_in(dealt)
-}
-
-test "a thousand games can be paused, and bots finish any more" {
-  var state = Lobby {}, tx = Tx.for_test()
-  keys = List.filled_by(1001, at => state.pause_game_in("room{at}"))
-  expect state.rooms.size() == 1000 and not state.rooms.has("room1000")
-
-  // A game that's paused already isn't one more, whatever happens in its room.
-  (ann, bob) = (state.connect(edit tx), state.connect(edit tx))
-  expect state.type_line(bob, "join room0 bob").ends_with("Paused until a player is back.\n")
-  expect state.type_line(ann, "back room0 {keys[0]}").contains("\nann is back.\n")
-
-  is_place_taken = each(true, false)
-  if is_place_taken { _ = state.pause_game_in("den") }
-  state.disconnect(edit tx, ann)
-  heard = state.take_outbox(bob).text
-  expect heard.contains("Paused") != is_place_taken
-    and heard.contains("Game over") == is_place_taken
-}
-
-test "a silent player is out of the room as soon as the seat is lost, before anyone can deal again" {
-  var state = Lobby {}, tx = Tx.for_test()
-  (ann, bob) = (state.connect(edit tx), state.connect(edit tx))
-  _ = state.type_line(ann, "join den ann")
-  _ = tasks.sleep(29m)
-
-  // With no room for another pause, her game ends as she loses the seat.
-  for at in 0..max_paused_games { _ = state.pause_game_in("room{at}") }
-  _ = state.type_line(ann, "start")
-  _ = state.type_line(bob, "join den bob")
-  for _ in 0..2 {
-    _ = tasks.sleep(90s)
-    state.enforce_deadlines(edit tx, "den", Clock.monotonic())
-  }
-
-  expect state.type_line(bob, "start").contains("A new game begins: bob (red), gran-bot (blue).")
-  outbox = state.take_outbox(ann)
-  expect outbox.text.ends_with("to play again.\nYou've been silent for too long. Goodbye.\n")
-  expect outbox.is_last
-}
-
-// What `rooms` should say, worked out from all of them.
-fn Lobby.slow_list(self) -> Text {
-  names = @rooms.keys_where((_, each) => not each.members.is_empty() and each.has_space()).sorted()
-  if names.is_empty() {
-    return "No room has space. Type join ROOM NAME to make one.\n"
-  }
-
-  lines = names.first_items(20).map(name => "{view.summary(name, @rooms.at(name))}\n")
-  lines.join("") + if names.size > 20 { "And {names.size - 20} more.\n" } else { "" }
-}
-
-test "however rooms fill, empty and pause, the first 20 with members and space are listed" (
-  seed: Int,
-) {
-  set_time_limit(120s)
-  var state = Lobby {}, tx = Tx.for_test(), rng = random.new(seed), ways_back = List<Text>()
-  asker = state.connect(edit tx)
-  _ = state.take_outbox(asker)
-  room_count = rng.choice([2, 25, 40]) else 2
-  var crowd = List.filled_by(room_count * 4, _ => state.connect(edit tx))
-  for _ in 0..500 {
-    edit id = crowd[rng.below(crowd.size)]
-    line = match rng.below(20) {
-      0 => "leave"
-      1..=4 => "start"
-      5..=6 => rng.choice(ways_back) else "back"
-      else => "join {rng.below(room_count)} kid{rng.below(9)}"
-    }
-
-    _ = state.refusal_of(id, line)
-    outbox = state.take_outbox(id)
-    ways_back.append(ways_back_in(outbox.text))
-    if outbox.is_last or rng.below(8) == 0 {
-      state.disconnect(edit tx, id)
-      id = state.connect(edit tx)
-    }
-
-    if rng.below(20) == 0 {
-      later = Clock.monotonic() + room.pause_time
-      for name in state.overdue_rooms(later) { state.enforce_deadlines(edit tx, name, later) }
-    }
-
-    expect state.type_line(asker, "rooms") == state.slow_list()
-  }
+// The only hand that a client may be shown: the one at the seat which they still play.
+fn Lobby.own_hand(self, id: ClientId) -> List<Int>? {
+  here = @rooms.at(try @clients.at(id).room)
+  current = try here.latest
+  name = here.name_of(id)
+  seat = try current.players.find_where(player => player.name == name and player.status is :playing)
+  current.game.hand(seat).numbers.sorted()
 }
 
 // Mostly moves, so that games get to their ends.
@@ -134,14 +50,7 @@ fn random_line(edit rng: random.Rng) -> Text {
   }
 }
 
-// The only hand that a client may be shown: the one at the seat which they still play.
-fn Lobby.own_hand(self, id: ClientId) -> List<Int>? {
-  here = @rooms.at(try @clients.at(id).room)
-  current = try here.latest
-  name = here.name_of(id)
-  seat = try current.players.find_where(player => player.name == name and player.status is :playing)
-  current.game.hand(seat).numbers.sorted()
-}
+// ## The whole lobby
 
 test "whatever a crowd types, nothing panics and nobody is shown another's hand" {
   var state = Lobby {}, tx = Tx.for_test(), rng = random.new(each(1, 2, 3)), endings_seen = 0
@@ -255,15 +164,6 @@ fn Model.back(edit self, id: ClientId, given: Str?) -> Text? {
   }
 
   seat = ModelSeat { name: seat.name, key: seat.key, client: id, returns: seat.returns + 1 }
-  none
-}
-
-fn Lobby.refusal_of(edit self, id: ClientId, line: Str) -> Text? {
-  var tx = Tx.for_test()
-  @run(edit tx, id, command.parse(line) catch _ { panic("that's a command") }) catch refused {
-    return refused.reason
-  }
-
   none
 }
 
