@@ -1,6 +1,6 @@
 // The state that all connections share, and what each command does to it. A change runs on a draft,
 // so one that's refused or panics leaves the state as it was.
-part lobby/rooms, lobby/returns, lobby/deadlines
+part lobby/clients, lobby/rooms, lobby/returns, lobby/talking, lobby/deadlines
 
 import shared_state { SharedState, Table, Tx, Visitor }
 import tasks
@@ -48,37 +48,6 @@ fn Lobby.visit_tables(edit self, edit visitor: Visitor) {
 }
 
 pub fn new() -> SharedState<Lobby> { shared_state.new(Lobby {}, Lobby.visit_tables) }
-
-// ## Connections
-
-pub fn Lobby.connect(edit self, edit tx: Tx) -> ClientId {
-  @last_id += 1
-  @clients.put(@last_id, Client { silence: silence.since(Clock.monotonic()) })
-  @tell(edit tx, @last_id, welcome)
-  @last_id
-}
-
-pub fn Lobby.disconnect(edit self, edit tx: Tx, id: ClientId) {
-  if @clients.at(id).room is some(room_name) { @leave(edit tx, id, room_name, :cut_off) }
-  @clients.remove(id)
-}
-
-pub fn Lobby.has_output(self, id: ClientId) -> Bool { not @clients.at(id).outbox.text.is_empty() }
-
-pub fn Lobby.take_outbox(edit self, id: ClientId) -> Outbox {
-  replace(edit @clients.at_to_edit(id).outbox, Outbox())
-}
-
-pub fn Lobby.tell(edit self, edit tx: Tx, id: ClientId, message: Str) {
-  @clients.at_to_edit(id).outbox.add(message)
-  tx.wake_all(output_added.derive(id))
-}
-
-// The connection ends once the client has been sent this.
-pub fn Lobby.dismiss(edit self, edit tx: Tx, id: ClientId, goodbye: Str) {
-  @clients.at_to_edit(id).outbox.close(goodbye)
-  tx.wake_all(output_added.derive(id))
-}
 
 // ## Commands
 
@@ -134,61 +103,6 @@ fn Lobby.carry_out(edit self, edit tx: Tx, id: ClientId, request: Command) {
       @dismiss(edit tx, id, "Goodbye.")
     }
   }
-}
-
-// ## Rooms
-
-// This changes only an allowance, so it isn't announced, and no clock is touched.
-fn Lobby.say(edit self, edit tx: Tx, id: ClientId, words: Str, now: MonotonicTime) {
-  claim identical(self, Lobby { ..old self, clients: @clients, rooms: @rooms })
-  claim every name: Name {
-    @rooms.get(name) == (old self).rooms.get(name)
-      or (succeeds
-        and (old self).clients.get(id)?.room == name
-        and @rooms.get(name) is some(after)
-        and (old self).rooms.get(name) is some(before)
-        and after.has_only_talked(before, id))
-  }
-
-  claim if fails { identical(@clients, old @clients) }
-  claim succeeds == (not words.is_empty() and (old self).may_say(id, now))
-
-  // Nobody outside the speaker's room hears it, and the name on it is the speaker's own.
-  claim every other: ClientId {
-    (old self).members_with(id).any(member => member.client == other)
-      or @clients.get(other) == (old self).clients.get(other)
-  }
-
-  claim before view.speech(name, said) {
-    said == words and (old self).members_with(id).has(Member { client: id, name })
-  }
-
-  claim before Outbox.add_speech(_, lines) { last view.speech returned lines }
-  claim never uses Outbox.add
-  claim never uses Outbox.close
-
-  edit here = @rooms.at_to_edit(@room_of(id))
-  if words.is_empty() { fail Refusal.nothing_to_say }
-  here.count_say(id, now)
-
-  heard = view.speech(here.name_of(id), words)
-  for member in here.members {
-    @clients.at_to_edit(member.client).outbox.add_speech(heard)
-    tx.wake_all(output_added.derive(member.client))
-  }
-}
-
-// Says that the client is in a room, and its place there has a `say` left.
-spec fn Lobby.may_say(self, id: ClientId, now: MonotonicTime) -> Bool {
-  room_name = @clients.get(id)?.room else return false
-  here = @rooms.get(room_name) else return false
-  here.members.any(member => member.client == id and here.places.may_say(member.name, now))
-}
-
-// The members of the room that a client is in.
-spec fn Lobby.members_with(self, id: ClientId) -> [Member] {
-  room_name = @clients.get(id)?.room else return []
-  @rooms.get(room_name)?.members else []
 }
 
 // ## What follows a change to a room

@@ -1,8 +1,7 @@
 import random
 import ./cards { Card, Deck }
 import ./helpers { seeded_deck }
-import ./sitting
-import /test/transcript { hands_in, ways_back_in }
+import /test/transcript { hands_in }
 
 // ## Helpers, which the tests of the parts in lobby/ share
 
@@ -85,183 +84,6 @@ test "whatever a crowd types, nothing panics and nobody is shown another's hand"
   later = Clock.monotonic() + room.pause_time
   for name in state.overdue_rooms(later) { state.enforce_deadlines(edit tx, name, later) }
   expect state.clients.is_empty() and state.rooms.is_empty() and state.paused_since.is_empty()
-}
-
-// ## Floods
-
-// Anything that a crowd might type. Its moves are mostly allowed, so that its games go quickly.
-fn Lobby.pestering(self, id: ClientId, edit rng: random.Rng) -> Text {
-  hand = @own_hand(id) else [21]
-  match rng.below(6) {
-    0 => "join den {id.zero_pad(command.max_name_size)}"
-    1 => "leave"
-    2 => rng.choice(["start", "start 1", "start 2", "erase", "look", "rooms", "quit"]) else "look"
-    3 => random_line(edit rng)
-    else => "play {hand[rng.below(hand.size)]}"
-  }
-}
-
-test "a listener who's far behind gets all the lines of a say, or none" {
-  var state = Lobby {}, tx = Tx.for_test()
-  (ann, bob) = (state.connect(edit tx), state.connect(edit tx))
-  for id in [bob, ann] { _ = state.type_line(id, "join den kid{id}") }
-  _ = state.take_outbox(bob)
-
-  space_left = each(100, 295, 296)
-  waiting = "x".repeat((64 << 10) - space_left - 1)
-  state.tell(edit tx, bob, waiting)
-  said = state.type_line(ann, "say {"x".repeat(248)}")
-  expect said.lines().size == 4 and said.size == 296
-  expect state.take_outbox(bob).text == "{waiting}\n{if space_left == 296 { said } else { "" }}"
-}
-
-// The listener gives a client a minute to take its output. Nothing here slows the crowd down, since
-// it can always open more connections.
-test "whatever others do in a minute, it doesn't overflow a member's outbox" (seed: Int) {
-  set_time_limit(120s)
-  var state = Lobby {}, tx = Tx.for_test(), rng = random.new(seed)
-  ann = state.connect(edit tx)
-  var crowd = List.filled_by(1 + rng.below(5), _ => state.connect(edit tx))
-  if rng.below(2) == 0 {
-    for id in crowd.first_items(3) { _ = state.type_line(id, "join den kid{id}") }
-    _ = state.type_line(crowd[0], "start")
-  }
-
-  _ = state.type_line(ann, "color on")
-  _ = state.type_line(ann, "join den ann")
-
-  // Those who have stayed may sit a game out, while the others come and go.
-  stayers = rng.below(crowd.size)
-  for _ in 0..600 {
-    for _ in 0..20 {
-      at = rng.below(crowd.size)
-      line = state.pestering(crowd[at], edit rng)
-      if at < stayers and line is "leave" | "quit" { continue }
-      state.run(edit tx, crowd[at], command.parse(line)) catch Refused(_) {}
-      if state.take_outbox(crowd[at]).is_last {
-        state.disconnect(edit tx, crowd[at])
-        crowd[at] = state.connect(edit tx)
-      }
-    }
-
-    _ = tasks.sleep(100ms)
-  }
-
-  expect not state.take_outbox(ann).is_last
-}
-
-const longest_name = "d".repeat(command.max_name_size)
-
-// A longest `say`, in words of one size. An escape grows the most, since it's shown as three bytes,
-// and words of 10 or 19 of them need the most lines.
-fn tirade(edit rng: random.Rng) -> Text {
-  letter = if rng.below(4) == 0 { "x" } else { "\u{1b}" }
-  word = letter.repeat(rng.choice([1, 10, 19, 252, 1 + rng.below(60)]) else 1)
-  "say {"{word} ".repeat(252).first_bytes(252)}"
-}
-
-// A heckler gets in by any key that they've been told, or else under any name.
-fn Lobby.heckling(self, id: ClientId, ways_back: [Text], say: Str, edit rng: random.Rng) -> Text? {
-  match rng.below(20) {
-    _ if @clients.at(id).room is not none and rng.below(4) > 0 => say
-    0..=4 => try rng.choice(ways_back.last_items(3))
-    5..=14 => "join den {rng.below(6).zero_pad(command.max_name_size)}"
-    15 => "start"
-    else => "leave"
-  }
-}
-
-// Then she has over a minute of each turn left, and the server's sends never wait for her.
-test "whatever others say, someone who reads 2 KB a second is never 30 seconds behind" (seed: Int) {
-  set_time_limit(120s)
-  var state = Lobby {}, tx = Tx.for_test(), rng = random.new(seed)
-  var ways_back = List<Text>(), unread = 0
-  ann = state.connect(edit tx)
-  _ = state.type_line(ann, "join den ann")
-  var crowd = List.filled_by(1 + rng.below(5), _ => state.connect(edit tx))
-  say = tirade(edit rng)
-  hang_up_odds = rng.choice([10, 100, 10_000]) else 10
-  for _ in 0..180 {
-    for _ in 0..20 {
-      edit id = crowd[rng.below(crowd.size)]
-      if state.heckling(id, ways_back, say, edit rng) is some(line) {
-        _ = state.refusal_of(id, line)
-      }
-
-      outbox = state.take_outbox(id)
-      ways_back.append(ways_back_in(outbox.text))
-      if outbox.is_last or rng.below(hang_up_odds) == 0 {
-        state.disconnect(edit tx, id)
-        id = state.connect(edit tx)
-      }
-    }
-
-    unread += state.take_outbox(ann).text.size
-    expect unread < 30 * 2000
-    _ = tasks.sleep(1s)
-    unread = max(unread - 2000, 0)
-  }
-}
-
-// Each player is cut off and comes back as often as they may. The one to move opens the new
-// connection first, so that no bot takes the turn.
-fn Lobby.use_up_returns(edit self, edit players: [ClientId]) {
-  var tx = Tx.for_test()
-  here = copy @rooms.at(longest_name)
-  for edit id in players {
-    name = here.name_of(id)
-    own = here.key_of(name) else panic("a player has a key")
-    for _ in 0..sitting.max_returns {
-      if here.latest?.seat_of(name) != here.latest?.game.turn() { @disconnect(edit tx, id) }
-      id = @connect(edit tx)
-      _ = @type_line(id, "back {longest_name} {own.spell()}")
-    }
-  }
-}
-
-// They rush through a game, and save their returns for its last round, when the drawing is largest.
-// They use those of the next game too, and then the room's arrivals.
-test "players who keep coming back don't overflow a member's outbox in a minute" (seed: Int) {
-  set_time_limit(120s)
-  var state = Lobby {}, tx = Tx.for_test(), rng = random.new(seed)
-  var players = List.filled_by(3, _ => state.connect(edit tx))
-  for id in players {
-    _ = state.type_line(id, "join {longest_name} {id.zero_pad(16)}")
-  }
-
-  _ = state.type_line(players[0], "start 1")
-  ann = state.connect(edit tx)
-  _ = state.type_line(ann, "color on")
-  _ = state.type_line(ann, "join {longest_name} ann")
-
-  // Her outbox may be full of talk already.
-  for _ in 0..each(0, 300) {
-    state.clients.at_to_edit(ann).outbox.add_speech("x".repeat(275))
-  }
-
-  while state.rooms.at(longest_name).latest?.game.turn() is some(seat) {
-    if state.rooms.at(longest_name).latest?.game.turns_taken == 30 {
-      state.use_up_returns(edit players)
-    }
-
-    hand = state.own_hand(players[seat]) else panic("that player has a seat")
-    _ = state.type_line(players[seat], "play {hand[rng.below(hand.size)]}")
-  }
-
-  _ = state.type_line(players[0], "start")
-  state.use_up_returns(edit players)
-  for id in players { _ = state.type_line(id, "leave") }
-  for _ in 0..600 {
-    loop {
-      state.run(edit tx, players[0], :join(longest_name, longest_name)) catch Refused(_) { break }
-      _ = state.type_line(players[0], "leave")
-    }
-
-    _ = tasks.sleep(100ms)
-  }
-
-  heard = state.take_outbox(ann)
-  expect not heard.is_last and heard.text.count(" is back.") == 30
 }
 
 // ## Secrets
