@@ -1,6 +1,6 @@
 // The state that all connections share, and what each command does to it. A change runs on a draft,
 // so one that's refused or panics leaves the state as it was.
-part lobby/clients, lobby/rooms, lobby/returns, lobby/talking, lobby/deadlines
+part lobby/clients, lobby/rooms, lobby/returns, lobby/talking, lobby/changes, lobby/deadlines
 
 import shared_state { SharedState, Table, Tx, Visitor }
 import tasks
@@ -18,7 +18,6 @@ const welcome = """
   Marks on the Doorframe
   Type join ROOM NAME to play, rules to learn how, or help for the commands.
   """
-const max_paused_games = 1000
 
 // Derive a client's own Notify from this one, by its id.
 pub const output_added: tasks.Notify = tasks.Notify.new()
@@ -48,8 +47,6 @@ fn Lobby.visit_tables(edit self, edit visitor: Visitor) {
 }
 
 pub fn new() -> SharedState<Lobby> { shared_state.new(Lobby {}, Lobby.visit_tables) }
-
-// ## Commands
 
 // Fails with the reason to give the client, if the command is refused.
 pub fn Lobby.run(edit self, edit tx: Tx, id: ClientId, request: Command) fails Refused {
@@ -103,75 +100,4 @@ fn Lobby.carry_out(edit self, edit tx: Tx, id: ClientId, request: Command) {
       @dismiss(edit tx, id, "Goodbye.")
     }
   }
-}
-
-// ## What follows a change to a room
-
-// Call this with the events of each change to a room, other than talk.
-fn Lobby.finish_change(edit self, edit tx: Tx, room_name: Name, take events: List<Event>) {
-  now = Clock.monotonic()
-  if @is_one_pause_too_many(room_name) {
-    events.append(@rooms.at_to_edit(room_name).stop_waiting())
-  }
-
-  @update_pause_clock(room_name, now)
-  @rooms.at_to_edit(room_name).update_turn_clock(events, now)
-  @restart_silences_if_game_ended(room_name, events, now)
-  @announce(edit tx, room_name, events)
-  @update_directory(room_name)
-  @remove_if_deserted(room_name)
-}
-
-fn Lobby.is_one_pause_too_many(self, room_name: Name) -> Bool {
-  @paused_since.size() >= max_paused_games
-    and @rooms.at(room_name).is_paused()
-    and not @paused_since.has(room_name)
-}
-
-fn Lobby.update_pause_clock(edit self, room_name: Name, now: MonotonicTime) {
-  if not @rooms.at(room_name).is_paused() {
-    @paused_since.remove(room_name)
-  } else if not @paused_since.has(room_name) {
-    @paused_since.put(room_name, now)
-  }
-}
-
-// Those who saw the game out get a fresh start. Anyone whom a bot replaced in it goes on counting
-// from their last whole line.
-fn Lobby.restart_silences_if_game_ended(
-  edit self,
-  room_name: Name,
-  events: [Event],
-  now: MonotonicTime,
-) {
-  if not events.any(event => event is :in_game(_)) { return }
-  here = @rooms.at(room_name)
-  latest = here.latest else panic("the room has a game")
-  if not latest.game.is_over() { return }
-
-  for member in here.members {
-    edit client = @clients.at_to_edit(member.client)
-    start = if latest.has_bot_for(member.name) { client.silence.last_line } else { now }
-    client.silence = silence.since(start)
-  }
-}
-
-// Tells everyone in the room what has just happened.
-fn Lobby.announce(edit self, edit tx: Tx, room_name: Name, events: [Event]) {
-  here = @rooms.at(room_name)
-  for member in here.members {
-    edit client = @clients.at_to_edit(member.client)
-    client.outbox.add(view.news(room_name, here, member.name, events, client.ink))
-    tx.wake_all(output_added.derive(member.client))
-  }
-}
-
-fn Lobby.update_directory(edit self, room_name: Name) {
-  here = @rooms.at(room_name)
-  @open_rooms.update(room_name, is_listed: not here.members.is_empty() and here.has_space())
-}
-
-fn Lobby.remove_if_deserted(edit self, room_name: Name) {
-  here = @rooms.at(room_name)
-  if here.members.is_empty() and not here.is_playing() { @rooms.remove(room_name) }
 }
