@@ -12,7 +12,7 @@ import ./key
 import ./lobby { Shared }
 import ./secrecy
 import ./sitting
-import ./talk
+import ./session
 import ./view
 
 // A hand is read only to draw it, which secrecy.stet covers, or for a bot to play it.
@@ -32,10 +32,10 @@ fn main() {
     has_listened = listener.serve(
       address.host,
       address.port,
-      talk.options,
+      session.options,
       port => Console.line("listening on {address.line_with_port(port)}"),
-      connection => talk.handle_connection(edit connection),
-      talk.send_goodbye,
+      connection => session.handle_connection(edit connection),
+      session.send_goodbye,
       background: lobby.watch_deadlines,
     )
     if not has_listened { tasks.quit(1) }

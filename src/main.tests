@@ -15,8 +15,8 @@ pub fn with_rigged_server(options: listener.Options, background: concurrent fn()
       8090,
       options,
       _ => {},
-      connection => talk.handle_connection(edit connection),
-      talk.send_goodbye,
+      connection => session.handle_connection(edit connection),
+      session.send_goodbye,
       background,
     )
     if has_listened { 0 } else { 1 }

@@ -5,7 +5,7 @@ import server/listener
 import server/scenarios { close, wait, write_bytes }
 import ../lobby { Shared }
 import ../main { with_rigged_server, with_server }
-import ../talk
+import ../session
 import ./helpers { connect_and_send, gather, receive, send, start_game, time_now }
 
 // ## Lines
@@ -135,7 +135,7 @@ test "a half-typed line survives what the others do meanwhile" with scenarios {
 test "on a full server, only a client that has typed nothing gives up its place"
     with scenarios, Shared = lobby.new() {
   with_rigged_server(
-    listener.Options { ..talk.options, max_connections: 2 },
+    listener.Options { ..session.options, max_connections: 2 },
     () => {},
     () => {
       _ = send("ann", "help\n")

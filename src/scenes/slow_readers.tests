@@ -5,7 +5,7 @@ import tasks
 import server/scenarios { close, wait, write_bytes }
 import ../lobby { Shared }
 import ../main { with_rigged_server, with_server }
-import ../talk
+import ../session
 import ./helpers {
   gather, is_heard, longest_say, plays_in, receive, send, silent_goodbye, start_game, time_now,
 }
@@ -77,7 +77,7 @@ fn send_bob_notices(delay: Duration, count: Size) {
 test "a client that falls too far behind is cut off, with no gap before that"
     with scenarios, Shared = lobby.new() {
   with_rigged_server(
-    talk.options,
+    session.options,
     () => send_bob_notices(10s, notices().size),
     () => {
       for name in ["ann", "bob"] { _ = write_bytes(name, "join den {name}\n", 1s) }
@@ -96,7 +96,7 @@ test "a line that's typed in time counts, even if output holds up its reading"
     with scenarios, Shared = lobby.new() {
   // Bob's connection is still sending these when his half hour is up.
   with_rigged_server(
-    talk.options,
+    session.options,
     () => send_bob_notices(29m + 30s, 45),
     () => {
       _ = write_bytes("ann", "join den ann\n", 1s)
