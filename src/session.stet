@@ -4,7 +4,7 @@ import rate_limit { Bucket, BucketLimit }
 import shared_state
 import tasks
 import server/listener
-import ./command
+import ./command { Command }
 import ./lobby { Shared }
 import ./room { ClientId }
 import ./silence
@@ -41,43 +41,73 @@ fn disconnect(id: ClientId) {
 
 pub fn handle_connection(edit connection: listener.Connection) {
   // Replies go through the outbox too, so that none overtakes the news that came before it.
-  claim never uses listener.Connection.send except [next_line]
+  claim never uses listener.Connection.send except [send_output]
 
   session = Session { id: shared_state.change(Shared, (state, tx) => state.connect(edit tx)) }
-  var unknown_lines = 0, empty_lines = 0, allowance = Bucket.full(line_rate, Clock.monotonic())
-  var is_first = true
-  while next_line(edit connection, session.id, is_first) is some(line) {
-    is_first = false
+  var pace = Bucket.full(line_rate, Clock.monotonic()), bad_lines = BadLines {}
+  var next = first_line(edit connection, session.id)
+  while next is some(line) {
     shared_state.change(Shared, (state, _) => state.hear_line(session.id))
-    slow_down(edit connection, edit allowance)
-    if line.trim().is_empty() {
-      empty_lines += 1
-      if empty_lines == max_empty_lines {
-        dismiss(session.id, "That's too many empty lines. Goodbye.")
-      }
+    slow_down(edit connection, edit pace)
+    if bad_lines.screen(session.id, line) is some(request) { run(session.id, request) }
+    next = next_line(edit connection, session.id)
+  }
+}
 
-      continue
+// Waits until the client may have another line run.
+fn slow_down(edit connection: listener.Connection, edit pace: Bucket) {
+  while pace.try_take(line_rate, Clock.monotonic()) is :wait(delay) {
+    connection.flush()
+    if tasks.sleep(delay) is not :woke { fail listener.EndReason.draining }
+  }
+}
+
+// The listener calls this whenever a connection ends, unless handle_connection returned normally.
+pub fn send_goodbye(socket: net.Conn, reason: listener.EndReason) {
+  why = match reason {
+    :full => "The server is full."
+    :draining => "The server is shutting down."
+    :idle => silence.reason
+    :too_long => "That line is too long."
+    :stopped(_) | :closed | :aborted => return
+  }
+
+  _ = Net.write(socket, "{why} Goodbye.\n")
+}
+
+// ## Answering a line
+
+// How many lines of each kind have come in a row. Any other line ends a run of empty ones, but only
+// a command ends a run of unknown ones.
+type BadLines { empty: Int = 0, unknown: Int = 0 }
+
+// Returns the line's command. A line that has none is counted, and answered here if need be.
+fn BadLines.screen(edit self, id: ClientId, line: [u8]) -> Command? {
+  if line.trim().is_empty() {
+    @empty += 1
+    if @empty == max_empty_lines { dismiss(id, "That's too many empty lines. Goodbye.") }
+    return none
+  }
+
+  @empty = 0
+  request = command.parse(line) catch mistake {
+    @unknown += 1
+    if @unknown == max_unknown_lines {
+      dismiss(id, "That's too many lines that aren't commands. Goodbye.")
+    } else {
+      refuse(id, view.mistake(mistake))
     }
 
-    empty_lines = 0
-    request = command.parse(line) catch mistake {
-      unknown_lines += 1
-      if unknown_lines == max_unknown_lines {
-        dismiss(session.id, "That's too many lines that aren't commands. Goodbye.")
-      } else {
-        refuse(session.id, view.mistake(mistake))
-      }
+    return none
+  }
 
-      continue
-    }
+  @unknown = 0
+  request
+}
 
-    unknown_lines = 0
-    shared_state.change(
-      Shared,
-      (state, tx) => state.run(edit tx, session.id, request),
-    ) catch refused {
-      refuse(session.id, refused.reason)
-    }
+fn run(id: ClientId, request: Command) {
+  shared_state.change(Shared, (state, tx) => state.run(edit tx, id, request)) catch refused {
+    refuse(id, refused.reason)
   }
 }
 
@@ -89,35 +119,48 @@ fn dismiss(id: ClientId, goodbye: Str) {
   shared_state.change(Shared, (state, tx) => state.dismiss(edit tx, id, goodbye))
 }
 
-// Waits until the client may have another line run.
-fn slow_down(edit connection: listener.Connection, edit allowance: Bucket) {
-  while allowance.try_take(line_rate, Clock.monotonic()) is :wait(delay) {
-    connection.flush()
-    if tasks.sleep(delay) is not :woke { fail listener.EndReason.draining }
+// ## Waiting for a line
+
+// Like next_line, but it waits in read_line, which is the only place where a full server can evict
+// a client that has typed nothing.
+fn first_line(edit connection: listener.Connection, id: ClientId) -> List<u8>? {
+  while send_output(edit connection, id) {
+    if read_line(edit connection, id) is some(line) { return line }
   }
+
+  none
 }
 
 // Sends the client its output until it sends a line. Returns none after its last output.
-fn next_line(edit connection: listener.Connection, id: ClientId, is_first: Bool) -> List<u8>? {
-  loop {
-    outbox = shared_state.change(Shared, (state, _) => state.take_outbox(id))
-    connection.send(outbox.text)
-    if outbox.is_last { return none }
-
-    connection.mark_idle()
-
-    // A full server can evict a client that has typed nothing only while it's in read_line_or.
-    if not is_first and not needs_no_more(connection.buffered()) {
+fn next_line(edit connection: listener.Connection, id: ClientId) -> List<u8>? {
+  while send_output(edit connection, id) {
+    if not needs_no_more(connection.buffered()) {
       wait_for_input(edit connection, id)
-      continue
+    } else if read_line(edit connection, id) is some(line) {
+      return line
     }
-
-    return connection.read_line_or(
-      max_line_size,
-      lobby.output_added.derive(id),
-      () => shared_state.read(Shared, state => state.has_output(id)),
-    ) else continue
   }
+
+  none
+}
+
+// Sends what's in the outbox. Returns false if that was the client's last output.
+fn send_output(edit connection: listener.Connection, id: ClientId) -> Bool {
+  outbox = shared_state.change(Shared, (state, _) => state.take_outbox(id))
+  connection.send(outbox.text)
+  if outbox.is_last { return false }
+
+  connection.mark_idle()
+  true
+}
+
+// Returns none if there's output to send first.
+fn read_line(edit connection: listener.Connection, id: ClientId) -> List<u8>? {
+  connection.read_line_or(
+    max_line_size,
+    lobby.output_added.derive(id),
+    () => shared_state.read(Shared, state => state.has_output(id)),
+  )
 }
 
 // Says that there's a whole line, or too much for one and its carriage return.
@@ -142,17 +185,4 @@ fn wait_for_input(edit connection: listener.Connection, id: ClientId) {
       (state, tx) => state.dismiss_if_silent(edit tx, id, Clock.monotonic()),
     )
   }
-}
-
-// The listener calls this whenever a connection ends, unless handle_connection returned normally.
-pub fn send_goodbye(socket: net.Conn, reason: listener.EndReason) {
-  why = match reason {
-    :full => "The server is full."
-    :draining => "The server is shutting down."
-    :idle => silence.reason
-    :too_long => "That line is too long."
-    :stopped(_) | :closed | :aborted => return
-  }
-
-  _ = Net.write(socket, "{why} Goodbye.\n")
 }
