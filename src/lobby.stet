@@ -12,6 +12,7 @@ import ./game
 import ./outbox { Outbox }
 import ./room { ClientId, Event, Member, Parting, Room }
 import ./silence { Silence, Standing }
+import ./talk
 import ./view
 
 const welcome = """

@@ -8,9 +8,9 @@ import ./command { Name, Pass }
 import ./game { Move }
 import ./house { Seat }
 import ./key { Key }
-import ./places { Places }
 import ./silence { Standing }
 import ./sitting { Player, Sitting }
+import ./talk { Places }
 
 pub type ClientId = Int
 

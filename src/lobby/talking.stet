@@ -22,11 +22,11 @@ fn Lobby.say(edit self, edit tx: Tx, id: ClientId, words: Str, now: MonotonicTim
       or @clients.get(other) == (old self).clients.get(other)
   }
 
-  claim before view.speech(name, said) {
+  claim before talk.lines_heard(name, said) {
     said == words and (old self).members_with(id).has(Member { client: id, name })
   }
 
-  claim before Outbox.add_speech(_, lines) { last view.speech returned lines }
+  claim before Outbox.add_speech(_, lines) { last talk.lines_heard returned lines }
   claim never uses Outbox.add
   claim never uses Outbox.close
 
@@ -34,7 +34,7 @@ fn Lobby.say(edit self, edit tx: Tx, id: ClientId, words: Str, now: MonotonicTim
   if words.is_empty() { fail Refusal.nothing_to_say }
   here.count_say(id, now)
 
-  heard = view.speech(here.name_of(id), words)
+  heard = talk.lines_heard(here.name_of(id), words)
   for member in here.members {
     @clients.at_to_edit(member.client).outbox.add_speech(heard)
     tx.wake_all(output_added.derive(member.client))
