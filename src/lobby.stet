@@ -88,7 +88,7 @@ fn Lobby.carry_out(edit self, edit tx: Tx, id: ClientId, request: Command) {
       events = @rooms.at_to_edit(room_name).make_move(id, move)
       @finish_change(edit tx, room_name, events)
     }
-    :say(words) => @say(edit tx, id, words, Clock.monotonic())
+    :say(words) => @pass_on_talk(edit tx, id, words, Clock.monotonic())
     :look => @show_room(edit tx, id, @room_of(id))
     :color(ink) => {
       @clients.at_to_edit(id).ink = ink

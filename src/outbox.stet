@@ -7,7 +7,7 @@ const max_size = 64 << 10
 pub type Outbox {
   pub readonly text: Text = "",
   pub readonly is_last: Bool = false,
-  speech_size: Size = 0,  // How much of `text` is what people said.
+  talk_size: Size = 0,  // How much of `text` is what people said.
 }
 
 pub fn Outbox.new() -> Outbox { Outbox {} }
@@ -17,7 +17,7 @@ pub fn Outbox.add(edit self, message: Str) {
   claim @is_last == (old @is_last or (old self).news_size() + message.size >= 64 << 10)
 
   if @is_last { return }
-  if @text.size - @speech_size + message.size >= max_size {
+  if @text.size - @talk_size + message.size >= max_size {
     return @close("You fell too far behind. Goodbye.")
   }
 
@@ -26,7 +26,7 @@ pub fn Outbox.add(edit self, message: Str) {
 
 // Others can talk faster than a client reads, and that mustn't get it disconnected. So a `say` that
 // doesn't fit is left out whole, and one that does takes no room from other messages.
-pub fn Outbox.add_speech(edit self, lines: Str) {
+pub fn Outbox.add_talk(edit self, lines: Str) {
   claim @is_last == old @is_last and @news_size() == (old self).news_size()
   claim if old @is_last or old @text.size + lines.size >= 64 << 10 {
     self == old self
@@ -36,7 +36,7 @@ pub fn Outbox.add_speech(edit self, lines: Str) {
 
   if @is_last or @text.size + lines.size >= max_size { return }
   @text.add("{lines}\n")
-  @speech_size += lines.size + 1
+  @talk_size += lines.size + 1
 }
 
 pub fn Outbox.close(edit self, goodbye: Str) {
@@ -46,7 +46,7 @@ pub fn Outbox.close(edit self, goodbye: Str) {
 }
 
 // How much is waiting, apart from what people said.
-pub spec fn Outbox.news_size(self) -> Int { @text.size - @speech_size }
+pub spec fn Outbox.news_size(self) -> Int { @text.size - @talk_size }
 
 test "a client that falls too far behind is told so, and gets nothing more" {
   var outbox = Outbox()
@@ -60,11 +60,11 @@ test "a client that falls too far behind is told so, and gets nothing more" {
   expect outbox.text == "{filler}\nYou fell too far behind. Goodbye.\n"
 }
 
-test "speech that doesn't fit is left out, and other messages still have all their room" {
+test "talk that doesn't fit is left out, and other messages still have all their room" {
   var outbox = Outbox()
   filler = "x".repeat(max_size - 1)
-  outbox.add_speech(filler)
-  outbox.add_speech("one too many")
+  outbox.add_talk(filler)
+  outbox.add_talk("one too many")
   outbox.add(filler)
   expect not outbox.is_last and outbox.text == "{filler}\n{filler}\n"
 

@@ -55,7 +55,7 @@ pub type Room {
   claim if @latest is some(current) { current.waits_for_no_bot() }
   claim every name: Name { not @is_staying(name) or @places.holders.has(name) }
   // No leaving, return or deal refills a place, or changes whose it is.
-  claim every method except [join, count_say] { @places == old @places }
+  claim every method except [join, count_talk] { @places == old @places }
 
 pub fn Room.new() -> Room { Room {} }
 
@@ -95,9 +95,9 @@ pub fn Room.standing(self, client: ClientId) -> Standing {
 }
 
 // Uses up one `say` from this member's place.
-pub fn Room.count_say(edit self, client: ClientId, now: MonotonicTime) {
+pub fn Room.count_talk(edit self, client: ClientId, now: MonotonicTime) {
   claim @has_only_talked(old self, client)
   claim if fails { self == old self }
 
-  if not @places.try_say(@name_of(client), now) { fail Refusal.talking_too_fast }
+  if not @places.try_talk(@name_of(client), now) { fail Refusal.talking_too_fast }
 }

@@ -27,7 +27,7 @@ pub const options: listener.Options = listener.Options {
   idle_timeout: silence.limit,  // Only until a client's first line. See wait_for_input.
   shutdown_timeout: 4s,
   files_per_connection: 0,
-  // Two outboxes full of speech and news: one being sent, one waiting.
+  // Two outboxes full of talk and news: one being sent, one waiting.
   memory_per_connection: 288 << 10,
   limits: tasks.Limits { cpu: :per_slice(10s), memory: 4 << 20 },
 }

@@ -31,8 +31,8 @@ pub fn Places.assign(edit self, name: Name, staying: [Text]) {
 }
 
 // Uses up one of this holder's `say`s, or returns false if there's none left.
-pub fn Places.try_say(edit self, name: Name, now: MonotonicTime) -> Bool {
-  claim result == (old self).may_say(name, now)
+pub fn Places.try_talk(edit self, name: Name, now: MonotonicTime) -> Bool {
+  claim result == (old self).may_talk(name, now)
   claim @holders == old @holders and (result or self == old self)
   claim every at, holder in @holders { holder == name or @allowances[at] == (old @allowances)[at] }
 
@@ -44,7 +44,7 @@ pub fn Places.try_say(edit self, name: Name, now: MonotonicTime) -> Bool {
 }
 
 // Says that this holder's place has a `say` left, of ten that come back at one in three seconds.
-pub spec fn Places.may_say(self, name: Name, now: MonotonicTime) -> Bool {
+pub spec fn Places.may_talk(self, name: Name, now: MonotonicTime) -> Bool {
   @holders.find(name) is some(at)
     and (@allowances[at] is not some(allowance)
       or allowance.remaining(BucketLimit { n: 1, per: 3s, burst: 10 }, now) >= 1)

@@ -84,7 +84,7 @@ test "players who keep coming back don't overflow a member's outbox in a minute"
 
   // Her outbox may be full of talk already.
   for _ in 0..each(0, 300) {
-    state.clients.at_to_edit(ann).outbox.add_speech("x".repeat(275))
+    state.clients.at_to_edit(ann).outbox.add_talk("x".repeat(275))
   }
 
   while state.rooms.at(longest_name).latest?.game.turn() is some(seat) {
