@@ -44,19 +44,27 @@ pub fn draw(shown: Sitting, viewer: Seat?, ink: Ink) -> Text {
     "",
     "Scores: {scores.join(", ")}.",
   ]
-  turn = shown.game.turn() else return (lines + [outcome(shown)]).join("\n")
-
-  if viewer is some(seat) { lines.push(describe_hand(shown.game.hand(seat))) }
-  round = "Round {shown.game.rounds_played() + 1} of {shown.game.rounds()}"
-  if shown.is_paused() {
-    lines.push("{round}. Paused until a player is back.")
-  } else if viewer == turn {
-    lines.push("{round}. Your turn: {choices(shown.game.house, shown.game.hand(turn))}.")
-  } else {
-    lines.push("{round}. Waiting for {name_of(shown, turn)}.")
+  if viewer is some(seat) and not shown.game.is_over() {
+    lines.push(describe_hand(shown.game.hand(seat)))
   }
 
+  lines.push(prompt(shown, viewer))
   lines.join("\n")
+}
+
+// The line that says what the game is waiting for, or who won.
+pub fn prompt(shown: Sitting, viewer: Seat?) -> Text {
+  claim before game.Game.hand(_, seat) { viewer == seat }
+
+  turn = shown.game.turn() else return outcome(shown)
+  round = "Round {shown.game.rounds_played() + 1} of {shown.game.rounds()}"
+  if shown.is_paused() {
+    "{round}. Paused until a player is back."
+  } else if viewer == turn {
+    "{round}. Your turn: {choices(shown.game.house, shown.game.hand(turn))}."
+  } else {
+    "{round}. Waiting for {name_of(shown, turn)}."
+  }
 }
 
 // Each frame is an upright with its marks beside it. One bare frame shows where the house goes on.

@@ -15,8 +15,9 @@ import ./sitting
 import ./session
 import ./view
 
-// A hand is read only to draw it, which secrecy.stet covers, or for a bot to play it.
-claim never uses game.Game.hand except [board.draw, sitting.Sitting.take_turn_by_bot]
+// A hand is read only to draw it or to prompt its player, which secrecy.stet covers, or for a bot
+// to play it.
+claim never uses game.Game.hand except [board.draw, board.prompt, sitting.Sitting.take_turn_by_bot]
 
 // A key is put into words only in the news, which secrecy.stet covers too.
 claim never uses key.Key.spell except [view.news]

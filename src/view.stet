@@ -58,24 +58,27 @@ pub fn news(room_name: Name, shown: Room, viewer: Name, events: [Event], ink: In
 
   if events.has(:came_back(viewer)) {
     parts.push(look(room_name, shown, viewer, ink))
-  } else if events.any(event => event is :in_game(_)) {
-    parts.push(drawing_or_prompt(scene(shown, viewer, ink), shown.latest?.players else [], events))
+  } else if shown.latest is some(current) and events.any(event => event is :in_game(_)) {
+    parts.push(
+      if events.any(event => calls_for_drawing(current.players, event)) {
+        scene(shown, viewer, ink)
+      } else {
+        board.prompt(current, current.seat_of(viewer))
+      }
+    )
   }
 
   parts.join("\n")
 }
 
+// This is public only so that secrecy.stet can prove that it gives nothing away, as a step toward
+// proving that of `news`.
 pub fn narrate_all(shown: Room, events: [Event], ink: Ink) -> List<Text> {
   events.map(event => narrate(shown, event, ink))
 }
 
 fn way_back(room_name: Name, own: Key) -> Text {
   "If you're cut off, connect again and type: back {room_name} {own.spell()}"
-}
-
-fn drawing_or_prompt(drawing: Str, players: [Player], events: [Event]) -> Text {
-  if events.any(event => calls_for_drawing(players, event)) { return drawing }
-  drawing.cut_last('\n').1 else panic("a drawing ends with a prompt")
 }
 
 // When someone who has come back goes again, the prompt alone is shown. A drawing each time would
