@@ -1,6 +1,7 @@
 // doorframe --listen HOST:PORT
 //
-// Serves Marks on the Doorframe to line-by-line clients. README.md has the rules and the commands.
+// Serves Marks on the Doorframe to line-by-line clients. README.md says how to play, and `help` in
+// command.stet lists the commands.
 
 import cli
 import net

@@ -52,19 +52,19 @@ pub type Room {
   claim if @latest is some(current) and not current.game.is_over() {
     has_no_impostor(current.players, @seat_clients, @members)
   }
-  claim if @latest is some(current) { current.waits_for_no_bot() }
+  claim if @latest is some(current) { current.is_settled() }
   claim every name: Name { not @is_staying(name) or @places.holders.has(name) }
   // No leaving, return or deal refills a place, or changes whose it is.
   claim every method except [join, count_talk] { @places == old @places }
 
 pub fn Room.new() -> Room { Room {} }
 
-pub fn Room.is_playing(self) -> Bool { @latest is some(current) and not current.game.is_over() }
+pub fn Room.has_game_on(self) -> Bool { @latest is some(current) and not current.game.is_over() }
 
 // The game that's on, paused or not. A name stands for a seat only in this one, since a newcomer
 // may take a player's name once their game is over.
 fn Room.current_game(self) -> read Sitting? {
-  if @is_playing() { @latest } else { none }
+  if @has_game_on() { @latest } else { none }
 }
 
 pub fn Room.is_paused(self) -> Bool { @latest is some(current) and current.is_paused() }
@@ -85,13 +85,13 @@ pub fn Room.key_of(self, name: Name) -> Key? {
 
 // Says which rule of silence a member is under.
 pub fn Room.standing(self, client: ClientId) -> Standing {
-  claim (result is :no_game) == not @is_playing()
+  claim (result is :no_game) == not @has_game_on()
   claim every seat: Seat {
-    if @is_playing() and @has_seat(client, seat) { result is :playing_or_watching }
+    if @has_game_on() and @has_seat(client, seat) { result is :playing_or_watching }
   }
 
   current = @current_game() else return :no_game
-  if current.has_bot_for(@name_of(client)) { :lost_seat } else { :playing_or_watching }
+  if current.has_bot_for(@name_of(client)) { :replaced_by_bot } else { :playing_or_watching }
 }
 
 // Uses up one `say` from this member's place.

@@ -86,7 +86,8 @@ pub fn refusal_keeps_secrets(
 }
 
 // A move that's allowed in both games makes the same events, and leaves them looking alike to
-// everyone else. Bots are left out, since the card that one chooses depends on its hand.
+// everyone else. Games with a bot or someone away are left out, since the card that a bot chooses
+// depends on its hand.
 pub fn move_keeps_secrets(
   take a: Sitting,
   take b: Sitting,
@@ -94,7 +95,7 @@ pub fn move_keeps_secrets(
   move: Move,
   viewer: Seat?,
 ) -> ProofOnly<Bool> fails nothing {
-  proved require a.players == b.players and a.has_no_bots()
+  proved require a.players == b.players and a.is_everyone_playing()
   proved require game.look_alike(a.game, b.game, viewer) and viewer != seat
   claim result
 

@@ -40,7 +40,7 @@ pub fn deal(take players: List<Player>, take deck: Deck) -> (Sitting, List<Event
   require game.min_players <= players.size <= game.max_players
   proved require every player in players { player.returns == 0 }
 
-  claim result.0.players == old players and result.0.waits_for_no_bot()
+  claim result.0.players == old players and result.0.is_settled()
 
   var sitting = Sitting { game: Game(players.size, deck), players }
   events = [Event.dealt] + sitting.move_bots()
@@ -83,10 +83,10 @@ fn Sitting.waits_for(self, seat: Seat) -> Bool {
 pub fn Sitting.make_move(edit self, seat: Seat, move: Move) -> List<Event> {
   claim never panics
   claim succeeds == (old @game).allows(seat, move)
-  claim if fails { self == old self } else { @waits_for_no_bot() }
+  claim if fails { self == old self } else { @is_settled() }
   claim spares_others(old self, seat, self)
   claim if succeeds { @players[seat].status == (old @players)[seat].status }
-  claim if succeeds and @has_no_bots() { tells_move(old @game, seat, move, result, @game) }
+  claim if succeeds and @is_everyone_playing() { tells_move(old @game, seat, move, result, @game) }
 
   events = @apply(seat, move)
   @players[seat].missed_last_turn = false
@@ -99,7 +99,7 @@ pub fn Sitting.time_out(edit self) -> List<Event> {
   proved require not @game.is_over()
 
   claim never panics
-  claim @game.turns_taken > old @game.turns_taken and @waits_for_no_bot()
+  claim @game.turns_taken > old @game.turns_taken and @is_settled()
   claim (old @game).turn() is some(slow)
     and spares_others(old self, slow, self)
     and @players[slow].status
@@ -123,7 +123,7 @@ pub fn Sitting.step_away(edit self, seat: Seat) -> List<Event> {
   proved require seat < @players.size
 
   claim never panics
-  claim spares_others(old self, seat, self) and @waits_for_no_bot()
+  claim spares_others(old self, seat, self) and @is_settled()
   claim @players[seat].status == status_on_going((old @players)[seat])
 
   event = @players[seat].stop_playing(seat)
@@ -136,9 +136,7 @@ pub fn Sitting.hand_over(edit self, seat: Seat) -> List<Event> {
   proved require seat < @players.size
 
   claim never panics
-  claim spares_others(old self, seat, self)
-    and @players[seat].status is :bot
-    and @waits_for_no_bot()
+  claim spares_others(old self, seat, self) and @players[seat].status is :bot and @is_settled()
 
   @players[seat].status = :bot
   if @game.is_over() { return [] }
@@ -151,7 +149,7 @@ pub fn Sitting.restore_seat(edit self, seat: Seat) -> List<Event> {
   proved require seat < @players.size and @players[seat].may_return()
 
   claim never panics
-  claim spares_others(old self, seat, self) and @players[seat].is_playing() and @waits_for_no_bot()
+  claim spares_others(old self, seat, self) and @players[seat].is_playing() and @is_settled()
   claim @players[seat].returns == (old @players)[seat].returns + 1
   claim not @players[seat].missed_last_turn and keeps_cards(old @game, seat, @game)
 
@@ -183,9 +181,9 @@ pub fn Sitting.stop_waiting(edit self) -> List<Event> {
 
 fn Sitting.move_bots(edit self) -> List<Event> {
   claim terminates
-  claim @waits_for_no_bot() and @game.turns_taken >= old @game.turns_taken
+  claim @is_settled() and @game.turns_taken >= old @game.turns_taken
   claim @players == old @players
-  claim if (old self).waits_for_no_bot() { self == old self and result.is_empty() }
+  claim if (old self).is_settled() { self == old self and result.is_empty() }
   claim every seat, player in @players {
     not player.is_playing() or keeps_cards(old @game, seat, @game)
   }
@@ -234,16 +232,17 @@ fn Sitting.apply(edit self, seat: Seat, move: Move) -> List<Event> {
 
 // ## The rules, as the claims state them
 
-// Bots move as soon as they can, so between calls it's a person's turn, or the game is over. If
-// that person is away, nobody is playing.
-pub spec fn Sitting.waits_for_no_bot(self) -> Bool {
+// Says that bots have made every move that's theirs to make, as they have between calls. So the
+// game is over, or waits for someone who's playing, or for someone who's away while nobody is
+// playing.
+pub spec fn Sitting.is_settled(self) -> Bool {
   @game.turn() is not some(seat)
     or @players[seat].status is :playing
     or (@players[seat].status is :away
       and every player in @players { player.status is not :playing })
 }
 
-pub spec fn Sitting.has_no_bots(self) -> Bool {
+pub spec fn Sitting.is_everyone_playing(self) -> Bool {
   every player in @players { player.is_playing() }
 }
 

@@ -33,7 +33,7 @@ pub const rules: Text = """
 
 pub fn summary(name: Name, shown: Room) -> Text {
   names = shown.members.map(member => member.name).join(", ")
-  "In {name}: {names}.{if shown.is_playing() { " A game is on." } else { "" }}"
+  "In {name}: {names}.{if shown.has_game_on() { " A game is on." } else { "" }}"
 }
 
 // Shows a member the room's game.

@@ -137,7 +137,7 @@ test "the traces, the drawing, the scores and the winner all tell the same game"
   loop {
     den.update_turn_clock(events, Clock.monotonic())
     for line in news("den", den, "ann", events, :plain).lines() { follower.read_line(line) }
-    if not den.is_playing() { break }
+    if not den.has_game_on() { break }
     events = next_events(edit den, edit rng)
   }
 

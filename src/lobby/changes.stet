@@ -69,5 +69,5 @@ fn Lobby.update_directory(edit self, room_name: Name) {
 
 fn Lobby.remove_if_deserted(edit self, room_name: Name) {
   here = @rooms.at(room_name)
-  if here.members.is_empty() and not here.is_playing() { @rooms.remove(room_name) }
+  if here.members.is_empty() and not here.has_game_on() { @rooms.remove(room_name) }
 }

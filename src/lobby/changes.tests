@@ -68,7 +68,7 @@ fn random_game(take state: Lobby, edit rng: random.Rng) -> (List<Record>, List<S
   for _ in 0..10 + rng.below(400) {
     records.push(state.take_step(step))
     for at in 0..client_count { held[at].extend(state.own_hand(at + 1) else []) }
-    if state.rooms.get("den")?.is_playing() != true { break }
+    if state.rooms.get("den")?.has_game_on() != true { break }
     step = state.random_step(edit rng)
   }
 

@@ -66,7 +66,7 @@ fn Lobby.enforce_deadlines(edit self, edit tx: Tx, room_name: Name, now: Monoton
   members = copy overdue.members
   @finish_change(edit tx, room_name, events)
 
-  // This can't wait for the connection of whoever has lost the seat, or a new game might come
+  // This can't wait for the connection of whoever a bot has just replaced, or a new game might come
   // first.
   for member in members { @dismiss_if_silent(edit tx, member.client, now) }
 }

@@ -17,7 +17,7 @@ pub fn Room.update_turn_clock(edit self, events: [Event], now: MonotonicTime) {
 }
 
 pub fn Room.is_overdue(self, now: MonotonicTime) -> Bool {
-  @is_playing() and not @is_paused() and @turn_began is some(began) and now - began >= turn_time
+  @has_game_on() and not @is_paused() and @turn_began is some(began) and now - began >= turn_time
 }
 
 // Returns no events unless the turn is overdue.
@@ -41,7 +41,7 @@ pub fn Room.play_overdue_turn(edit self, now: MonotonicTime) -> List<Event> {
 pub fn Room.stop_waiting(edit self) -> List<Event> {
   claim never panics
   claim if (old self).is_paused() {
-    not @is_playing()
+    not @has_game_on()
   } else {
     self == old self and result.is_empty()
   }

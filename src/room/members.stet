@@ -78,16 +78,16 @@ pub fn Room.leave(edit self, client: ClientId, how: Parting) -> List<Event> {
 
   // Nobody's going costs another their way back, unless the game ends. Only a player's can do that.
   claim every seat: Seat {
-    if @is_playing() and @seat_clients.get(seat) != client {
+    if @has_game_on() and @seat_clients.get(seat) != client {
       @is_kept(seat) == (old self).is_kept(seat)
     }
   }
 
-  claim if (old self).is_playing() and not @seat_clients.has(client) { @latest == old @latest }
+  claim if (old self).has_game_on() and not @seat_clients.has(client) { @latest == old @latest }
 
   // A player's own way back is closed just by leaving for good.
   claim every seat: Seat {
-    if @is_playing() and (old self).has_seat(client, seat) {
+    if @has_game_on() and (old self).has_seat(client, seat) {
       @is_kept(seat) == (how is :cut_off and (old self).is_kept(seat))
     }
   }

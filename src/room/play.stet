@@ -14,12 +14,12 @@ pub fn Room.start(edit self, bots: Size?, take deck: Deck) -> List<Event> {
   claim before Sitting.take_turn_by_bot(current, seat) { not current.players[seat].is_playing() }
 
   // Nobody can wipe out a game by starting another.
-  claim if (old self).is_playing() { fails and self == old self }
+  claim if (old self).has_game_on() { fails and self == old self }
   claim if succeeds {
     every seat, member in @members { @has_seat(member.client, seat) }
   }
 
-  if @is_playing() { fail Refusal.game_in_progress }
+  if @has_game_on() { fail Refusal.game_in_progress }
   bot_count = bots else max(game.min_players - @members.size, 0)
   if game.PlayerCount.of(@members.size + bot_count) is none { fail Refusal.wrong_player_count }
 

@@ -32,7 +32,7 @@ spec fn places_kept(latest: Sitting?, members: [Member]) -> Size {
 // Says that this person is in the room, or is away from its game and may come back.
 spec fn Room.is_staying(self, name: Name) -> Bool {
   @members.any(member => member.name == name)
-    or (@is_playing()
+    or (@has_game_on()
       and @latest is some(current)
       and any player in current.players { player.name == name and player.status is :away })
 }
