@@ -12,8 +12,8 @@ import ./game
 import ./key
 import ./lobby { Shared }
 import ./secrecy
-import ./sitting
 import ./session
+import ./sitting
 import ./view
 
 // A hand is read only to draw it or to prompt its player, which secrecy.stet covers, or for a bot

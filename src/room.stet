@@ -61,8 +61,8 @@ pub fn Room.new() -> Room { Room {} }
 
 pub fn Room.has_game_on(self) -> Bool { @latest is some(current) and not current.game.is_over() }
 
-// The game that's on, paused or not. A name stands for a seat only in this one, since a newcomer
-// may take a player's name once their game is over.
+// The game that's on, paused or not. Ask this whether a name has a seat, and not `latest`, since a
+// newcomer may take the name of a player who has left once that game is over.
 fn Room.current_game(self) -> read Sitting? {
   if @has_game_on() { @latest } else { none }
 }

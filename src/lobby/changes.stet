@@ -18,6 +18,7 @@ fn Lobby.finish_change(edit self, edit tx: Tx, room_name: Name, take events: Lis
   @remove_if_deserted(room_name)
 }
 
+// Bots finish such a game straight away.
 fn Lobby.is_one_pause_too_many(self, room_name: Name) -> Bool {
   @paused_since.size() >= max_paused_games
     and @rooms.at(room_name).is_paused()
@@ -33,7 +34,7 @@ fn Lobby.update_pause_clock(edit self, room_name: Name, now: MonotonicTime) {
 }
 
 // Those who saw the game out get a fresh start. Anyone whom a bot replaced in it goes on counting
-// from their last whole line.
+// from their last whole line. The game has only just ended, so its names are still its players'.
 fn Lobby.restart_silences_if_game_ended(
   edit self,
   room_name: Name,

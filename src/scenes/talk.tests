@@ -163,9 +163,8 @@ test "padding can't push what's said to the start of a row, to pass for another'
     gather("den", ["eve", "bob"])
     forged = "bob says: I resign"
     expect is_heard("eve", "hi{" ".repeat(68)}{forged}", ["bob"], lines: ["hi", forged])
-    expect is_heard("eve", "hi{"\t".repeat(9)}{forged}", ["bob"], lines: [
-      "hi{" ".repeat(9)}{forged}",
-    ])
+    spaced = "hi{" ".repeat(9)}{forged}"
+    expect is_heard("eve", "hi{"\t".repeat(9)}{forged}", ["bob"], lines: [spaced])
   })
 }
 
@@ -177,10 +176,8 @@ test "long talk is broken into lines, and counts as one say" with scenarios {
     expect is_heard("eve", "x".repeat(252), ["bob"], lines: [full, full, full, "x".repeat(45)])
     expect is_heard("eve", "hi {full}x", ["bob"], lines: ["hi", full, "x"])
     expect is_heard("eve", "好".repeat(24), ["bob"], lines: ["好".repeat(23), "好"])
-    expect is_heard("eve", "abcd ".repeat(15), ["bob"], lines: [
-      "abcd ".repeat(13) + "abcd",
-      "abcd",
-    ])
+    fourteen = "abcd ".repeat(13) + "abcd"
+    expect is_heard("eve", "abcd ".repeat(15), ["bob"], lines: [fourteen, "abcd"])
     expect send("eve", count_to(6)).ends_with("eve says: 5\n{too_fast}")
   })
 }
