@@ -21,11 +21,11 @@
 - The deck has each height from 21 to 80 once, and three erasers.
 - Everyone is dealt five numbers, and draws one after each play. Erasers that turn up on the way come free, and a card that an eraser returns makes the hand larger for the rest of the game.
 - A game has 12 rounds for two players, 9 for three and 8 for four. The lead moves on by one seat each round, so with two players each takes two turns in a row.
-- The highest score wins, and a tie is shared.
-- An eraser takes back no points and costs no turn. It restores only the doorframes and the card, whoever's that is, and its player then goes on to play a number.
+- Players who tie for the highest score share the win.
+- An eraser takes back no points and costs no turn. It restores only the doorframes and the card, and its player then goes on to play a number.
 - An eraser may start on any frame that has more marks than the next one. Anywhere else would break rule 2.
 - A player may use several erasers in one turn, but after the first has to name the frame.
-- After 90 seconds, a bot takes the turn. Playing any card, even an eraser, starts the count of missed turns again.
+- Playing any card, even an eraser, starts the count of missed turns again.
 - A card that arrives just too late is played for its player's new turn if that has already begun, and is refused otherwise.
 
 ### Rooms
@@ -40,7 +40,7 @@
 
 ### Being away, and coming back
 - A key is ten letters and digits, and is for one seat in one game. It isn't shown again after the deal.
-- A player is away after two missed turns in a row, or once their connection ends other than by `quit`, even if the server ended it. Their place is kept until the game ends. If they're still in the room, they see what a watcher sees, and their moves are refused.
+- A player is cut off once their connection ends other than by `quit`, even if the server ended it. An away player's place is kept until the game ends. If they're still in the room, they see what a watcher sees, and their moves are refused.
 - While a game is on, paused or not, joining under the name of a seat that can still be taken back gets "Sorry, that name has a seat there. Type back ROOM KEY, or join another room." That's so even if the room is full or busy, or the old connection looks open. Someone already in a room is told that first.
 - `back ROOM KEY` takes a seat back from outside any room, with no missed turns, and makes its player the latest to join. It works while the old connection is open, which is then closed, and none of its remaining lines are run. The limit on arrivals doesn't apply.
 - An away player who's still in the room types `back`, with their own room and key or with neither, and keeps their place in the order. Any other seat's key is a wrong key for them.
@@ -51,15 +51,15 @@
 ### Pauses
 - While nobody is playing, a game pauses when the turn comes to an away player. A turn that ran out is played first. A paused game counts as on, and can be watched.
 - Any player's return resumes a paused game, with a full 90 seconds for the turn. No other return restarts the clock.
-- Bots finish a paused game ten minutes after the last person stopped playing, or once nobody is away. If 1,000 are paused already, they finish it straight away. The room is told that a bot will finish the game for each player who was away.
+- Bots finish a paused game ten minutes after the last person stopped playing, or once nobody is away. The room is told that a bot will finish the game for each player who was away.
 
 ### Talk
 - `say WORDS` tells everyone in the room "NAME says: WORDS", the speaker too, with no doorframes or prompt. Spaces at either end are dropped. Away players talk and listen like anyone else, and nothing is saved for those who come later.
-- Each of a room's four places allows ten `say`s at once, and regains one every three seconds, up to ten. While the room lasts, no leaving, `join` or `back` refills a place, and nobody else can use the place of someone who's in the room or away. That's for rule 7.
+- The allowance of ten `say`s belongs to each of a room's four places, and never grows past ten. While the room lasts, no leaving, `join` or `back` refills a place, and nobody else can use the place of someone who's in the room or away. That's for rule 7.
 - Someone who joins gets the place that was last held under their name, or else the first free one, with whatever is left of its allowance.
 - `say` is refused outside a room, then if it has no words, and then if its place has none left. A refused one uses up nothing. It's still a command, so it ends a run of lines that aren't. It breaks the speaker's silence, and isn't a move.
 - In what's said, a character that could move the cursor, start a new line or reverse the text is shown as U+FFFD, and so are bytes that aren't UTF-8. A tab is shown as a space. That's for rule 12.
-- Long talk is broken into lines of at most 79 bytes as shown, each beginning "NAME says: ". Each takes as many whole words as fit, and the spaces at a break are dropped. A word too long for any line starts a new one, and is cut between characters (code points), as late as fits. It's still one `say`, and a listener gets all its lines together, or none. That's for rule 12.
+- Each line of long talk begins "NAME says: ", and takes as many whole words as fit in 79 bytes as shown, and the spaces at a break are dropped. A word too long for any line starts a new one, and is cut between characters (code points), as late as fits. It's still one `say`, and a listener gets all its lines together, or none. That's for rule 12.
 - Someone who has 64 KB of output waiting misses what's said until they catch up, and isn't told so. The others still hear it. That's for rule 7.
 
 ### Silence
@@ -70,4 +70,5 @@
 ### Connections
 - After a burst of 50 lines, a client is slowed to ten a second.
 - Someone who closes their connection is gone within a minute, whatever they sent first. One who closes only its sending side, and still takes its replies, has all its lines run.
-- In a game or not, a connection ends after ten lines in a row that can't be read as commands, a minute in which it takes none of the output that's being sent, or once 64 KB of output is waiting for it, not counting what's said. A line of only spaces counts as empty.
+- In a game or not, a connection ends after ten lines in a row that can't be read as commands, a minute in which it takes none of the output that's being sent, or once 64 KB of output is waiting for it, not counting what's said.
+- A line with a bad name or number counts toward those ten, and an empty line neither counts nor starts the count again. A line of only spaces is empty.
