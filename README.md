@@ -76,17 +76,17 @@ NOTES.md has the finer rules.
 
 **The doorframes follow the rules.** A mark always bumps the shortest mark taller than itself, and no frame ever holds more marks than the frame before it. Erasing from where the last chain ended restores the previous doorframes exactly, and returns the card just played. The chain that a move reports is exactly what changed.
 
-**The game is fair.** No card is lost or duplicated, and an eraser goes only by being played. A number can be played exactly when it's that seat's turn and the seat holds it, and a refused move changes nothing. Everyone has one turn in each round, and scores just what they earned. The winners are the seats with the highest score.
+**Cards, turns and scores add up.** No card is lost or duplicated, and an eraser goes only by being played. A number can be played exactly when it's that seat's turn and the seat holds it, and a refused move changes nothing. Everyone has one turn in each round, and scores just what they earned. The winners are the seats with the highest score.
 
 **Your seat is yours.** A client can move only for the seat that it was dealt or has taken back. A bot plays your cards only if you leave, are away or run out of time. Someone who never had a seat in a game that's on can't change it or its keys by joining, leaving, moving or trying to start another.
 
-**A game doesn't get stuck.** While anyone is playing, it waits only for someone who is playing. A bot's move is always allowed, and its turn always ends. Once the server finds that a turn has run out, it gets played, and once it finds that a pause has, the game ends. A member's deal, move, leaving or return can't panic in the room, and nor can a missed turn or the end of a pause.
+**Nobody waits for a player who has gone.** While anyone is playing, a game waits only for someone who is playing. A bot's move is always allowed, and its turn always ends. Once the server finds that a turn has run out, it gets played, and once it finds that a pause has, the game ends. A member's deal, move, leaving or return can't panic in the room, and nor can a missed turn or the end of a pause.
 
-**You can come back.** If you're cut off while playing, your seat is kept, unless you've come back five times. From outside the room, a key works exactly when its game is on and its seat can still be taken back, whoever is in the room. It gets just that seat, which the old client loses. A `join` under that seat's name is refused as having a seat at just the same times.
+**You can come back.** If you're cut off while playing, your seat is kept, unless you've come back five times. From outside the room, a key works exactly when its game is on and its seat can still be taken back, whoever is in the room. It gets just that seat, which the old client loses. At just the same times, the room refuses a `join` under that name as having a seat.
 
-**Talk does no harm.** It changes no game, and no clock of a turn or a pause. It's sent to nobody outside the room, and doesn't count toward the 64 KB of waiting output at which a client is disconnected. Every line begins with the speaker's own name, is at most 79 bytes, and has no tab, carriage return or escape. No leaving, `join` or `back` refills a place's allowance, and a newcomer never gets the place of someone who's there or away.
+**Talk is only talk.** Passing it on changes no game, and no clock of a turn or a pause. It's sent to nobody outside the room, and doesn't count toward the 64 KB of waiting output at which a client is disconnected. Every line begins with the speaker's own name, is at most 79 bytes, and has no tab, carriage return or escape. No leaving, `join` or `back` refills a place's allowance, and a newcomer never gets the place of someone who's there or away.
 
-**Secrets are kept.** A room's screen, its news, the prompt and the reason for refusing a move are the same whatever the deck, the other hands and the other keys are. In a game with no bots and nobody away, a move tells the others nothing about what its player holds or draws, beyond the card played.
+**A room shows no secrets.** A room's screen, its news, the prompt and the reason for refusing a move are the same whatever the deck, the other hands and the other keys are. In a game with no bots and nobody away, a move tells the others nothing about what its player holds or draws, beyond the card played.
 
 ## What's only tested
 
